@@ -1,0 +1,39 @@
+# Notes
+
+## Open questions about the spec
+- **Who is "the senior" if a team has several?** We take it to be the one who set the exercise. Other seniors and admins see its wells while it's open, but nobody's ties, and they don't answer it.
+- **Does an answer that wasn't handed in count?** We count it if it has a tie, and mark it as not handed in, so that nobody's work is lost at the close.
+- **Who sees the results?** Everyone who is signed in, with the juniors' names, whether or not they took part.
+
+## Rules that must always hold
+Ties
+- A layer has at most one tie in an answer, and ties never cross.
+- A tie joins a layer of one well to a layer of the other.
+- A clashing tie is refused, the refusal names every tie that's in its way, and the answer stays as it was.
+- Nobody changes another person's answer, not even the senior.
+- Only juniors answer an exercise, and only while it's open. Its senior can work on their own reading until it closes.
+
+Who sees what
+- Until an exercise closes, nobody but its senior sees another person's ties or reasoning. That includes the senior's own reading.
+- Only its senior sees a draft.
+- A visitor who isn't signed in sees no exercise.
+
+Exercises
+- Only a senior or an admin sets an exercise, and only in their own name.
+- Only its senior edits, opens or deletes it. An admin can also close it, in case its senior has left.
+- A well's layers follow one another downward, with no overlap, and each has some thickness.
+- The wells can't change while juniors are answering.
+- Closing is final. Nothing in a closed exercise changes, and it can't be reopened or deleted.
+
+## Other rules that a user would notice
+- Whoever joins is a junior. An admin makes seniors.
+- Depths are in meters, to a tenth, from 0 to 15,000. A well has 1 to 40 layers. A stretch with no samples is entered as a layer of "No returns".
+- Layers are called A1, A2… and B1, B2…, from the top of each well.
+- An exercise can't be opened until the senior's reading has a tie.
+- An open exercise can go back to being a draft only while no junior has any work saved in it. Only a draft can be deleted.
+- Editing a draft's wells keeps the senior's ties between the layers that are left.
+- Each tie is saved as it's made. Handing in tells the senior that a junior is done, and changing a tie takes that back.
+- An answer counts if it has a tie or was handed in. So a junior who thinks that nothing ties hands in an empty one.
+- The senior's reading is never counted among the juniors' answers.
+- "The team's picture" is the ties that more than half of the counted juniors made.
+- A senior who is demoted still runs the exercises that they set. A junior who is promoted can't change their answers any more, but those still count.
