@@ -1,0 +1,80 @@
+// The two wells of an exercise, and the layers that were found in each.
+import ./rocks { Rock }
+
+pub const max_layers = 40
+
+pub type Meters = Decimal(1)
+
+// A form shows the message that follows each `where`.
+pub type Depth = Meters where 0 <= it <= 15_000, "Enter a depth from 0 to 15,000 m."
+
+pub type WellName = Text
+  where not it.is_blank() and it.char_count() <= 30, "Name the well, in up to 30 characters."
+
+pub type Description = Text where it.char_count() <= 240, "Keep the description to 240 characters."
+
+// A layer begins where the one above it ends, so it only records its base, and layers can't
+// overlap. Its id stays the same while other layers are added and removed.
+pub data Layer { key id: Int, base: Depth, rock: Rock, description: Description = "" }
+
+pub type Layers = List<Layer>
+  where 1 <= it.size <= max_layers and has_distinct_ids(it), "A well needs from 1 to 40 layers."
+
+// `top` is the depth at which the first layer begins.
+pub data Well { name: WellName, top: Depth = 0, layers: Layers }
+  where goes_downward(top, layers), "Each layer has to end deeper than it begins."
+
+pub fn has_distinct_ids(layers: [Layer]) -> Bool {
+  layers.all(layer => layers.count(other => other.id == layer.id) == 1)
+}
+
+pub fn goes_downward(top: Depth, layers: [Layer]) -> Bool {
+  var above = top
+  for layer in layers {
+    if layer.base <= above { return false }
+    above = layer.base
+  }
+
+  true
+}
+
+// The depth of the boundary that has `count` layers above it. So layer `i` lies between boundaries
+// `i` and `i + 1`.
+pub fn Well.boundary(self, count: Int) -> Depth {
+  if count == 0 { @top } else { @layers[count - 1].base }
+}
+
+pub fn Well.bottom(self) -> Depth { @boundary(@layers.size) }
+
+// Gives a layer's depths, as in "120–182.5 m".
+pub fn Well.interval(self, index: Int) -> Text {
+  "{number_text(@boundary(index))}–{number_text(@boundary(index + 1))} m"
+}
+
+// Leaves out a tenth that's zero, as a log sheet does.
+pub fn number_text(meters: Meters) -> Text {
+  if meters.units % 10 == 0 { "{meters.units / 10}" } else { "{meters}" }
+}
+
+pub table Side | letter: Str {
+  left         | "A"
+  right        | "B"
+}
+
+// What people call a layer: "A1" is the top one in the left well.
+pub fn Side.code(self, index: Int) -> Text { "{@letter}{index + 1}" }
+
+pub data Wells { left: Well, right: Well }
+
+pub fn Wells.on(self, side: Side) -> read Well {
+  match side {
+    :left => @left
+    :right => @right
+  }
+}
+
+// Names a layer in a sentence, as in "A2 (tuff, 120–182.5 m)".
+pub fn Wells.describe(self, side: Side, index: Int) -> Text {
+  well = @on(side)
+  "{side.code(index)} ({well.layers[index].rock.label.lower_ascii()}, {well.interval(index)})"
+}
