@@ -61,6 +61,11 @@ pub table Side | letter: Str {
   right        | "B"
 }
 
+pub table Side.other(self) -> Side {
+  :left  => :right
+  :right => :left
+}
+
 // What people call a layer: "A1" is the top one in the left well.
 pub fn Side.code(self, index: Int) -> Text { "{@letter}{index + 1}" }
 

@@ -1,0 +1,8 @@
+// Joins words as a sentence would, as in "Ann, Bo and Cy".
+pub fn listed(words: [Text]) -> Text {
+  if words.size <= 1 { return words.join("") }
+  "{words[..words.size - 1].join(", ")} and {words[words.size - 1]}"
+}
+
+expect listed([]) == "" and listed(["Ann"]) == "Ann"
+expect listed(["Ann", "Bo", "Cy"]) == "Ann, Bo and Cy"
