@@ -1,10 +1,63 @@
 // Who may see and do what. Queries and mutations get their rows from these functions, and don't
 // test the user themselves.
+import calls
 import server/backend { User }
+import ../share/setup { Stage }
+import ./roles
 import ./state { Exercise, State }
 
+pub type Action = read | change | delete | open | withdraw | close
+
+// What someone is to one exercise. An onlooker is a senior who didn't set it.
+type Part = its_senior | junior | onlooker | admin
+
+pub fn is_its_senior(user: User, saved: Exercise) -> Bool { saved.senior_id == user.id }
+
+fn part_of(user: User, saved: Exercise) -> Part {
+  if is_its_senior(user, saved) { return :its_senior }
+  match roles.with_rank(user.role) {
+    :junior => :junior
+    :senior => :onlooker
+    :admin => :admin
+  }
+}
+
+// Why the action is refused, or none if it's allowed. The first row that matches wins.
+table refusal(action: Action, part: Part, stage: Stage) -> Str? {
+  :read            | _                                   | _       => none
+  :change or :delete or :open or :withdraw or :close | _ | :closed => "This exercise has closed, so it can't be changed."
+  :close           | :its_senior or :admin               | :open   => none
+  :close           | :its_senior                         | :draft  => "This exercise hasn't been opened."
+  :change          | :its_senior                         | _       => none
+  :delete or :open | :its_senior                         | :draft  => none
+  :delete          | :its_senior                         | :open   => "Only a draft can be deleted."
+  :open            | :its_senior                         | :open   => "This exercise is already open."
+  :withdraw        | :its_senior                         | :open   => none
+  :withdraw        | :its_senior                         | :draft  => "This exercise is already a draft."
+  _                | _                                   | _       => "Only the senior who set this exercise can do that."
+}
+
+// To everyone else, a draft doesn't exist.
 fn may_see(user: User, saved: Exercise) -> Bool {
-  saved.stage != :draft or saved.senior_id == user.id
+  saved.stage != :draft or is_its_senior(user, saved)
+}
+
+// The page offers just these.
+pub fn allowed(user: User, saved: Exercise) -> List<Action> {
+  Action.all.filter(action => refusal(action, part_of(user, saved), saved.stage) is none)
+}
+
+// Returns the exercise if the user may do `action` to it. Otherwise the page shows why they may
+// not.
+pub fn exercise(db: State, user: User, id: Str, action: Action) -> Exercise {
+  missing = "There's no such exercise, or its senior has withdrawn it."
+  saved = db.exercises.get(id) else fail calls.not_found(missing)
+  if not may_see(user, saved) { fail calls.not_found(missing) }
+  if refusal(action, part_of(user, saved), saved.stage) is some(reason) {
+    fail calls.forbidden(reason)
+  }
+
+  saved
 }
 
 // The exercises that the user may see, with their ids.

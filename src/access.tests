@@ -4,6 +4,7 @@ import server/two_worlds
 import ./account { joined, signed_in }
 import ./main { play }
 import ./people { invited }
+import ./running { as_seen, drafted, opened }
 
 // This fails if a user can see or change what's another's, or use what's only for seniors. It finds
 // each export by itself. What the app is meant to share is listed here.
@@ -12,7 +13,7 @@ test "each route keeps users apart" with scenarios {
   access_test.run(play, set_up_users, [
     :shared("/_calls/account/join"),
     :shared("/_calls/reset/*"),
-    :shared("/_calls/exercises/list"),
+    :shared("/_calls/exercises/*"),
   ])
 }
 
@@ -44,10 +45,15 @@ fn set_up_users(name: Str) -> Customer {
   expect signed_out.post("/_calls/sign_out", "").status() == 204
   ((clerk, _), (leaver, leaver_id)) =
     (invited("clerk-{name}", :senior), invited("left-{name}", :senior))
+  _ = opened(clerk)
+  _ = drafted(clerk)
+  withdrawn = opened(clerk)
+  clerk.send(Server.running.withdraw(as_seen(clerk, withdrawn)))
+  clerk.send(Server.running.delete(as_seen(clerk, withdrawn)))
   Customer {
     people: [user],
     staff: [copy admin, copy clerk],  // They may see every user's data.
-    staff_only: ["/_calls/people/*"],
+    staff_only: ["/_calls/people/*", "/_calls/running/*"],
     refused: [(signed_out, "/_calls/account/my_name"), (clerk, only_for_admins)],
     leavers: [(leaver, admin.new_call(Server.people.set_disabled(leaver_id, true)))],
   }

@@ -14,6 +14,9 @@ pub data Exercise {
   setup: Setup,
   stage: Stage = :draft,
   since: Moment,  // when it reached this stage
+
+  // Goes up whenever the wells change, so that a screen which has older ones can be told.
+  wells_revision: Int = 1,
 }
 
 pub type State {
@@ -57,5 +60,38 @@ pub State is saved_state.Stored {
       id => id == tx.user_id and is_senior,
     )
     tx.guard_rule("only a senior sets an exercise, in their own name", set_by_senior)
+
+    run_by_its_senior = exercises.all_changes(before.exercises, (_, was, now) => {
+      previous = was else return true
+      previous.senior_id == tx.user_id
+        or (tx.role >= Role.admin.rank()
+          and now is some(closed)
+          and closed == Exercise { ..previous, stage: :closed, since: closed.since })
+    })
+
+    tx.guard_rule(
+      "only its senior changes an exercise, but an admin can close it",
+      run_by_its_senior,
+    )
+
+    stages_in_order =
+      exercises.all_changes(before.exercises, (_, was, now) => may_follow(was?.stage, now?.stage))
+    tx.guard_rule("an exercise starts as a draft, and closing it is final", stages_in_order)
+
+    wells_are_fixed = exercises.all_changes(before.exercises, (_, was, now) => {
+      was?.stage != :open or now?.setup.wells == was?.setup.wells
+    })
+
+    tx.guard_rule("the wells can't change while an exercise is open", wells_are_fixed)
+  }
+}
+
+// The stages that one change can take an exercise between. None stands for one that doesn't exist.
+fn may_follow(was: Stage?, now: Stage?) -> Bool {
+  match was {
+    none => now == :draft
+    some(:draft) => now != :closed
+    some(:open) => now is not none
+    some(:closed) => false
   }
 }

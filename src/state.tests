@@ -1,6 +1,6 @@
 // These tests break each rule in `State.rules` on purpose. The mutations never do, so nothing else
 // would notice if a rule were weakened or removed.
-import ../share/wells { two_wells }
+import ../share/wells { two_wells, well }
 
 fn exercise_by(senior_id: Str, stage: Stage) -> Exercise {
   setup = Setup { title: "North to South", wells: two_wells() }
@@ -38,4 +38,40 @@ test "only a senior sets an exercise, in their own name" {
   expect is_allowed("sue", db => db.exercises.put("new", exercise_by("sue", :draft)))
   expect not is_allowed("ann", db => db.exercises.put("new", exercise_by("ann", :draft)))
   expect not is_allowed("sue", db => db.exercises.put("new", exercise_by("sam", :draft)))
+}
+
+fn move_to(edit db: State, id: Str, stage: Stage) {
+  _ = db.exercises.update(id, exercise => { exercise.stage = stage })
+}
+
+fn retitle(edit db: State, id: Str) {
+  _ = db.exercises.update(id, exercise => { exercise.setup.title = "Another title" })
+}
+
+test "only its senior changes an exercise, but an admin can close it" {
+  expect is_allowed("sam", db => retitle(edit db, "open"))
+  expect not is_allowed(each("ann", "sue", "ada"), db => retitle(edit db, "open"))
+  expect not is_allowed(each("ann", "sue", "ada"), db => db.exercises.remove("draft"))
+  expect is_allowed(each("sam", "ada"), db => move_to(edit db, "open", :closed))
+  expect not is_allowed(each("ann", "sue"), db => move_to(edit db, "open", :closed))
+}
+
+test "an exercise starts as a draft, and closing it is final" {
+  expect not is_allowed("sam", db => db.exercises.put("new", exercise_by("sam", :open)))
+  expect not is_allowed("sam", db => move_to(edit db, "draft", :closed))
+  expect not is_allowed("sam", db => move_to(edit db, "closed", each(Stage.draft, Stage.open)))
+  expect not is_allowed("sam", db => retitle(edit db, "closed"))
+  expect not is_allowed("sam", db => db.exercises.remove(each("open", "closed")))
+  expect is_allowed("sam", db => db.exercises.remove("draft"))
+}
+
+fn drop_last_layer(edit db: State, id: Str) {
+  _ = db.exercises.update(id, exercise => {
+    exercise.setup.wells.left = well("North", [(100, :alluvium), (200, :tuff), (260, :limestone)])
+  })
+}
+
+test "the wells can't change while an exercise is open" {
+  expect is_allowed("sam", db => drop_last_layer(edit db, "draft"))
+  expect not is_allowed("sam", db => drop_last_layer(edit db, "open"))
 }

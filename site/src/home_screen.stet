@@ -1,7 +1,7 @@
 // The first screen lists the exercises, by stage.
 import widgets/relative_time { RelativeTime }
 import ../../share/setup { Stage }
-import ../../src/exercises { Listed }
+import ../../src/exercises { Summary }
 import ./layout { Shell }
 
 const stages_in_order: List<Stage> = [:open, :draft, :closed]
@@ -30,7 +30,7 @@ view HomeScreen() at "/" in Shell {
       </div>
     }
     for stage in stages_in_order key stage {
-      at_stage = @all.filter(exercise => exercise.stage == stage)
+      at_stage = @all.filter(exercise => exercise.standing.stage == stage)
       if at_stage.is_empty() { continue }
       <section>
         <h2>{heading(stage)}</h2>
@@ -42,14 +42,14 @@ view HomeScreen() at "/" in Shell {
   </main>
 }
 
-view ExerciseCard(exercise: Listed) {
+view ExerciseCard(exercise: Summary) {
   live wells = exercise.setup.wells
 
   <li class="card">
     <h3>{exercise.setup.title}</h3>
     <p>"{@wells.left.name} to {@wells.right.name}"</p>
     <small class="muted">
-      "{exercise.senior} · " <RelativeTime at={exercise.since} is_past={true}/>
+      "{exercise.senior} · " <RelativeTime at={exercise.standing.since} is_past={true}/>
     </small>
   </li>
 }

@@ -1,0 +1,110 @@
+import server/scenarios { TestClient }
+import ../share/wells { two_wells, well }
+import ./account { joined, signed_in }
+import ./main { play }
+import ./people { invited }
+
+pub fn senior(name: Str) -> TestClient { invited(name, :senior).0 }
+
+pub fn north_to_south() -> Setup { Setup { title: "North to South", wells: two_wells() } }
+
+// Sets an exercise on `two_wells`, and returns its id.
+pub fn drafted(sam: TestClient) -> Text { sam.send(Server.running.create(north_to_south())) }
+
+pub fn opened(sam: TestClient) -> Text {
+  id = drafted(sam)
+  sam.send(Server.running.open(as_seen(sam, id)))
+  id
+}
+
+pub fn close_it(sam: TestClient, id: Str) { sam.send(Server.running.close(as_seen(sam, id))) }
+
+pub fn as_seen(person: TestClient, id: Str) -> Seen<Standing> {
+  Seen.of(person.send(Server.exercises.one(id)).standing)
+}
+
+fn with_shorter_well() -> Edit<Setup> {
+  var edited = north_to_south()
+  edited.wells.left = well("North", [(100, :alluvium)])
+  Edit.of(north_to_south(), edited)
+}
+
+fn retitled() -> Edit<Setup> {
+  Edit.of(north_to_south(), Setup { ..north_to_south(), title: "A better title" })
+}
+
+test "only its senior sees a draft, and everyone sees it once it's open" with scenarios {
+  play(() => {
+    (sam, others) = (senior("sam"), [joined("ann"), senior("sue"), signed_in("admin")])
+    id = drafted(sam)
+    for other in others {
+      expect other.send(Server.exercises.list()).is_empty()
+      expect other.send(Server.exercises.one(id)) fails e and e.kind is :not_found
+    }
+
+    sam.send(Server.running.open(as_seen(sam, id)))
+    for other in others {
+      expect other.send(Server.exercises.list()).map(it => it.id) == [id]
+    }
+  })
+}
+
+test "nobody else runs a senior's exercise, except that an admin can close it" with scenarios {
+  play(() => {
+    (sam, ann, sue, admin) = (senior("sam"), joined("ann"), senior("sue"), signed_in("admin"))
+    id = opened(sam)
+    seen = as_seen(sam, id)
+    expect drafted(ann) fails e and e.kind is :forbidden
+    for other in [copy ann, copy sue, copy admin] {
+      expect other.send(Server.running.change(id, retitled())) fails e and e.kind is :forbidden
+      expect other.send(Server.running.withdraw(seen)) fails e and e.kind is :forbidden
+      expect other.send(Server.running.delete(seen)) fails e and e.kind is :forbidden
+    }
+
+    for other in [ann, sue] {
+      expect close_it(other, id) fails e
+        and e.message == "Only the senior who set this exercise can do that."
+    }
+
+    close_it(admin, id)
+    expect as_seen(sam, id).value.stage is :closed
+  })
+}
+
+test "an open exercise can be retitled, but its wells can't change" with scenarios {
+  play(() => {
+    sam = senior("sam")
+    id = opened(sam)
+    expect sam.send(Server.running.change(id, with_shorter_well())) fails e
+      and e.message == "The wells can't change while the exercise is open."
+    expect sam.send(Server.running.delete(as_seen(sam, id))) fails e
+      and e.message == "Only a draft can be deleted."
+    expect sam.send(Server.running.change(id, retitled())).title == "A better title"
+  })
+}
+
+test "closing is final" with scenarios {
+  play(() => {
+    sam = senior("sam")
+    id = opened(sam)
+    close_it(sam, id)
+    (seen, final) = (as_seen(sam, id), "This exercise has closed, so it can't be changed.")
+    expect sam.send(Server.running.open(seen)) fails e and e.message == final
+    expect sam.send(Server.running.withdraw(seen)) fails e and e.message == final
+    expect sam.send(Server.running.delete(seen)) fails e and e.message == final
+    expect sam.send(Server.running.change(id, retitled())) fails e and e.message == final
+  })
+}
+
+test "a draft isn't opened or deleted from a screen that has its older wells" with scenarios {
+  play(() => {
+    sam = senior("sam")
+    id = drafted(sam)
+    stale = as_seen(sam, id)
+    _ = sam.send(Server.running.change(id, with_shorter_well()))
+    expect sam.send(Server.running.open(stale)) fails e and e.code == "changed_elsewhere"
+    expect sam.send(Server.running.delete(stale)) fails e and e.code == "changed_elsewhere"
+    sam.send(Server.running.delete(as_seen(sam, id)))
+    expect sam.send(Server.exercises.list()).is_empty()
+  })
+}
