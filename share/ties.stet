@@ -91,6 +91,21 @@ pub fn without(ties: Ties, unwanted: [Tie]) -> Ties {
   ties.filter(tie => not unwanted.has(tie))
 }
 
+// Follows each tie's layers through an edit of the wells, and drops a tie that has lost one.
+pub fn carried_over(ties: [Tie], before: Wells, after: Wells) -> Ties {
+  var kept: Ties = []
+  for tie in ties {
+    left = after.left.position_of(before.left.layers[tie.left].id) else continue
+    right = after.right.position_of(before.right.layers[tie.right].id) else continue
+    kept = with_tie(kept, Tie { left, right }) else continue
+  }
+
+  kept
+}
+
+// Tells the page that a refusal was for a clash.
+pub const clash_code = "clashing_tie"
+
 // Names each tie that's in the way of `wanted`, and says why it is.
 pub fn refusal(wells: Wells, ties: [Tie], wanted: Tie) -> Text {
   var sentences: List<Text> = [

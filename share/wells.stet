@@ -46,6 +46,10 @@ pub fn Well.boundary(self, count: Int) -> Depth {
 
 pub fn Well.bottom(self) -> Depth { @boundary(@layers.size) }
 
+pub fn Well.position_of(self, layer_id: Int) -> Int? {
+  @layers.find_where(layer => layer.id == layer_id)
+}
+
 // Gives a layer's depths, as in "120–182.5 m".
 pub fn Well.interval(self, index: Int) -> Text {
   "{number_text(@boundary(index))}–{number_text(@boundary(index + 1))} m"

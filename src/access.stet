@@ -2,11 +2,12 @@
 // test the user themselves.
 import calls
 import server/backend { User }
+import server/private_rows { Private }
 import ../share/setup { Stage }
 import ./roles
-import ./state { Exercise, State }
+import ./state { Answer, Exercise, State }
 
-pub type Action = read | change | delete | open | withdraw | close
+pub type Action = read | answer | change | delete | open | withdraw | close
 
 // What someone is to one exercise. An onlooker is a senior who didn't set it.
 type Part = its_senior | junior | onlooker | admin
@@ -25,6 +26,9 @@ fn part_of(user: User, saved: Exercise) -> Part {
 // Why the action is refused, or none if it's allowed. The first row that matches wins.
 table refusal(action: Action, part: Part, stage: Stage) -> Str? {
   :read            | _                                   | _       => none
+  :answer          | _                                   | :closed => "This exercise has closed, so answers can't be changed."
+  :answer          | :its_senior or :junior              | _       => none
+  :answer          | _                                   | _       => "Only juniors answer this exercise."
   :change or :delete or :open or :withdraw or :close | _ | :closed => "This exercise has closed, so it can't be changed."
   :close           | :its_senior or :admin               | :open   => none
   :close           | :its_senior                         | :draft  => "This exercise hasn't been opened."
@@ -63,4 +67,26 @@ pub fn exercise(db: State, user: User, id: Str, action: Action) -> Exercise {
 // The exercises that the user may see, with their ids.
 pub fn exercises(db: State, user: User) -> List<(Text, Exercise)> {
   db.exercises.all().to_list().filter(((_, saved)) => may_see(user, saved))
+}
+
+// This is the only way into a saved answer, as a claim in main.stet shows. It returns none if the
+// user may not see it.
+pub fn read_answer(user: User, saved: Exercise, stored: Private<Answer>) -> Answer? {
+  // Nobody but the senior sees another person's ties until the exercise closes.
+  claim (result is not none)
+    == (stored.owner == user.id or saved.senior_id == user.id or saved.stage == :closed)
+
+  if stored.owner != user.id and not may_see_all_answers(user, saved) { return none }
+  stored.read(private_rows.read_as(stored.owner))
+}
+
+fn may_see_all_answers(user: User, saved: Exercise) -> Bool {
+  is_its_senior(user, saved) or saved.stage == :closed
+}
+
+// It's blank if they haven't begun.
+pub fn own_answer(db: State, user: User, id: Str) -> Answer {
+  saved = db.exercises.get(id) else return Answer {}
+  stored = db.answers.get((id, user.id)) else return Answer {}
+  read_answer(user, saved, stored) else panic("an answer is saved under its owner's id")
 }

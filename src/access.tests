@@ -1,7 +1,9 @@
 import server/access_test { Customer }
 import server/scenarios { anonymous }
 import server/two_worlds
+import ../share/ties { tie }
 import ./account { joined, signed_in }
+import ./answers { make_ties }
 import ./main { play }
 import ./people { invited }
 import ./running { as_seen, drafted, opened }
@@ -14,6 +16,7 @@ test "each route keeps users apart" with scenarios {
     :shared("/_calls/account/join"),
     :shared("/_calls/reset/*"),
     :shared("/_calls/exercises/*"),
+    :shared_input("/_calls/answers/*", "id"),  // Every junior answers the same exercises.
   ])
 }
 
@@ -45,7 +48,7 @@ fn set_up_users(name: Str) -> Customer {
   expect signed_out.post("/_calls/sign_out", "").status() == 204
   ((clerk, _), (leaver, leaver_id)) =
     (invited("clerk-{name}", :senior), invited("left-{name}", :senior))
-  _ = opened(clerk)
+  make_ties(user, opened(clerk), [tie(1, 1)])
   _ = drafted(clerk)
   withdrawn = opened(clerk)
   clerk.send(Server.running.withdraw(as_seen(clerk, withdrawn)))

@@ -2,8 +2,10 @@
 import calls { Edit, Seen }
 import server/backend { Staff, Tx, User }
 import ../share/setup { Setup }
+import ../share/ties
 import ./access
 import ./access { Action }
+import ./answers
 import ./exercises { Standing }
 import ./state { Exercise, State }
 
@@ -22,6 +24,9 @@ export mutation change(user: User, edit db: State, id: Text, setup: Edit<Setup>)
       fail calls.invalid("The wells can't change while the exercise is open.")
     }
 
+    reading = access.own_answer(db, user, id)
+    kept = ties.carried_over(reading.ties, saved.setup.wells, edited.wells)
+    answers.save(edit db, user, id, reading.with_ties(kept))
     saved.wells_revision += 1
   }
 
@@ -32,17 +37,28 @@ export mutation change(user: User, edit db: State, id: Text, setup: Edit<Setup>)
 
 export mutation delete(user: User, edit db: State, seen: Seen<Standing>) {
   _ = decided_on(db, user, seen, :delete)
+  db.answers.remove((seen.value.id, user.id))
   db.exercises.remove(seen.value.id)
 }
 
 export mutation open(user: User, edit db: State, edit tx: Tx, seen: Seen<Standing>) {
   saved = decided_on(db, user, seen, :open)
+  if access.own_answer(db, user, seen.value.id).ties.is_empty() {
+    fail calls.invalid(
+      "Tie the layers yourself first. The answers will be compared with your reading."
+    )
+  }
+
   db.exercises.put(seen.value.id, Exercise { ..saved, stage: :open, since: tx.now })
 }
 
 // Makes an open exercise a draft again, so that its wells can be corrected.
 export mutation withdraw(user: User, edit db: State, edit tx: Tx, seen: Seen<Standing>) {
   saved = decided_on(db, user, seen, :withdraw)
+  if db.has_juniors_work(seen.value.id, user.id) {
+    fail calls.invalid("A junior has already begun, so this can't go back to being a draft.")
+  }
+
   db.exercises.put(seen.value.id, Exercise { ..saved, stage: :draft, since: tx.now })
 }
 

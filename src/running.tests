@@ -1,6 +1,8 @@
 import server/scenarios { TestClient }
+import ../share/ties { tie }
 import ../share/wells { two_wells, well }
 import ./account { joined, signed_in }
+import ./answers { make_ties, ties_of }
 import ./main { play }
 import ./people { invited }
 
@@ -8,8 +10,12 @@ pub fn senior(name: Str) -> TestClient { invited(name, :senior).0 }
 
 pub fn north_to_south() -> Setup { Setup { title: "North to South", wells: two_wells() } }
 
-// Sets an exercise on `two_wells`, and returns its id.
-pub fn drafted(sam: TestClient) -> Text { sam.send(Server.running.create(north_to_south())) }
+// Sets an exercise on `two_wells`, and returns its id. The senior's reading ties like to like.
+pub fn drafted(sam: TestClient) -> Text {
+  id = sam.send(Server.running.create(north_to_south()))
+  make_ties(sam, id, [tie(1, 1), tie(2, 3), tie(4, 4)])
+  id
+}
 
 pub fn opened(sam: TestClient) -> Text {
   id = drafted(sam)
@@ -106,5 +112,40 @@ test "a draft isn't opened or deleted from a screen that has its older wells" wi
     expect sam.send(Server.running.delete(stale)) fails e and e.code == "changed_elsewhere"
     sam.send(Server.running.delete(as_seen(sam, id)))
     expect sam.send(Server.exercises.list()).is_empty()
+  })
+}
+
+test "an exercise isn't opened until its senior has made a reading" with scenarios {
+  play(() => {
+    sam = senior("sam")
+    id = sam.send(Server.running.create(north_to_south()))
+    expect sam.send(Server.running.open(as_seen(sam, id))) fails e
+      and e.message.starts_with("Tie the layers yourself first.")
+  })
+}
+
+test "an exercise can be withdrawn only while no junior has work in it" with scenarios {
+  play(() => {
+    (sam, ann) = (senior("sam"), joined("ann"))
+    id = opened(sam)
+    make_ties(ann, id, [tie(1, 1)])
+    expect sam.send(Server.running.withdraw(as_seen(sam, id))) fails e
+      and e.message.starts_with("A junior has already begun")
+    ann.send(Server.answers.untie(id, 1, tie(1, 1)))
+    sam.send(Server.running.withdraw(as_seen(sam, id)))
+    expect make_ties(ann, id, [tie(1, 1)]) fails e and e.kind is :not_found
+  })
+}
+
+test "the reading follows its layers when the wells are edited" with scenarios {
+  play(() => {
+    sam = senior("sam")
+    id = drafted(sam)
+    var edited = north_to_south()
+    edited.wells.left.layers = two_wells().left.layers[1..].map(layer => layer)
+    _ = sam.send(Server.running.change(id, Edit.of(north_to_south(), edited)))
+    expect ties_of(sam, id) == [tie(1, 3), tie(3, 4)]
+    expect sam.send(Server.answers.untie(id, 1, tie(1, 3))) fails e
+      and e.message.starts_with("The wells have been edited")
   })
 }

@@ -1,9 +1,11 @@
 // What the server saves, and the rules that it follows. Rows are held in memory, and each change is
 // synced to a log on disk before the reply is sent.
 import server/members
+import server/private_rows { Private }
 import server/saved_state
 import server/store
 import ../share/setup { Setup, Stage }
+import ../share/ties { Ties }
 import ./roles { Role }
 
 pub type UserName = Text
@@ -19,10 +21,26 @@ pub data Exercise {
   wells_revision: Int = 1,
 }
 
+pub type Reasoning = Text where it.char_count() <= 2_000, "Keep this to 2,000 characters."
+
+// One person's answer to an exercise. The senior's reading is an Answer too.
+pub data Answer { ties: Ties = [], reasoning: Reasoning = "", is_handed_in: Bool = false }
+
+// Someone who changes a tie is at work again, so their answer is no longer handed in.
+pub fn Answer.with_ties(self, ties: Ties) -> Answer {
+  Answer { ..self, ties, is_handed_in: @is_handed_in and ties == @ties }
+}
+
+// An answer with no ties says that every layer dies out, but only if it was handed in.
+pub fn Answer.counts(self) -> Bool { @is_handed_in or not @ties.is_empty() }
+
 pub type State {
   // By user id. Show these to others, and not email addresses.
   pub names: store.Table<Text, UserName> = store.Table(),
   pub exercises: store.Table<Text, Exercise> = store.Table(),  // by id
+
+  // By the exercise's id and the person's. The row under the senior's id is their reading.
+  pub answers: store.Table<(Text, Text), Private<Answer>> = store.Table(),
 }
 
 pub State is store.Tables
@@ -48,7 +66,7 @@ pub State is saved_state.Stored {
   // This runs after every change, whichever mutation, job or sign-up made it. If a rule is broken,
   // nothing is saved. state.tests breaks each one on purpose.
   fn rules(before: State, after: State, edit tx: saved_state.Tx) {
-    State { names, exercises } = after
+    State { names, exercises, answers } = after
     is_senior = tx.role >= Role.senior.rank()
 
     only_own_name = names.all_changes(before.names, (member_id, _, _) => member_id == tx.user_id)
@@ -83,6 +101,47 @@ pub State is saved_state.Stored {
     })
 
     tx.guard_rule("the wells can't change while an exercise is open", wells_are_fixed)
+
+    only_own_answer = answers.all_changes(before.answers, ((_, person_id), _, now) => {
+      person_id == tx.user_id and (now?.owner else person_id) == person_id
+    })
+
+    tx.guard_rule("nobody changes another person's answer", only_own_answer)
+
+    answered_in_time = answers.all_changes(before.answers, ((id, _), _, _) => {
+      exercise = before.exercises.get(id) else return false
+      if exercise.senior_id == tx.user_id {
+        exercise.stage != :closed
+      } else {
+        exercise.stage == :open and not is_senior
+      }
+    })
+
+    tx.guard_rule("only juniors answer, and only while it's open", answered_in_time)
+
+    drafts_are_unanswered = exercises.all_changes(before.exercises, (id, was, now) => {
+      was?.stage != :open or now?.stage != :draft or not after.has_juniors_work(id, tx.user_id)
+    })
+
+    tx.guard_rule("an exercise isn't withdrawn once a junior has begun", drafts_are_unanswered)
+  }
+
+  // A start tests these on all of the rows too. That no layer has two ties, and that none cross, is
+  // part of the type `Ties`.
+  fn invariants(before: State, after: State, edit checks: saved_state.Checks) {
+    State { exercises, answers, .. } = after
+
+    answers_fit = answers.all_changes(before.answers, ((id, _), _, now) => {
+      stored = now else return true
+      fits(stored.read(private_rows.read_as(stored.owner)), exercises.get(id))
+    })
+
+    exercises_fit = exercises.all_changes(before.exercises, (id, _, now) => {
+      saved = answers.all().under(id).values()
+      saved.all(stored => fits(stored.read(private_rows.read_as(stored.owner)), now))
+    })
+
+    checks.guard_rule("every tie joins two layers that exist", answers_fit and exercises_fit)
   }
 }
 
@@ -94,4 +153,13 @@ fn may_follow(was: Stage?, now: Stage?) -> Bool {
     some(:open) => now is not none
     some(:closed) => false
   }
+}
+
+fn fits(answer: Answer?, exercise: Exercise?) -> Bool {
+  (some(Answer { ties, .. }), some(Exercise { setup, .. })) = (answer, exercise) else return false
+  ties.all(tie => tie.fits(setup.wells))
+}
+
+pub fn State.has_juniors_work(self, id: Str, senior_id: Str) -> Bool {
+  @answers.count_under(id) > (if @answers.has((id, senior_id)) { 1 } else { 0 })
 }

@@ -1,10 +1,15 @@
 // These tests break each rule in `State.rules` on purpose. The mutations never do, so nothing else
 // would notice if a rule were weakened or removed.
+import ../share/ties { tie }
 import ../share/wells { two_wells, well }
 
 fn exercise_by(senior_id: Str, stage: Stage) -> Exercise {
   setup = Setup { title: "North to South", wells: two_wells() }
   Exercise { senior_id, setup, stage, since: Moment.epoch() }
+}
+
+fn put_answer(edit db: State, id: Str, person_id: Str, ties: Ties) {
+  db.answers.put((id, person_id), Private(person_id, Answer { ties }))
 }
 
 // Sam and Sue are seniors, Ada is an admin, and everyone else is a junior.
@@ -15,13 +20,14 @@ table role_of(user_id: Str) -> Role {
 }
 
 // Returns whether the rules let `user_id` make this edit, starting from a State in which Sam has an
-// exercise at each stage, whose id is the stage's name.
+// exercise at each stage, whose id is the stage's name. Ann has begun the open one.
 fn is_allowed(user_id: Str, make_edit: fn(edit State)) -> Bool {
   var before = State {}
   for stage in Stage.all {
     before.exercises.insert(stage.name, exercise_by("sam", stage))
   }
 
+  put_answer(edit before, "open", "ann", [tie(1, 1)])
   var after = copy before
   var tx = saved_state.fake_tx(user_id, Moment.epoch(), role_of(user_id).rank())
   make_edit(edit after)
@@ -74,4 +80,31 @@ fn drop_last_layer(edit db: State, id: Str) {
 test "the wells can't change while an exercise is open" {
   expect is_allowed("sam", db => drop_last_layer(edit db, "draft"))
   expect not is_allowed("sam", db => drop_last_layer(edit db, "open"))
+}
+
+test "nobody changes another person's answer" {
+  expect is_allowed("ann", db => put_answer(edit db, "open", "ann", [tie(2, 2)]))
+  other = each("bo", "sam", "ada")
+  expect not is_allowed(other, db => put_answer(edit db, "open", "ann", [tie(2, 2)]))
+  expect not is_allowed(other, db => db.answers.remove(("open", "ann")))
+  expect not is_allowed("bo", db => db.answers.put(("open", "bo"), Private("ann", Answer {})))
+}
+
+test "only juniors answer, and only while it's open" {
+  expect is_allowed("sam", db => put_answer(edit db, each("draft", "open"), "sam", []))
+  expect not is_allowed("sam", db => put_answer(edit db, "closed", "sam", []))
+  expect not is_allowed("bo", db => put_answer(edit db, each("draft", "closed"), "bo", []))
+  expect not is_allowed("sue", db => put_answer(edit db, "open", "sue", []))
+}
+
+test "an exercise isn't withdrawn once a junior has begun" {
+  expect not is_allowed("sam", db => move_to(edit db, "open", :draft))
+}
+
+test "every tie joins two layers that exist" {
+  expect not is_allowed("bo", db => put_answer(edit db, "open", "bo", [each(tie(5, 1), tie(1, 5))]))
+  expect not is_allowed("sam", db => {
+    put_answer(edit db, "draft", "sam", [tie(4, 4)])
+    drop_last_layer(edit db, "draft")
+  })
 }
