@@ -1,0 +1,81 @@
+import ../../share/ties { accepted, Small, tie }
+import ../../share/wells { two_wells }
+
+fn piece(ties: Ties, side: Side, number: Int) -> Piece {
+  found = pieces(two_wells(), ties).first_where(it => it.side == side and it.position == number - 1)
+  copy (found else panic("each layer has a piece"))
+}
+
+fn span(top: F64, base: F64) -> Span { Span { top, base } }
+
+// The wells go down 500 m, so 5 m is 1% of the picture. North's boundaries are at 0, 20, 40, 52 and
+// 80%, and South's at 0, 12, 28, 60 and 100%.
+test "an untied layer pinches out in the middle, and the beds around it close over it" {
+  made: Ties = [tie(1, 1), tie(2, 3), tie(4, 4)]
+
+  // The basalt's middle is at 20, and so is the contact that it faces.
+  expect piece(made, :right, 2).at_end == span(20.0, 20.0) and piece(made, :right, 2).reach == 50.0
+
+  // The limestone's middle is at 46, and it faces a contact at 60.
+  expect piece(made, :left, 3).at_end == span(53.0, 53.0)
+  expect piece(made, :left, 2).at_well == span(20.0, 40.0)
+  expect piece(made, :right, 3).at_well == span(28.0, 60.0)
+  expect piece(made, :left, 2).at_end == span(20.0, 53.0)
+  expect piece(made, :right, 4).at_end == span(53.0, 90.0)
+}
+
+test "where both wells have untied layers, the beds run straight and the wedges stop short" {
+  made: Ties = [tie(1, 1), tie(4, 4)]
+  expect piece(made, :left, 1).at_end == span(0.0, 16.0)
+  expect piece(made, :left, 4).at_end == span(56.0, 90.0)
+  expect piece(made, :left, 2).reach == 42.0 and not piece(made, :left, 2).is_tied
+}
+
+test "the first bed rises to the top, and the last doesn't sink to the bottom" {
+  expect piece([tie(2, 1)], :left, 2).at_end == span(0.0, 26.0)
+  expect piece([tie(4, 3)], :left, 4).at_end == span(40.0, 70.0)
+}
+
+// Where a piece is at `x`, if it gets that far.
+fn slice(drawn: Piece, x: F64) -> Span? {
+  part = across(drawn.side, x) / drawn.reach
+  if part > 1.0 { return none }
+  (from, to) = (drawn.at_well, drawn.at_end)
+  span(from.top + (to.top - from.top) * part, from.base + (to.base - from.base) * part)
+}
+
+type Thickness = Int where 1 <= it <= 2_000
+
+fn six_layers(top: Thickness, thicknesses: [Thickness]) -> wells.Well {
+  var layers = List<wells.Layer>(), base = top
+  for id in 0..6 {
+    base += thicknesses.get(id) else 50
+    layers.push(wells.Layer { id, base: wells.Meters.units(base * 10), rock: :tuff })
+  }
+
+  wells.Well { name: "Any", top: wells.Meters.units(top * 10), layers }
+}
+
+test "whatever the ties, each layer is drawn once, tied ones meet, and no two overlap" (
+  tops: (Thickness, Thickness),
+  left: List<Thickness>,
+  right: List<Thickness>,
+  tries: List<(Small, Small)>,
+) {
+  made = accepted(tries)
+  all = pieces(Wells { left: six_layers(tops.0, left), right: six_layers(tops.1, right) }, made)
+  on = Side.all.map(side => all.filter(it => it.side == side))
+  for drawn in on { expect drawn.map(it => it.position) == [0, 1, 2, 3, 4, 5] }
+  for one in made { expect on[0][one.left].at_end == on[1][one.right].at_end }
+  expect all.count(it => it.at_end.height() > 0.0) == 2 * made.size
+
+  for x in [0.0, 20.0, 41.9, 49.9, 50.1, 58.1, 80.0, 100.0] {
+    slices = all.filter_map(it => slice(it, x))
+    for i in 1..slices.size { expect slices[i - 1].base <= slices[i].top + 1e-9 }
+  }
+}
+
+expect ticks(two_wells()) == [0, 100, 200, 300, 400, 500]
+
+expect ticks(Wells { left: six_layers(130, []), right: six_layers(145, []) })
+  == [150, 200, 250, 300, 350, 400]
