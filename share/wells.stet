@@ -73,6 +73,11 @@ pub table Side.other(self) -> Side {
 // What people call a layer: "A1" is the top one in the left well.
 pub fn Side.code(self, index: Int) -> Text { "{@letter}{index + 1}" }
 
+// Picks out one layer of one well.
+pub data Place { side: Side, position: Int }
+
+pub fn Place.code(self) -> Text { @side.code(@position) }
+
 pub data Wells { left: Well, right: Well }
 
 pub fn Wells.on(self, side: Side) -> read Well {

@@ -1,7 +1,13 @@
 @import "stet/look";
+@import "./rocks.css";
+@import "./figure.css";
 
 /* The build works out the colors of the page from this one, which is the red of oxidized lava. */
 @palette { color: #a8481f; gray: warm }
+
+/* Two logs and a cross section need more room than the look gives a page. */
+.shell > main.flow:not(.narrow) { max-width: 88rem }
+@media (width >= 56rem) { .shell > header { padding-inline: max(2rem, (100% - 84rem) / 2) } }
 
 .sign-in { width: 100%; max-width: 24rem; margin-inline: auto }
 .signed-out { visibility: hidden }

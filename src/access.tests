@@ -6,7 +6,7 @@ import ./account { joined, signed_in }
 import ./answers { make_ties }
 import ./main { play }
 import ./people { invited }
-import ./running { as_seen, drafted, opened }
+import ./running { as_seen, close_it, drafted, opened }
 
 // This fails if a user can see or change what's another's, or use what's only for seniors. It finds
 // each export by itself. What the app is meant to share is listed here.
@@ -50,13 +50,14 @@ fn set_up_users(name: Str) -> Customer {
     (invited("clerk-{name}", :senior), invited("left-{name}", :senior))
   make_ties(user, opened(clerk), [tie(1, 1)])
   _ = drafted(clerk)
+  close_it(clerk, opened(clerk))
   withdrawn = opened(clerk)
   clerk.send(Server.running.withdraw(as_seen(clerk, withdrawn)))
   clerk.send(Server.running.delete(as_seen(clerk, withdrawn)))
   Customer {
     people: [user],
     staff: [copy admin, copy clerk],  // They may see every user's data.
-    staff_only: ["/_calls/people/*", "/_calls/running/*"],
+    staff_only: ["/_calls/people/*", "/_calls/running/*", "/_calls/sample/*"],
     refused: [(signed_out, "/_calls/account/my_name"), (clerk, only_for_admins)],
     leavers: [(leaver, admin.new_call(Server.people.set_disabled(leaver_id, true)))],
   }

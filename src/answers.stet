@@ -11,10 +11,13 @@ pub type Reasoning = state.Reasoning
 
 pub data OwnAnswer { ties: Ties, reasoning: Reasoning, is_handed_in: Bool }
 
+pub fn OwnAnswer.new(saved: Answer) -> OwnAnswer {
+  OwnAnswer { ties: saved.ties, reasoning: saved.reasoning, is_handed_in: saved.is_handed_in }
+}
+
 export query mine(user: User, db: State, id: Text) -> OwnAnswer {
   _ = access.exercise(db, user, id, :read)
-  saved = access.own_answer(db, user, id)
-  OwnAnswer { ties: saved.ties, reasoning: saved.reasoning, is_handed_in: saved.is_handed_in }
+  OwnAnswer(access.own_answer(db, user, id))
 }
 
 // Makes a tie, or refuses it and names the conflict. Any ties in `replacing` are removed in the

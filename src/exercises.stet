@@ -4,6 +4,7 @@ import ../share/setup { Setup, Stage }
 import ./access
 import ./access { Action }
 import ./account
+import ./answers { OwnAnswer }
 import ./state { Exercise, State }
 
 // All that a decision to open, close or delete an exercise depends on.
@@ -34,10 +35,17 @@ fn summary(db: State, user: User, id: Str, saved: Exercise) -> Summary {
   }
 }
 
+// `my_answer` is blank if the user hasn't begun.
+pub data Listed { exercise: Summary, my_answer: OwnAnswer }
+
 // The one whose stage changed most recently comes first.
-export query list(user: User, db: State) -> List<Summary> {
-  listed = access.exercises(db, user).map(((id, saved)) => summary(db, user, id, saved))
-  listed.sorted_by(exercise => exercise.standing.since).reversed()
+export query list(user: User, db: State) -> List<Listed> {
+  listed = access.exercises(db, user).map(((id, saved)) => Listed {
+    exercise: summary(db, user, id, saved),
+    my_answer: OwnAnswer(access.own_answer(db, user, id)),
+  })
+
+  listed.sorted_by(it => it.exercise.standing.since).reversed()
 }
 
 export query one(user: User, db: State, id: Text) -> Summary {

@@ -109,7 +109,7 @@ pub State is saved_state.Stored {
     tx.guard_rule("nobody changes another person's answer", only_own_answer)
 
     answered_in_time = answers.all_changes(before.answers, ((id, _), _, _) => {
-      exercise = before.exercises.get(id) else return false
+      exercise = before.exercises.get(id) else exercises.get(id) else return false
       if exercise.senior_id == tx.user_id {
         exercise.stage != :closed
       } else {

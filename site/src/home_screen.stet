@@ -1,7 +1,11 @@
 // The first screen lists the exercises, by stage.
+import router
 import widgets/relative_time { RelativeTime }
 import ../../share/setup { Stage }
-import ../../src/exercises { Summary }
+import ../../src/account
+import ../../src/exercises { Listed }
+import ../../src/sample
+import ./figure { Thumbnail }
 import ./layout { Shell }
 
 const stages_in_order: List<Stage> = [:open, :draft, :closed]
@@ -14,6 +18,7 @@ table heading(stage: Stage) -> Str {
 
 view HomeScreen() at "/" in Shell {
   live all = await Server.exercises.list()
+  live is_senior = await Server.account.is_senior()
 
   <title>"Exercises · Well Ties"</title>
   <main class="flow">
@@ -22,6 +27,11 @@ view HomeScreen() at "/" in Shell {
         <h1>"Exercises"</h1>
         <p>"Decide which layers in two neighboring wells are the same bed of rock."</p>
       </hgroup>
+      if @is_senior {
+        <button on.click={router.push("/exercises/{await Server.sample.load()}")}>
+          "Add the sample"
+        </button>
+      }
     </header>
     if @all.is_empty() {
       <div class="empty">
@@ -30,26 +40,52 @@ view HomeScreen() at "/" in Shell {
       </div>
     }
     for stage in stages_in_order key stage {
-      at_stage = @all.filter(exercise => exercise.standing.stage == stage)
+      at_stage = @all.filter(listed => listed.exercise.standing.stage == stage)
       if at_stage.is_empty() { continue }
       <section>
         <h2>{heading(stage)}</h2>
         <ul class="cards">
-          for exercise in at_stage { <ExerciseCard exercise={exercise}/> }
+          for listed in at_stage key listed.exercise.id { <ExerciseCard listed={listed}/> }
         </ul>
       </section>
     }
   </main>
 }
 
-view ExerciseCard(exercise: Summary) {
-  live wells = exercise.setup.wells
+view ExerciseCard(listed: Listed) {
+  live exercise = listed.exercise
+  live wells = @exercise.setup.wells
 
   <li class="card">
-    <h3>{exercise.setup.title}</h3>
-    <p>"{@wells.left.name} to {@wells.right.name}"</p>
+    <Thumbnail wells={@wells} ties={listed.my_answer.ties} label="Your cross section"/>
+    <h3><a href="/exercises/{@exercise.id}">{@exercise.setup.title}</a></h3>
+    <div class="row">
+      <span>"{@wells.left.name} to {@wells.right.name}"</span>
+      <MyPart listed={listed}/>
+    </div>
     <small class="muted">
-      "{exercise.senior} · " <RelativeTime at={exercise.standing.since} is_past={true}/>
+      "Set by {@exercise.senior} · {last_step(@exercise.standing.stage)} "
+      <RelativeTime at={@exercise.standing.since} is_past={true}/>
     </small>
   </li>
+}
+
+table last_step(stage: Stage) -> Str {
+  :draft  => "drafted"
+  :open   => "opened"
+  :closed => "closed"
+}
+
+view MyPart(listed: Listed) {
+  live answer = listed.my_answer
+
+  if listed.exercise.is_mine {
+    <span class="badge end">"Yours"</span>
+  } else if @answer.is_handed_in {
+    <span class="badge success end">"Handed in"</span>
+  } else if not @answer.ties.is_empty() {
+    <span class="badge warning end">"{@answer.ties.size.with_noun("tie", "ties")} made"</span>
+  } else if listed.exercise.allowed.has(:answer) {
+    <span class="badge primary end">"Not started"</span>
+  }
 }

@@ -1,0 +1,93 @@
+// Draws two wells to scale, and whatever goes between them. Everything is placed by percentages, so
+// a figure takes the size of its box and its patterns aren't stretched.
+import ../../share/ties { Tie, Ties }
+import ../../share/wells { Meters, Place, Side, Wells }
+import ./section
+import ./section { Piece }
+
+// A layer that's less than this percentage of the picture has no room for its code.
+const least_labeled = 2.5
+
+// A figure is always light, like a printed log, so that the rocks keep their colors.
+pub view Figure(wells: Wells, label: Str, marked: [Place] = [], on.pick: Place, children: view()) {
+  <div class="figure light" role="img" aria-label={label}>
+    <Borehole wells={wells} side={:left} marked={marked} on.pick={on.pick(value)}/>
+    <div class="between">children()</div>
+    <Borehole wells={wells} side={:right} marked={marked} on.pick={on.pick(value)}/>
+  </div>
+}
+
+view Borehole(wells: Wells, side: Side, marked: [Place], on.pick: Place) {
+  <div class="borehole">
+    for position, layer in wells.on(side).layers key position {
+      span = section.layer_span(wells, side, position)
+      <div
+        class="rock rock-{layer.rock.name}"
+        class.marked={marked.has(Place { side, position })}
+        style.top="{span.top}%"
+        style.height="{span.height()}%"
+        on.click={on.pick(Place { side, position })}
+      >
+        if span.height() >= least_labeled { <span>{side.code(position)}</span> }
+      </div>
+    }
+  </div>
+}
+
+// The rock between the wells, as these ties imply it.
+pub view CrossSection(wells: Wells, ties: Ties) {
+  live pieces = section.pieces(wells, ties)
+
+  for piece in @pieces key piece.side.code(piece.position) { <Fill wells={wells} piece={piece}/> }
+  <Lines>
+    for piece in @pieces key piece.side.code(piece.position) {
+      (near, far) = (section.across(piece.side, 0.0), section.across(piece.side, piece.reach))
+      <line class="contact" x1={near} y1={piece.at_well.top} x2={far} y2={piece.at_end.top}/>
+      <line class="contact" x1={near} y1={piece.at_well.base} x2={far} y2={piece.at_end.base}/>
+    }
+  </Lines>
+}
+
+view Fill(wells: Wells, piece: Piece) {
+  live near = section.across(piece.side, 0.0)
+  live far = section.across(piece.side, piece.reach)
+
+  <div
+    class="fill rock rock-{wells.on(piece.side).layers[piece.position].rock.name}"
+    class.untied={not piece.is_tied}
+    data-layer={piece.side.code(piece.position)}
+    style.clip-path="polygon({@near}% {piece.at_well.top}%, {@far}% {piece.at_end.top}%, {@far}% {piece.at_end.base}%, {@near}% {piece.at_well.base}%)"
+  ></div>
+}
+
+// A sheet for lines, which covers the space between the wells.
+pub view Lines(children: view()) {
+  <svg class="lines" viewBox="0 0 100 100" preserveAspectRatio="none">children()</svg>
+}
+
+// Joins the middles of a tie's two layers. It goes inside `Lines`.
+pub view TieLine(wells: Wells, tie: Tie, ...line) {
+  <line
+    data-tie={tie.code()}
+    x1="0"
+    y1={section.layer_span(wells, :left, tie.left).center()}
+    x2="100"
+    y2={section.layer_span(wells, :right, tie.right).center()}
+    ...
+  />
+}
+
+pub view DepthAxis(wells: Wells) {
+  <div class="axis" aria-hidden="true">
+    for depth in section.ticks(wells) key depth {
+      <span style.top="{section.down(wells, Meters.units(depth * 10))}%">"{depth}"</span>
+    }
+  </div>
+}
+
+// A small cross section, for a card.
+pub view Thumbnail(wells: Wells, ties: Ties, label: Str) {
+  <div class="thumbnail">
+    <Figure wells={wells} label={label}><CrossSection wells={wells} ties={ties}/></Figure>
+  </div>
+}

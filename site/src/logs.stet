@@ -1,0 +1,54 @@
+// Both wells' logs, with a figure between them. Every layer gets a row of the same height, however
+// thin it is, and a leader joins that row to its true place in the well.
+import ../../share/wells { Place, Side, Wells }
+import ./figure { DepthAxis }
+import ./section
+
+pub view Logs(wells: Wells, row: view(Place), children: view()) {
+  <div class="logs">
+    for side in Side.all key side {
+      well = wells.on(side)
+      <h2 class="well-name {side.name}"><span class="code">{side.letter}</span>{well.name}</h2>
+      <ol class="log {side.name}" aria-label="Layers in {well.name}">
+        for position in 0..well.layers.size key position {
+          <li>row(Place { side, position })</li>
+        }
+      </ol>
+      <Leaders wells={wells} side={side}/>
+    }
+    <p class="scale-note">"Depths in meters"</p>
+    <div class="picture">children()</div>
+  </div>
+}
+
+view Leaders(wells: Wells, side: Side) {
+  live layers = wells.on(side).layers
+  live row_height = 100.0 / F64(@layers.size)
+  live at_row = section.across(side, 0.0)
+  live at_well = section.across(side, 100.0)
+
+  <div class="leaders {side.name}">
+    for position, layer in @layers key position {
+      (top, span) = (F64(position) * @row_height, section.layer_span(wells, side, position))
+      <div
+        class="leader rock-{layer.rock.name}"
+        style.clip-path="polygon({@at_row}% {top}%, {@at_well}% {span.top}%, {@at_well}% {span.base}%, {@at_row}% {top + @row_height}%)"
+      ></div>
+    }
+    <DepthAxis wells={wells}/>
+  </div>
+}
+
+// What a row says of its layer. `children` says what has become of it, such as its tie.
+pub view LayerText(wells: Wells, place: Place, children: view()) {
+  live well = wells.on(place.side)
+  live layer = @well.layers[place.position]
+
+  <span class="layer-heading">
+    <span class="code rock-{@layer.rock.name}">{place.code()}</span>
+    <strong>{@layer.rock.label}</strong>
+    <span class="depths">{@well.interval(place.position)}</span>
+    <span class="outcome">children()</span>
+  </span>
+  <span class="description">{@layer.description}</span>
+}
