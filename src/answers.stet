@@ -1,24 +1,13 @@
-// A person's own answer. A senior makes their reading with these too.
+// Changing one's own answer. A senior makes their reading with these too.
 import calls { Edit }
 import server/backend { User }
 import server/private_rows { Private }
 import ../share/ties
-import ../share/ties { Tie, Ties }
+import ../share/ties { Tie }
 import ./access
 import ./state { Answer, Exercise, State }
 
 pub type Reasoning = state.Reasoning
-
-pub data OwnAnswer { ties: Ties, reasoning: Reasoning, is_handed_in: Bool }
-
-pub fn OwnAnswer.new(saved: Answer) -> OwnAnswer {
-  OwnAnswer { ties: saved.ties, reasoning: saved.reasoning, is_handed_in: saved.is_handed_in }
-}
-
-export query mine(user: User, db: State, id: Text) -> OwnAnswer {
-  _ = access.exercise(db, user, id, :read)
-  OwnAnswer(access.own_answer(db, user, id))
-}
 
 // Makes a tie, or refuses it and names the conflict. Any ties in `replacing` are removed in the
 // same change, so they stay if it's refused.

@@ -2,6 +2,7 @@ import tasks
 import server/scenarios { TestClient, anonymous, kill, start }
 import ../share/ties { tie }
 import ./account { joined, signed_in }
+import ./exercises
 import ./main { play }
 import ./running { close_it, opened, senior }
 
@@ -11,7 +12,7 @@ pub fn make_ties(person: TestClient, id: Str, wanted: [Tie]) {
 }
 
 pub fn ties_of(person: TestClient, id: Str) -> List<Tie> {
-  person.send(Server.answers.mine(id)).ties
+  person.send(Server.exercises.one(id)).my_answer.ties
 }
 
 test "a clashing tie is refused with its conflict named, and nothing changes" with scenarios {
@@ -56,9 +57,9 @@ test "changing a tie takes back the hand-in, but repeating one doesn't" with sce
     make_ties(ann, id, [tie(1, 1)])
     ann.send(Server.answers.set_handed_in(id, true))
     make_ties(ann, id, [tie(1, 1)])
-    expect ann.send(Server.answers.mine(id)).is_handed_in
+    expect ann.send(Server.exercises.one(id)).my_answer.is_handed_in
     make_ties(ann, id, [tie(2, 2)])
-    expect not ann.send(Server.answers.mine(id)).is_handed_in
+    expect not ann.send(Server.exercises.one(id)).my_answer.is_handed_in
   })
 }
 

@@ -1,11 +1,11 @@
 // Finding and reading exercises.
 import server/backend { User }
 import ../share/setup { Setup, Stage }
+import ../share/ties { Ties }
 import ./access
 import ./access { Action }
 import ./account
-import ./answers { OwnAnswer }
-import ./state { Exercise, State }
+import ./state { Answer, Exercise, Reasoning, State }
 
 // All that a decision to open, close or delete an exercise depends on.
 pub data Standing { id: Text, stage: Stage, since: Moment, wells_revision: Int }
@@ -14,7 +14,8 @@ pub fn Standing.new(id: Str, saved: Exercise) -> Standing {
   Standing { id, stage: saved.stage, since: saved.since, wells_revision: saved.wells_revision }
 }
 
-// An exercise as one user sees it. It has nobody's ties.
+// An exercise as one user sees it, with nobody's ties but their own. Those come in the same reply
+// as the wells, so that a screen never has ties for layers that it lacks.
 pub data Summary {
   key id: Text,
   setup: Setup,
@@ -22,9 +23,14 @@ pub data Summary {
   senior: Text,
   is_mine: Bool,
   allowed: List<Action>,
+  my_answer: OwnAnswer,
 }
 
-fn summary(db: State, user: User, id: Str, saved: Exercise) -> Summary {
+// It's blank if the user hasn't begun.
+pub data OwnAnswer { ties: Ties, reasoning: Reasoning, is_handed_in: Bool }
+
+pub fn summary(db: State, user: User, id: Str, saved: Exercise) -> Summary {
+  Answer { ties, reasoning, is_handed_in } = access.own_answer(db, user, id)
   Summary {
     id,
     setup: saved.setup,
@@ -32,20 +38,14 @@ fn summary(db: State, user: User, id: Str, saved: Exercise) -> Summary {
     senior: account.name_of(db, saved.senior_id),
     is_mine: access.is_its_senior(user, saved),
     allowed: access.allowed(user, saved),
+    my_answer: OwnAnswer { ties, reasoning, is_handed_in },
   }
 }
 
-// `my_answer` is blank if the user hasn't begun.
-pub data Listed { exercise: Summary, my_answer: OwnAnswer }
-
 // The one whose stage changed most recently comes first.
-export query list(user: User, db: State) -> List<Listed> {
-  listed = access.exercises(db, user).map(((id, saved)) => Listed {
-    exercise: summary(db, user, id, saved),
-    my_answer: OwnAnswer(access.own_answer(db, user, id)),
-  })
-
-  listed.sorted_by(it => it.exercise.standing.since).reversed()
+export query list(user: User, db: State) -> List<Summary> {
+  listed = access.exercises(db, user).map(((id, saved)) => summary(db, user, id, saved))
+  listed.sorted_by(exercise => exercise.standing.since).reversed()
 }
 
 export query one(user: User, db: State, id: Text) -> Summary {

@@ -50,7 +50,7 @@ test "only its senior sees a draft, and everyone sees it once it's open" with sc
 
     sam.send(Server.running.open(as_seen(sam, id)))
     for other in others {
-      expect other.send(Server.exercises.list()).map(it => it.exercise.id) == [id]
+      expect other.send(Server.exercises.list()).map(it => it.id) == [id]
     }
   })
 }

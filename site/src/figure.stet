@@ -9,21 +9,21 @@ import ./section { Piece }
 const least_labeled = 2.5
 
 // A figure is always light, like a printed log, so that the rocks keep their colors.
-pub view Figure(wells: Wells, label: Str, marked: [Place] = [], on.pick: Place, children: view()) {
-  <div class="figure light" role="img" aria-label={label}>
+pub view Figure(wells: Wells, label: Str, marked: Place? = none, on.pick: Place, children: view()) {
+  <div class="figure light" role="group" aria-label={label}>
     <Borehole wells={wells} side={:left} marked={marked} on.pick={on.pick(value)}/>
     <div class="between">children()</div>
     <Borehole wells={wells} side={:right} marked={marked} on.pick={on.pick(value)}/>
   </div>
 }
 
-view Borehole(wells: Wells, side: Side, marked: [Place], on.pick: Place) {
-  <div class="borehole">
+view Borehole(wells: Wells, side: Side, marked: Place?, on.pick: Place) {
+  <div class="borehole" aria-hidden="true">
     for position, layer in wells.on(side).layers key position {
       span = section.layer_span(wells, side, position)
       <div
         class="rock rock-{layer.rock.name}"
-        class.marked={marked.has(Place { side, position })}
+        class.marked={marked == Place { side, position }}
         style.top="{span.top}%"
         style.height="{span.height()}%"
         on.click={on.pick(Place { side, position })}

@@ -3,7 +3,7 @@ import router
 import widgets/relative_time { RelativeTime }
 import ../../share/setup { Stage }
 import ../../src/account
-import ../../src/exercises { Listed }
+import ../../src/exercises { Summary }
 import ../../src/sample
 import ./figure { Thumbnail }
 import ./layout { Shell }
@@ -40,32 +40,31 @@ view HomeScreen() at "/" in Shell {
       </div>
     }
     for stage in stages_in_order key stage {
-      at_stage = @all.filter(listed => listed.exercise.standing.stage == stage)
+      at_stage = @all.filter(exercise => exercise.standing.stage == stage)
       if at_stage.is_empty() { continue }
       <section>
         <h2>{heading(stage)}</h2>
         <ul class="cards">
-          for listed in at_stage key listed.exercise.id { <ExerciseCard listed={listed}/> }
+          for exercise in at_stage { <ExerciseCard exercise={exercise}/> }
         </ul>
       </section>
     }
   </main>
 }
 
-view ExerciseCard(listed: Listed) {
-  live exercise = listed.exercise
-  live wells = @exercise.setup.wells
+view ExerciseCard(exercise: Summary) {
+  live wells = exercise.setup.wells
 
   <li class="card">
-    <Thumbnail wells={@wells} ties={listed.my_answer.ties} label="Your cross section"/>
-    <h3><a href="/exercises/{@exercise.id}">{@exercise.setup.title}</a></h3>
+    <Thumbnail wells={@wells} ties={exercise.my_answer.ties} label="Your cross section"/>
+    <h3><a href="/exercises/{exercise.id}">{exercise.setup.title}</a></h3>
     <div class="row">
       <span>"{@wells.left.name} to {@wells.right.name}"</span>
-      <MyPart listed={listed}/>
+      <MyPart exercise={exercise}/>
     </div>
     <small class="muted">
-      "Set by {@exercise.senior} · {last_step(@exercise.standing.stage)} "
-      <RelativeTime at={@exercise.standing.since} is_past={true}/>
+      "Set by {exercise.senior} · {last_step(exercise.standing.stage)} "
+      <RelativeTime at={exercise.standing.since} is_past={true}/>
     </small>
   </li>
 }
@@ -76,16 +75,16 @@ table last_step(stage: Stage) -> Str {
   :closed => "closed"
 }
 
-view MyPart(listed: Listed) {
-  live answer = listed.my_answer
+view MyPart(exercise: Summary) {
+  live answer = exercise.my_answer
 
-  if listed.exercise.is_mine {
+  if exercise.is_mine {
     <span class="badge end">"Yours"</span>
   } else if @answer.is_handed_in {
     <span class="badge success end">"Handed in"</span>
   } else if not @answer.ties.is_empty() {
     <span class="badge warning end">"{@answer.ties.size.with_noun("tie", "ties")} made"</span>
-  } else if listed.exercise.allowed.has(:answer) {
+  } else if exercise.allowed.has(:answer) {
     <span class="badge primary end">"Not started"</span>
   }
 }

@@ -122,6 +122,28 @@ fn wedges(wells: Wells, gap: Gap, side: Side) -> List<Piece> {
   all
 }
 
+// A point on a tie's line.
+pub data Label { tie: Tie, x: F64, y: F64 }
+
+// Puts each tie's label at the middle of its line, or slides it along until it's clear of the
+// earlier ones.
+pub fn labels(wells: Wells, ties: [Tie]) -> List<Label> {
+  var placed = List<Label>()
+  for tie in ties {
+    from = layer_span(wells, :left, tie.left).center()
+    to = layer_span(wells, :right, tie.right).center()
+    spots =
+      [middle, 30.0, 70.0, 12.0, 88.0].map(x => Label { tie, x, y: from + (to - from) * x / 100.0 })
+    best = spots.min_by(spot => placed.count(other => are_close(spot, other)))
+      else panic("there are five")
+    placed.push(best)
+  }
+
+  placed
+}
+
+fn are_close(a: Label, b: Label) -> Bool { (a.x - b.x).abs() < 17.0 and (a.y - b.y).abs() < 4.5 }
+
 // Round depths to label, in meters. There are at most nine.
 pub fn ticks(wells: Wells) -> List<Int> {
   top = min(wells.left.top, wells.right.top).units

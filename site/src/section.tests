@@ -75,6 +75,11 @@ test "whatever the ties, each layer is drawn once, tied ones meet, and no two ov
   }
 }
 
+test "where two lines cross in the middle, the second label moves along its line" {
+  crossing = labels(two_wells(), [tie(2, 3), tie(3, 2)])
+  expect crossing.map(label => (label.x, label.y)) == [(50.0, 37.0), (30.0, 38.2)]
+}
+
 expect ticks(two_wells()) == [0, 100, 200, 300, 400, 500]
 
 expect ticks(Wells { left: six_layers(130, []), right: six_layers(145, []) })
