@@ -1,6 +1,6 @@
 /* Ties, as lines and labels on a figure. */
 .lines .tie { stroke: var(--ink); stroke-width: 1.5 }
-.lines .proposed { stroke: #1d5fb8; stroke-width: 2.5; stroke-dasharray: 7 5 }
+.lines .proposed { stroke: var(--picked); stroke-width: 2.5; stroke-dasharray: 7 5 }
 .lines .clashing { stroke: #c81e1e; stroke-width: 3.5 }
 
 .tie-label {
@@ -23,7 +23,7 @@
 
 .tie-label svg { width: 0.75rem; height: 0.75rem }
 button.tie-label:hover { background: var(--ink); color: #fff }
-.tied { color: var(--primary-text); font-weight: 600 }
+.tied { font-weight: 600 }
 
 /* The board, where layers are picked. */
 .board { display: grid; gap: 1rem; outline: none }
@@ -41,7 +41,7 @@ button.layer[aria-pressed="true"], button.layer.in-the-way {
   background: color-mix(in srgb, var(--mark) 9%, var(--card));
 }
 
-button.layer[aria-pressed="true"] { --mark: var(--primary) }
+button.layer[aria-pressed="true"] { --mark: var(--picked) }
 button.layer.in-the-way { --mark: var(--destructive) }
 
 /* This stays in view however long the logs are. */
@@ -61,7 +61,7 @@ button.layer.in-the-way { --mark: var(--destructive) }
   box-shadow: 0 2px 12px #0002;
 }
 
-.prompt > p { flex: 1 1 15rem; margin: 0 }
+.prompt > p { flex: 1 1 15rem; max-width: none; margin: 0 }
 .prompt > svg { flex: none; color: var(--primary-text) }
 .prompt.refused { border-color: var(--destructive); background: color-mix(in srgb, var(--destructive) 8%, var(--card)) }
 .prompt.refused > svg { color: var(--destructive) }

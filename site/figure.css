@@ -26,7 +26,7 @@
 }
 
 .borehole span { padding: 1px 2px; border-radius: 2px; background: var(--rock) }
-.borehole > .marked { z-index: 1; outline: 3px solid var(--primary) }
+.borehole > .marked { z-index: 1; outline: 3px solid var(--picked) }
 
 .fill, .lines, .leader, .axis { position: absolute; inset: 0; width: 100%; height: 100% }
 .lines { pointer-events: none }

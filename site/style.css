@@ -6,9 +6,16 @@
 /* The build works out the colors of the page from this one, which is the red of oxidized lava. */
 @palette { color: #a8481f; gray: warm }
 
+:root { --picked: #2470d4 }
+
 /* Two logs and a cross section need more room than the look gives a page. */
 .shell > main.flow:not(.narrow) { max-width: 88rem }
 @media (width >= 56rem) { .shell > header { padding-inline: max(2rem, (100% - 84rem) / 2) } }
+
+/* For what people have written. */
+.prose { max-width: 60rem; white-space: pre-line; overflow-wrap: anywhere }
+p.alert { max-width: none }
+h1 { overflow-wrap: anywhere }
 
 .sign-in { width: 100%; max-width: 24rem; margin-inline: auto }
 .signed-out { visibility: hidden }

@@ -90,3 +90,16 @@ pub fn own_answer(db: State, user: User, id: Str) -> Answer {
   stored = db.answers.get((id, user.id)) else return Answer {}
   read_answer(user, saved, stored) else panic("an answer is saved under its owner's id")
 }
+
+// The juniors' answers that count, with their authors' ids. It leaves out any that the user may not
+// see.
+pub fn juniors_answers(db: State, user: User, id: Str) -> List<(Text, Answer)> {
+  saved = db.exercises.get(id) else return []
+  var found = List<(Text, Answer)>()
+  for stored in db.answers.all().under(id).values() {
+    answer = read_answer(user, saved, stored) else continue
+    if stored.owner != saved.senior_id and answer.counts() { found.push((stored.owner, answer)) }
+  }
+
+  found
+}

@@ -24,7 +24,10 @@ pub data Summary {
   is_mine: Bool,
   allowed: List<Action>,
   my_answer: OwnAnswer,
+  progress: Progress?,  // for its senior, while it's open
 }
+
+pub data Progress { handed_in: Int, at_work: Int }
 
 // It's blank if the user hasn't begun.
 pub data OwnAnswer { ties: Ties, reasoning: Reasoning, is_handed_in: Bool }
@@ -39,7 +42,15 @@ pub fn summary(db: State, user: User, id: Str, saved: Exercise) -> Summary {
     is_mine: access.is_its_senior(user, saved),
     allowed: access.allowed(user, saved),
     my_answer: OwnAnswer { ties, reasoning, is_handed_in },
+    progress: progress(db, user, id, saved),
   }
+}
+
+fn progress(db: State, user: User, id: Str, saved: Exercise) -> Progress? {
+  if saved.stage != :open or not access.is_its_senior(user, saved) { return none }
+  answers = access.juniors_answers(db, user, id)
+  handed_in = answers.count(((_, answer)) => answer.is_handed_in)
+  Progress { handed_in, at_work: answers.size - handed_in }
 }
 
 // The one whose stage changed most recently comes first.

@@ -1,25 +1,46 @@
 // An exercise's wells, with the user's own ties.
 import ../../share/ties { Ties }
 import ../../share/wells { Wells }
-import ../../src/exercises
+import ../../src/exercises { Summary }
 import ./board { Board, Outcome }
+import ./exercise_header { ExerciseHeader }
 import ./figure { CrossSection, Figure }
 import ./layout { Shell }
 import ./logs { LayerText, Logs }
+import ./reasoning_form { ReasoningForm }
 
 view ExerciseScreen(id: Text) at "/exercises/{id}" in Shell {
   live exercise = await Server.exercises.one(id)
   live answer = @exercise.my_answer
 
-  <title>"{@exercise.setup.title} · Well Ties"</title>
   <main class="flow">
-    <h1>{@exercise.setup.title}</h1>
+    <ExerciseHeader exercise={@exercise}/>
+    if not @exercise.setup.brief.is_blank() { <p class="prose">{@exercise.setup.brief}</p> }
+    <Guidance exercise={@exercise}/>
     if @exercise.allowed.has(:answer) {
       <Board exercise={@exercise} key={@exercise.standing.wells_revision}/>
+      <ReasoningForm exercise={@exercise}/>
     } else {
       <FixedBoard wells={@exercise.setup.wells} made={@answer.ties}/>
+      if not @answer.reasoning.is_blank() {
+        <h2>"Your reasoning"</h2>
+        <p class="prose">{@answer.reasoning}</p>
+      }
     }
   </main>
+}
+
+view Guidance(exercise: Summary) {
+  match exercise.standing.stage {
+    :draft => <p class="alert">
+      "Only you can see this draft. Tie the layers as you read them, and then open it. The juniors' answers will be compared with your reading."
+    </p>
+    :open if not exercise.allowed.has(:answer) => <p class="alert">
+      "Only juniors answer this exercise. You'll see their answers when it closes."
+    </p>
+    :open => {}
+    :closed => <p class="alert">"This exercise has closed, so its ties are final."</p>
+  }
 }
 
 view FixedBoard(wells: Wells, made: Ties) {

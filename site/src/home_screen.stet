@@ -78,7 +78,9 @@ table last_step(stage: Stage) -> Str {
 view MyPart(exercise: Summary) {
   live answer = exercise.my_answer
 
-  if exercise.is_mine {
+  if exercise.progress is some(progress) {
+    <span class="badge end">"{progress.handed_in} handed in"</span>
+  } else if exercise.is_mine {
     <span class="badge end">"Yours"</span>
   } else if @answer.is_handed_in {
     <span class="badge success end">"Handed in"</span>

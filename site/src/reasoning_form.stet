@@ -1,0 +1,59 @@
+// Where someone explains their ties, and where a junior hands in.
+import editing { Draft }
+import icons { Icon }
+import widgets/toasts
+import ../../src/answers
+import ../../src/exercises { Summary }
+
+pub view ReasoningForm(exercise: Summary) {
+  var draft = Draft.of(exercise.my_answer.reasoning)
+
+  // Both buttons send the form, so that handing in can't leave the reasoning unsaved.
+  var is_handing_in = false
+  live is_handed_in = exercise.my_answer.is_handed_in
+
+  <form
+    edits={edit @draft}
+    key={exercise.id}
+    on.submit={
+      await Server.answers.explain(exercise.id, form)
+      if @is_handing_in {
+        await Server.answers.set_handed_in(exercise.id, true)
+      } else {
+        toasts.show("Your reasoning is saved.", kind: :success)
+      }
+    }
+  >
+    <label>
+      "Your reasoning"
+      <textarea
+        aria-label="Your reasoning"
+        rows="3"
+        placeholder="Which markers did you trust, and why do the untied layers die out?"
+        value={edit @draft}
+      ></textarea>
+      <small>
+        if exercise.is_mine {
+          "The juniors will see this, and your ties, when the exercise closes."
+        } else {
+          "Only {exercise.senior} can see this and your ties until the exercise closes. Then the whole team can."
+        }
+      </small>
+    </label>
+    <footer>
+      <button on.click={@is_handing_in = false}>"Save reasoning"</button>
+      if @is_handed_in {
+        <span class="success row" role="status"><Icon name={icons.circle_check}/>"Handed in"</span>
+        <button
+          type="button"
+          class="ghost"
+          on.click={await Server.answers.set_handed_in(exercise.id, false)}
+        >
+          "Take it back"
+        </button>
+      } else if not exercise.is_mine {
+        <button class="primary" on.click={@is_handing_in = true}>"Hand in"</button>
+      }
+    </footer>
+  </form>
+}

@@ -1,0 +1,67 @@
+// Handing in, and moving an exercise from stage to stage, through the page.
+import test_tabs { css }
+import server/scenarios { becomes_true, wait }
+import ../share/ties { tie }
+import ./account { joined }
+import ./answers { make_ties }
+import ./exercises
+import ./main { play }
+import ./running { as_seen, drafted, opened, senior }
+
+with scenarios, test_tabs
+
+test "handing in saves the reasoning too, and the senior sees who is done" {
+  play(() => {
+    (sam, ann) = (senior("sam"), joined("ann"))
+    id = opened(sam)
+    for name in ["bo", "cy"] { make_ties(joined(name), id, [tie(1, 1)]) }
+    (office, tab) = (sam.open_tab("/exercises/{id}"), ann.open_tab("/exercises/{id}"))
+    expect office.has_text(css("hgroup"), "0 handed in, 2 not handed in")
+
+    tab.type("Your reasoning", "A fault runs between them.")
+    tab.click("Hand in")
+    expect tab.is_visible("Handed in") and not tab.has_text(css("hgroup"), "handed in")
+    expect ann.send(Server.exercises.one(id)).my_answer.reasoning == "A fault runs between them."
+    expect becomes_true(2s, () => office.has_text(css("hgroup"), "1 handed in, 2 not handed in"))
+
+    tab.click("Take it back")
+    tab.click("Save reasoning")
+    expect not ann.send(Server.exercises.one(id)).my_answer.is_handed_in
+  })
+}
+
+test "a senior opens an exercise, and is warned of unfinished answers before closing it" {
+  play(() => {
+    (sam, ann) = (senior("sam"), joined("ann"))
+    id = drafted(sam)
+    (office, tab) = (sam.open_tab("/exercises/{id}"), ann.open_tab("/"))
+    office.click("Open to juniors")
+    office.click("Open it")
+    expect becomes_true(2s, () => tab.is_visible("North to South"))
+    wait(1s)
+    tab.click("North to South")
+    expect not tab.is_visible("Close the exercise") and not tab.is_visible("More")
+
+    make_ties(ann, id, [tie(1, 1)])
+    wait(2s)
+    office.click("Close the exercise")
+    expect office.has_text(css("dialog"), "1 junior hasn't handed in.")
+    office.click("Close it")
+    expect as_seen(ann, id).value.stage is :closed
+  })
+}
+
+test "a senior withdraws an exercise, which a waiting junior is told, and deletes it" {
+  play(() => {
+    sam = senior("sam")
+    address = "/exercises/{opened(sam)}"
+    (office, tab) = (sam.open_tab(address), joined("ann").open_tab(address))
+    office.click("More")
+    office.click("Make it a draft again")
+    expect becomes_true(2s, () => tab.has_text(css("body"), "its senior has withdrawn it"))
+    office.click("More")
+    office.click("Delete this draft")
+    office.click("Delete")
+    expect office.address() == "/" and office.is_visible("No exercises yet")
+  })
+}
