@@ -62,3 +62,8 @@ export query list(user: User, db: State) -> List<Summary> {
 export query one(user: User, db: State, id: Text) -> Summary {
   summary(db, user, id, access.exercise(db, user, id, :read))
 }
+
+// The same, but it refuses someone who couldn't save an edit.
+export query to_edit(user: User, db: State, id: Text) -> Summary {
+  summary(db, user, id, access.exercise(db, user, id, :change))
+}

@@ -7,6 +7,7 @@ import ./exercise_screen
 import ./home_screen
 import ./people_screen
 import ./reset_screens
+import ./setup_screens
 import ./sign_in { SignInForm }
 
 const config = site.Config {}

@@ -64,6 +64,9 @@ view StageButtons(exercise: Summary) {
         }
       </menus.Menu>
     }
+    if @allowed.has(:change) {
+      <a class="button" href="/exercises/{exercise.id}/edit">"Edit"</a>
+    }
     if @allowed.has(:open) {
       <button
         class="primary"

@@ -31,12 +31,19 @@ view HomeScreen() at "/" in Shell {
         <button on.click={router.push("/exercises/{await Server.sample.load()}")}>
           "Add the sample"
         </button>
+        <a class="button primary" href="/new">"New exercise"</a>
       }
     </header>
     if @all.is_empty() {
       <div class="empty">
         <h2>"No exercises yet"</h2>
-        <p>"They'll appear here as soon as a senior opens one."</p>
+        <p>
+          if @is_senior {
+            "Enter two wells of your own, or add the sample to see how it works."
+          } else {
+            "They'll appear here as soon as a senior opens one."
+          }
+        </p>
       </div>
     }
     for stage in stages_in_order key stage {

@@ -1,0 +1,138 @@
+// The fields for one well, with a row for each layer.
+import editing { Draft }
+import icons { Icon }
+import ../../share/rocks { Rock }
+import ../../share/wells { Depth, Layer, max_layers, number_text, Side, Well }
+import ./layout { Field }
+
+pub fn blank_layer(id: Int) -> Draft<Layer> {
+  var layer = Draft<Layer>.blank()
+  layer.id.set(id)
+  layer
+}
+
+// A saved tie follows its layer by this, so an id is never used again.
+fn new_layer_id() -> Int { Random.below(1 << 50) }
+
+pub view WellFields(side: Side, edit well: Draft<Well>, disabled: Bool) {
+  live is_full = @well.layers.size >= max_layers
+
+  fn insert_layer(position: Int) {
+    @well.layers.insert(position, blank_layer(new_layer_id()))
+    Window.focus("base-{side.name}-{position}")
+  }
+
+  <fieldset class="well card" disabled={disabled}>
+    <legend>"Well {side.letter}"</legend>
+    <div class="row">
+      <Field label="Name" aria-label="Name of well {side.letter}" value={edit @well.name} required/>
+      <Field
+        label="Log starts at (m)"
+        aria-label="Top of well {side.letter}"
+        inputmode="decimal"
+        value={edit @well.top}
+        required
+      />
+    </div>
+    <div class="layer-row headings" aria-hidden="true">
+      <span>"Layer"</span>
+      <span>"From (m)"</span>
+      <span>"To (m)"</span>
+      <span>"Rock"</span>
+      <span>"Description"</span>
+    </div>
+    for i, _layer in @well.layers {
+      <LayerFields
+        side={side}
+        position={i}
+        layer={edit @well.layers[i]}
+        top={if i == 0 { @well.top.value() } else { @well.layers[i - 1].base.value() }}
+        may_insert={not @is_full}
+        may_remove={@well.layers.size > 1}
+        on.insert={insert_layer(i)}
+        on.remove={_ = @well.layers.remove(i)}
+      />
+    }
+    <div class="row">
+      <button
+        type="button"
+        aria-label="Add a layer to well {side.letter}"
+        disabled={@is_full}
+        on.click={insert_layer(@well.layers.size)}
+      >
+        <Icon name={icons.plus}/>
+        "Add a layer"
+      </button>
+    </div>
+  </fieldset>
+}
+
+// `top` is none until the depth above has been entered.
+view LayerFields(
+  side: Side,
+  position: Int,
+  edit layer: Draft<Layer>,
+  top: Depth?,
+  may_insert: Bool,
+  may_remove: Bool,
+  on.insert,
+  on.remove,
+) {
+  live code = side.code(position)
+
+  <div class="layer-row">
+    <strong class="name">
+      <span class="swatch rock rock-{(@layer.rock.value() else Rock.no_returns).name}"></span>
+      {@code}
+    </strong>
+    <span class="from muted">{top.map(depth => number_text(depth)) else "…"}</span>
+    <div>
+      <input
+        id="base-{side.name}-{position}"
+        aria-label="Base of {@code}"
+        placeholder="To (m)"
+        inputmode="decimal"
+        value={edit @layer.base}
+        required
+      />
+      if top is some(above) and @layer.base.value() is some(base) and base <= above {
+        <small class="danger">"Must be below {number_text(above)} m"</small>
+      }
+    </div>
+    <div class="rock-field">
+      <select aria-label="Rock of {@code}" value={edit @layer.rock} required>
+        <option value="">"Choose a rock"</option>
+        for rock in Rock.all key rock { <option value={rock.name}>{rock.label}</option> }
+      </select>
+    </div>
+    <div class="description-field">
+      <input
+        aria-label="Description of {@code}"
+        placeholder="Color, texture, minerals, alteration"
+        value={edit @layer.description}
+      />
+    </div>
+    <div class="buttons">
+      <button
+        type="button"
+        class="ghost icon"
+        aria-label="Insert a layer above {@code}"
+        data-tip="Insert a layer above"
+        disabled={not may_insert}
+        on.click={on.insert()}
+      >
+        <Icon name={icons.between_horizontal_start}/>
+      </button>
+      <button
+        type="button"
+        class="ghost icon"
+        aria-label="Remove {@code}"
+        data-tip="Remove this layer"
+        disabled={not may_remove}
+        on.click={on.remove()}
+      >
+        <Icon name={icons.trash_2}/>
+      </button>
+    </div>
+  </div>
+}

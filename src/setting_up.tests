@@ -1,0 +1,85 @@
+// Entering an exercise through the page.
+import test_tabs { BrowserTab, css }
+import server/scenarios
+import ./account { joined }
+import ./main { play }
+import ./running { drafted, opened, senior }
+
+with scenarios, test_tabs
+
+fn fill_layer(tab: BrowserTab, code: Str, base: Str, rock: Str) {
+  tab.type("Base of {code}", base)
+  tab.type("Rock of {code}", rock)
+}
+
+fn new_form() -> BrowserTab {
+  tab = senior("sam").open_tab("/")
+  tab.click("New exercise")
+  tab.type("Title", "Across the stream")
+  tab.type("Name of well A", "W-1")
+  tab.type("Name of well B", "W-2")
+  fill_layer(tab, "A1", "80.5", "Basalt")
+  fill_layer(tab, "B1", "120", "Tuff")
+  tab
+}
+
+test "a senior enters two wells, and sees their layers as they typed them" {
+  play(() => {
+    tab = new_form()
+    tab.type("Top of well B", "12")
+    tab.click("Add a layer to well A")
+    fill_layer(tab, "A2", "200", "Tuff")
+    tab.type("Description of A2", "Green and welded")
+    tab.click("Save as a draft")
+    expect tab.is_visible("Across the stream") and tab.is_visible("Draft")
+    expect tab.texts(css(".log .depths")) == ["0–80.5 m", "80.5–200 m", "12–120 m"]
+    expect tab.texts(css(".log strong")) == ["Basalt", "Tuff", "Tuff"]
+    expect tab.is_visible("Green and welded")
+  })
+}
+
+test "a layer that ends above its top is pointed out, and isn't saved" {
+  play(() => {
+    tab = new_form()
+    tab.click("Add a layer to well A")
+    fill_layer(tab, "A2", "60", "Tuff")
+    expect tab.is_visible("Must be below 80.5 m")
+    tab.click("Save as a draft")
+    expect tab.address() == "/new"
+    expect tab.has_text(css("form"), "Each layer has to end deeper than it begins.")
+  })
+}
+
+test "what was typed is still there after a reload" {
+  play(() => {
+    tab = new_form()
+    tab.click("Add a layer to well B")
+    fill_layer(tab, "B2", "300", "Dacite")
+    tab.reload()
+    expect tab.value("Base of B2") == "300" and tab.value("Title") == "Across the stream"
+  })
+}
+
+test "the reading keeps its layers when one is inserted and another removed" {
+  play(() => {
+    sam = senior("sam")
+    tab = sam.open_tab("/exercises/{drafted(sam)}")
+    tab.click("Edit")
+    tab.click("Remove B1")
+    tab.click("Insert a layer above A2")
+    fill_layer(tab, "A2", "110", "Breccia")
+    tab.click("Save")
+    expect tab.texts(css(".tie-label")) == ["A3–B2", "A5–B3"]
+  })
+}
+
+test "an open exercise's wells are locked, and a junior gets no form" {
+  play(() => {
+    (sam, ann) = (senior("sam"), joined("ann"))
+    editor = "/exercises/{opened(sam)}/edit"
+    tab = sam.open_tab(editor)
+    expect tab.is_disabled("Base of A1") and tab.is_enabled("Title")
+    expect ann.open_tab(editor).is_visible("Only the senior who set this exercise can do that.")
+    expect ann.open_tab("/new").is_visible("Only a senior can set an exercise.")
+  })
+}
