@@ -43,7 +43,7 @@ test "a layer that ends above its top is pointed out, and isn't saved" {
     tab = new_form()
     tab.click("Add a layer to well A")
     fill_layer(tab, "A2", "60", "Tuff")
-    expect tab.is_visible("Must be below 80.5 m")
+    expect tab.is_visible("Must be deeper than 80.5 m")
     tab.click("Save as a draft")
     expect tab.address() == "/new"
     expect tab.has_text(css("form"), "Each layer has to end deeper than it begins.")
@@ -81,5 +81,19 @@ test "an open exercise's wells are locked, and a junior gets no form" {
     expect tab.is_disabled("Base of A1") and tab.is_enabled("Title")
     expect ann.open_tab(editor).is_visible("Only the senior who set this exercise can do that.")
     expect ann.open_tab("/new").is_visible("Only a senior can set an exercise.")
+  })
+}
+
+test "a well's layers can be pasted from a spreadsheet" {
+  play(() => {
+    tab = new_form()
+    tab.click("Paste layers into well B")
+    tab.type("Cells", "10\t60\tTuff\n70\t90\tDacite")
+    tab.click("Use these layers")
+    expect tab.has_text(css("dialog"), "Row 2 starts at 70 m")
+    tab.type("Cells", "10\t60\tTuff\n60\t90\tDacite\tPink")
+    tab.click("Use these layers")
+    tab.click("Save as a draft")
+    expect tab.texts(css(".log.right .depths")) == ["10–60 m", "60–90 m"] and tab.is_visible("Pink")
   })
 }

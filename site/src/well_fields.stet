@@ -4,6 +4,7 @@ import icons { Icon }
 import ../../share/rocks { Rock }
 import ../../share/wells { Depth, Layer, max_layers, number_text, Side, Well }
 import ./layout { Field }
+import ./paste_dialog { PasteDialog }
 
 pub fn blank_layer(id: Int) -> Draft<Layer> {
   var layer = Draft<Layer>.blank()
@@ -15,6 +16,7 @@ pub fn blank_layer(id: Int) -> Draft<Layer> {
 fn new_layer_id() -> Int { Random.below(1 << 50) }
 
 pub view WellFields(side: Side, edit well: Draft<Well>, disabled: Bool) {
+  var is_pasting = false
   live is_full = @well.layers.size >= max_layers
 
   fn insert_layer(position: Int) {
@@ -63,7 +65,26 @@ pub view WellFields(side: Side, edit well: Draft<Well>, disabled: Bool) {
         <Icon name={icons.plus}/>
         "Add a layer"
       </button>
+      <button
+        type="button"
+        class="ghost"
+        aria-label="Paste layers into well {side.letter}"
+        on.click={@is_pasting = true}
+      >
+        <Icon name={icons.clipboard_paste}/>
+        "Paste from a spreadsheet"
+      </button>
     </div>
+    if @is_pasting {
+      <PasteDialog
+        on.close={@is_pasting = false}
+        on.paste={
+          @well.top.set(value.top)
+          @well.layers.set(value.layers.map(layer => Layer { ..layer, id: new_layer_id() }))
+          @is_pasting = false
+        }
+      />
+    }
   </fieldset>
 }
 
@@ -96,7 +117,7 @@ view LayerFields(
         required
       />
       if top is some(above) and @layer.base.value() is some(base) and base <= above {
-        <small class="danger">"Must be below {number_text(above)} m"</small>
+        <small class="danger">"Must be deeper than {number_text(above)} m"</small>
       }
     </div>
     <div class="rock-field">

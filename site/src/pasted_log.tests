@@ -1,0 +1,32 @@
+fn problem(text: Str) -> Text {
+  _ = read(text) catch unreadable { return unreadable.message }
+  ""
+}
+
+test "a heading and blank rows are skipped, and an unknown rock keeps its name" {
+  log = read("From\tTo\tRock\tNotes\r\n12\t80.5\tBASALT\tFresh\r\n\r\n80.5\t90\tSinter\tWhite\r\n")
+  expect log.top == 12
+  expect log.layers == [
+    Layer { id: 1, base: 80.5, rock: :basalt, description: "Fresh" },
+    Layer { id: 3, base: 90, rock: :other, description: "Sinter. White" },
+  ]
+}
+
+test "a mistake is reported with its row" {
+  expect problem("0\t10\tTuff\n12\t20\tTuff")
+    .starts_with("Row 2 starts at 12 m, but the one above it ends at 10 m.")
+  expect problem("0\t10\tTuff\n10\t10\tTuff") == "Row 2 has to end deeper than it begins."
+  expect problem("0\tten\tTuff").starts_with("Row 1 needs two depths")
+  expect problem("0\t15000.1\tTuff").starts_with("Row 1 needs two depths")
+  expect problem("0\t10") == "Row 1 needs columns for from, to and rock."
+  expect problem("0\t10\tTuff\t{"x".repeat(241)}").contains("over 240 characters")
+  expect problem("") == "Paste from 1 to 40 layers."
+}
+
+test "forty layers fit, and no more" {
+  var text = ""
+  for top in 0..40 { text.add("{top}\t{top + 1}\tTuff\n") }
+  expect problem(text) == "" and problem("{text}40\t41\tTuff") == "Paste from 1 to 40 layers."
+}
+
+test "any text is either read or refused" (text: Text) { _ = problem(text) }
