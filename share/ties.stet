@@ -47,7 +47,11 @@ pub fn Tie.fits(self, wells: Wells) -> Bool {
 }
 
 // The tie that a layer has, or none if it's untied.
-pub fn tie_of(ties: [Tie], side: Side, position: Int) -> Tie? {
+pub fn tie_of(ties: Ties, side: Side, position: Int) -> Tie? {
+  claim every tie: Tie {
+    (result == tie) == (ties.has(tie) and tie.on(side) == position)
+  }
+
   ties.first_where(tie => tie.on(side) == position)
 }
 

@@ -57,7 +57,7 @@ pub view Board(exercise: Summary) {
       view row(place) {
         <button
           class="plain layer"
-          class.in-the-way={ties.tie_of(@blockers, place.side, place.position) is not none}
+          class.in-the-way={@blockers.any(tie => tie.on(place.side) == place.position)}
           aria-label={@wells.describe(place.side, place.position)}
           aria-description={@wells.on(place.side).layers[place.position].description}
           aria-pressed={@picked == place}
@@ -135,7 +135,7 @@ fn totals(wells: Wells, made: [Tie]) -> Text {
   "{made.size.with_noun("tie", "ties")}, {untied.with_noun("layer", "layers")} untied"
 }
 
-pub view Outcome(made: [Tie], place: Place) {
+pub view Outcome(made: Ties, place: Place) {
   other = place.side.other()
 
   if ties.tie_of(made, place.side, place.position) is some(tie) {

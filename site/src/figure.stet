@@ -17,12 +17,14 @@ pub view Figure(wells: Wells, label: Str, marked: Place? = none, on.pick: Place,
   </div>
 }
 
+// A click on a layer is only a shortcut. Its row in the log is the button, for keys and readers.
 view Borehole(wells: Wells, side: Side, marked: Place?, on.pick: Place) {
   <div class="borehole" aria-hidden="true">
     for position, layer in wells.on(side).layers key position {
       span = section.layer_span(wells, side, position)
       <div
         class="rock rock-{layer.rock.name}"
+        role="presentation"
         class.marked={marked == Place { side, position }}
         style.top="{span.top}%"
         style.height="{span.height()}%"

@@ -1,0 +1,88 @@
+// Compares answers with one another, and with the senior's reading.
+import ../../share/ties
+import ../../share/ties { Tie, Ties }
+import ../../share/wells { max_layers, Place }
+
+pub data Tally { tie: Tie, juniors: Int }
+
+// Counts the juniors who made each tie, from the top down. The senior's ties are listed even if no
+// junior made them, but the senior isn't counted.
+pub fn tallies(answers: [Ties], reading: Ties) -> List<Tally> {
+  claim every tally in result {
+    tally.juniors == answers.count(answer => answer.has(tally.tie))
+  }
+
+  claim every tie: Tie {
+    result.any(tally => tally.tie == tie)
+      == (reading.has(tie) or answers.any(answer => answer.has(tie)))
+  }
+
+  listed = distinct(reading + answers.flat_map(answer => answer))
+  listed.map(tie => Tally { tie, juniors: answers.count(answer => answer.has(tie)) })
+}
+
+// Lists each tie once, from the top down.
+fn distinct(all: [Tie]) -> List<Tie> {
+  claim every tie: Tie { result.has(tie) == all.has(tie) }
+
+  var found = List<Tie>()
+  for at, tie in all {
+    invariant every other: Tie { found.has(other) == all[..at].has(other) }
+
+    if not found.has(tie) { found.push(tie) }
+  }
+
+  found.sorted_by(tie => (tie.left, tie.right))
+}
+
+// The ties that more than half of the juniors made. Any two of those are together in someone's
+// answer, so they can't clash.
+pub fn team_picture(answers: [Ties]) -> Ties {
+  tallies(answers, []).filter(tally => 2 * tally.juniors > answers.size).map(tally => tally.tie)
+}
+
+pub fn left_untied(answers: [Ties], place: Place) -> Int {
+  answers.count(answer => ties.tie_of(answer, place.side, place.position) is none)
+}
+
+// A layer of the left well that two answers treat differently. Every tie has one such layer, so
+// these cover every tie that's in only one of the answers.
+pub data Difference { left: Int, own: Tie?, other: Tie? }
+
+pub fn differences(own: Ties, other: Ties) -> List<Difference> {
+  claim every tie: Tie {
+    result.any(it => it.own == tie) == (own.has(tie) and not other.has(tie))
+  }
+
+  claim every tie: Tie {
+    result.any(it => it.other == tie) == (other.has(tie) and not own.has(tie))
+  }
+
+  // Nobody is told that they agree when they don't, or the other way round.
+  claim result.is_empty() == every tie: Tie { own.has(tie) == other.has(tie) }
+
+  var found = List<Difference>()
+  for left in 0..max_layers {
+    invariant every tie: Tie {
+      found.any(it => it.own == tie) == (tie.left < left and own.has(tie) and not other.has(tie))
+    }
+
+    invariant every tie: Tie {
+      found.any(it => it.other == tie) == (tie.left < left and other.has(tie) and not own.has(tie))
+    }
+
+    invariant found.all(it => it.own != it.other)
+
+    difference = Difference {
+      left,
+      own: ties.tie_of(own, :left, left),
+      other: ties.tie_of(other, :left, left),
+    }
+
+    if difference.own != difference.other { found.push(difference) }
+  }
+
+  found
+}
+
+pub fn shared_count(own: [Tie], other: [Tie]) -> Int { own.count(tie => other.has(tie)) }
