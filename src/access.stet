@@ -7,7 +7,7 @@ import ../share/setup { Stage }
 import ./roles
 import ./state { Answer, Exercise, State }
 
-pub type Action = read | answer | change | delete | open | withdraw | close
+pub type Action = read | answer | review | change | delete | open | withdraw | close
 
 // What someone is to one exercise. An onlooker is a senior who didn't set it.
 type Part = its_senior | junior | onlooker | admin
@@ -29,6 +29,9 @@ table refusal(action: Action, part: Part, stage: Stage) -> Str? {
   :answer          | _                                   | :closed => "This exercise has closed, so answers can't be changed."
   :answer          | :its_senior or :junior              | _       => none
   :answer          | _                                   | _       => "Only juniors answer this exercise."
+  :review          | :its_senior                         | _       => none
+  :review          | _                                   | :closed => none
+  :review          | _                                   | _       => "The answers stay hidden until the exercise closes."
   :change or :delete or :open or :withdraw or :close | _ | :closed => "This exercise has closed, so it can't be changed."
   :close           | :its_senior or :admin               | :open   => none
   :close           | :its_senior                         | :draft  => "This exercise hasn't been opened."
@@ -84,12 +87,14 @@ fn may_see_all_answers(user: User, saved: Exercise) -> Bool {
   is_its_senior(user, saved) or saved.stage == :closed
 }
 
-// It's blank if they haven't begun.
-pub fn own_answer(db: State, user: User, id: Str) -> Answer {
+// It's blank if they haven't begun, or if the user may not see it.
+pub fn answer_by(db: State, user: User, id: Str, person_id: Str) -> Answer {
   saved = db.exercises.get(id) else return Answer {}
-  stored = db.answers.get((id, user.id)) else return Answer {}
-  read_answer(user, saved, stored) else panic("an answer is saved under its owner's id")
+  stored = db.answers.get((id, person_id)) else return Answer {}
+  read_answer(user, saved, stored) else Answer {}
 }
+
+pub fn own_answer(db: State, user: User, id: Str) -> Answer { answer_by(db, user, id, user.id) }
 
 // The juniors' answers that count, with their authors' ids. It leaves out any that the user may not
 // see.

@@ -1,12 +1,13 @@
+import calls { Edit }
 import server/access_test { Customer }
-import server/scenarios { anonymous }
+import server/scenarios { TestClient, anonymous }
 import server/two_worlds
 import ../share/ties { tie }
 import ./account { joined, signed_in }
 import ./answers { make_ties }
 import ./main { play }
 import ./people { invited }
-import ./running { as_seen, close_it, drafted, opened }
+import ./running { as_seen, close_it, drafted, north_to_south, opened, senior }
 
 // This fails if a user can see or change what's another's, or use what's only for seniors. It finds
 // each export by itself. What the app is meant to share is listed here.
@@ -16,6 +17,7 @@ test "each route keeps users apart" with scenarios {
     :shared("/_calls/account/join"),
     :shared("/_calls/reset/*"),
     :shared("/_calls/exercises/*"),
+    :shared("/_calls/results/of"),
     :shared_input("/_calls/answers/*", "id"),  // Every junior answers the same exercises.
   ])
 }
@@ -32,7 +34,47 @@ test "only seniors can tell what a member's email address is" with scenarios {
       () => admin.post_call(Server.people.invite("Ann", "ann@example.com", :junior)),
       () => admin.post_call(Server.people.invite("Ann", "amy@example.com", :junior)),
     )
+    try_to_edit([bo, anonymous()], opened(admin))
   })
+}
+
+// This plays the scene with the tie and without it. So it also fails if anyone can tell that Ann
+// has begun.
+test "nobody but the senior can tell what a junior has tied" with scenarios {
+  set_time_limit(5m)
+  two_worlds.run(play, worlds => {
+    (ann, id) = (joined("ann"), opened(senior("sam")))
+    outsiders = [joined("bo"), senior("sue"), signed_in("admin"), anonymous()]
+    _ = worlds.secretly(
+      owner: ann,
+      outsiders: outsiders,
+      () => ann.post_call(Server.answers.tie(id, 1, tie(2, 3), [])),
+    )
+    make_ties(outsiders[0], id, [tie(3, 2)])
+    try_to_edit(outsiders, id)
+  })
+}
+
+test "nobody else can tell what the senior's reading is" with scenarios {
+  set_time_limit(5m)
+  two_worlds.run(play, worlds => {
+    sam = senior("sam")
+    (id, outsiders) = (opened(sam), [joined("ann"), senior("sue"), signed_in("admin")])
+    _ = worlds.secretly_either(
+      owner: sam,
+      outsiders: outsiders,
+      () => sam.post_call(Server.answers.untie(id, 1, tie(2, 3))),
+      () => sam.post_call(Server.answers.explain(id, Edit.of("", "The tuff is the marker."))),
+    )
+    try_to_edit(outsiders, id)
+  })
+}
+
+// two_worlds can't make up a whole Setup, so the scenes send this call themselves.
+fn try_to_edit(outsiders: [TestClient], id: Str) {
+  for outsider in outsiders {
+    _ = outsider.post_call(Server.running.change(id, Edit.of(north_to_south(), north_to_south())))
+  }
 }
 
 // List what a lower role may use after `except`, so that a route that's added later is refused too.

@@ -7,6 +7,7 @@ import ./answers
 import ./exercises
 import ./people
 import ./reset
+import ./results
 import ./running
 import ./sample
 import ./state { database }
@@ -25,6 +26,7 @@ pub fn add(edit router: backend.Router) {
   exercises.add_routes(edit router)
   people.add_routes(edit router)
   reset.add_routes(edit router)
+  results.add_routes(edit router)
   running.add_routes(edit router)
   sample.add_routes(edit router)
   backend.add_sign_out(edit router, database)
