@@ -2,6 +2,7 @@
 @import "./rocks.css";
 @import "./figure.css";
 @import "./board.css";
+@import "./results.css";
 
 /* The build works out the colors of the page from this one, which is the red of oxidized lava. */
 @palette { color: #a8481f; gray: warm }

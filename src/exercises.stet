@@ -30,10 +30,11 @@ pub data Summary {
 pub data Progress { handed_in: Int, at_work: Int }
 
 // It's blank if the user hasn't begun.
-pub data OwnAnswer { ties: Ties, reasoning: Reasoning, is_handed_in: Bool }
+pub data OwnAnswer { ties: Ties, reasoning: Reasoning, is_handed_in: Bool, counts: Bool }
 
 pub fn summary(db: State, user: User, id: Str, saved: Exercise) -> Summary {
-  Answer { ties, reasoning, is_handed_in } = access.own_answer(db, user, id)
+  own = access.own_answer(db, user, id)
+  Answer { ties, reasoning, is_handed_in } = own
   Summary {
     id,
     setup: saved.setup,
@@ -41,7 +42,7 @@ pub fn summary(db: State, user: User, id: Str, saved: Exercise) -> Summary {
     senior: account.name_of(db, saved.senior_id),
     is_mine: access.is_its_senior(user, saved),
     allowed: access.allowed(user, saved),
-    my_answer: OwnAnswer { ties, reasoning, is_handed_in },
+    my_answer: OwnAnswer { ties, reasoning, is_handed_in, counts: own.counts() },
     progress: progress(db, user, id, saved),
   }
 }

@@ -14,7 +14,9 @@ table tone(stage: Stage) -> Literal {
   :closed => "primary"
 }
 
-pub view ExerciseHeader(exercise: Summary) {
+pub type Screen = own | overlay
+
+pub view ExerciseHeader(exercise: Summary, current: Screen) {
   live stage = exercise.standing.stage
 
   <title>"{exercise.setup.title} · Well Ties"</title>
@@ -31,6 +33,26 @@ pub view ExerciseHeader(exercise: Summary) {
     </hgroup>
     <StageButtons exercise={exercise}/>
   </header>
+  if exercise.allowed.has(:review) and @stage != :draft {
+    <Screens exercise={exercise} current={current}/>
+  }
+}
+
+view Screens(exercise: Summary, current: Screen) {
+  <nav class="screens" aria-label="This exercise">
+    <a href="/exercises/{exercise.id}" aria-current={if current is :own { "page" }}>
+      if exercise.is_mine {
+        "Your reading"
+      } else if exercise.my_answer.counts {
+        "Your answer"
+      } else {
+        "The wells"
+      }
+    </a>
+    <a href="/exercises/{exercise.id}/overlay" aria-current={if current is :overlay { "page" }}>
+      "Overlay"
+    </a>
+  </nav>
 }
 
 fn progress_text(progress: Progress) -> Text {

@@ -14,7 +14,7 @@ view ExerciseScreen(id: Text) at "/exercises/{id}" in Shell {
   live answer = @exercise.my_answer
 
   <main class="flow">
-    <ExerciseHeader exercise={@exercise}/>
+    <ExerciseHeader exercise={@exercise} current={:own}/>
     if not @exercise.setup.brief.is_blank() { <p class="prose">{@exercise.setup.brief}</p> }
     <Guidance exercise={@exercise}/>
     if @exercise.allowed.has(:answer) {
@@ -39,7 +39,12 @@ view Guidance(exercise: Summary) {
       "Only juniors answer this exercise. You'll see their answers when it closes."
     </p>
     :open => {}
-    :closed => <p class="alert">"This exercise has closed, so its ties are final."</p>
+    :closed => <p class="alert">
+      <span>
+        "This exercise has closed, so its ties are final. "
+        <a href="/exercises/{exercise.id}/overlay">"See how the team read it"</a>
+      </span>
+    </p>
   }
 }
 

@@ -79,6 +79,18 @@ pub view TieLine(wells: Wells, tie: Tie, ...line) {
   />
 }
 
+// The whole bed that a tie makes, drawn straight across. It goes inside `Lines`.
+pub view Band(wells: Wells, tie: Tie, ...polygon) {
+  live left = section.layer_span(wells, :left, tie.left)
+  live right = section.layer_span(wells, :right, tie.right)
+
+  <polygon
+    class="band"
+    points="0,{@left.top} 100,{@right.top} 100,{@right.base} 0,{@left.base}"
+    ...
+  />
+}
+
 pub view DepthAxis(wells: Wells) {
   <div class="axis" aria-hidden="true">
     for depth in section.ticks(wells) key depth {

@@ -64,7 +64,13 @@ view ExerciseCard(exercise: Summary) {
 
   <li class="card">
     <Thumbnail wells={@wells} ties={exercise.my_answer.ties} label="Your cross section"/>
-    <h3><a href="/exercises/{exercise.id}">{exercise.setup.title}</a></h3>
+    <h3>
+      if exercise.standing.stage is :closed {
+        <a href="/exercises/{exercise.id}/overlay">{exercise.setup.title}</a>
+      } else {
+        <a href="/exercises/{exercise.id}">{exercise.setup.title}</a>
+      }
+    </h3>
     <div class="row">
       <span>"{@wells.left.name} to {@wells.right.name}"</span>
       <MyPart exercise={exercise}/>

@@ -1,0 +1,164 @@
+// Every junior's ties in one picture, with how many made each.
+import widgets/tabs
+import ../../share/ties { Ties }
+import ../../share/wells { Place, Wells }
+import ../../src/results { Results }
+import ./comparing
+import ./comparing { Tally }
+import ./exercise_header { ExerciseHeader }
+import ./figure { Band, CrossSection, Figure, Lines, TieLine }
+import ./layout { Shell }
+import ./logs { LayerText, Logs }
+import ./section
+import ./tally_table { TallyTable }
+
+table Picture | label: Str {
+  overlay     | "All answers"
+  team        | "The team's picture"
+  senior      | "The senior's reading"
+}
+
+view OverlayScreen(
+  id: Text,
+  edit picture: Picture = :overlay,
+) at "/exercises/{id}/overlay" in Shell {
+  live results = await Server.results.of(id)
+  live answers = @results.answers.map(answer => answer.ties)
+  live tallies = comparing.tallies(@answers, @results.reading.ties)
+
+  <main class="flow">
+    <ExerciseHeader exercise={@results.exercise} current={:overlay}/>
+    <Totals answers={@answers} reading={@results.reading.ties} tallies={@tallies}/>
+    <tabs.Tabs
+      id="picture"
+      class="segmented"
+      aria-label="Picture"
+      items={Picture.all}
+      selected={@picture}
+      on.select={@picture = value}
+    >
+      view label(choice) { {choice.label} }
+    </tabs.Tabs>
+    <tabs.Panel id="picture">
+      <Overlay results={@results} answers={@answers} tallies={@tallies} picture={@picture}/>
+    </tabs.Panel>
+    if not @results.reading.reasoning.is_blank() {
+      <section>
+        <h2>"{@results.exercise.senior}'s reasoning"</h2>
+        <p class="prose">{@results.reading.reasoning}</p>
+      </section>
+    }
+    <section>
+      <h2>"Who made each tie"</h2>
+      <TallyTable results={@results} tallies={@tallies}/>
+    </section>
+  </main>
+}
+
+view Totals(answers: List<Ties>, reading: Ties, tallies: List<Tally>) {
+  live made = tallies.filter(tally => tally.juniors > 0)
+
+  <dl class="stats">
+    <div><dt>"Juniors who answered"</dt><dd>"{answers.size}"</dd></div>
+    <div><dt>"Same as the senior"</dt><dd>"{answers.count(answer => answer == reading)}"</dd></div>
+    <div>
+      <dt>"Ties that all made"</dt><dd>"{@made.count(tally => tally.juniors == answers.size)}"</dd>
+    </div>
+    <div>
+      <dt>"Ties that only some made"</dt>
+      <dd>"{@made.count(tally => tally.juniors < answers.size)}"</dd>
+    </div>
+  </dl>
+}
+
+view Overlay(results: Results, answers: List<Ties>, tallies: List<Tally>, picture: Picture) {
+  var picked: Place? = none
+  live wells = results.exercise.setup.wells
+  live reading = results.reading.ties
+  live mine = results.answers.first_where(answer => answer.is_mine)?.ties else []
+
+  // The one cross section to draw, or none for all of them at once.
+  live single: Ties? = match picture {
+    :overlay => none
+    :team => comparing.team_picture(answers)
+    :senior => @reading
+  }
+
+  live drawn = tallies
+    .filter(tally => @single?.has(tally.tie) else true)
+    .filter(tally => @picked.map(place => tally.tie.on(place.side) == place.position) else true)
+
+  fn pick(place: Place) {
+    @picked = if @picked == place { none } else { place }
+  }
+
+  <div class="board">
+    <Logs wells={@wells}>
+      view row(place) {
+        untied = comparing.left_untied(answers, place)
+        <button
+          class="plain layer"
+          data-layer={place.code()}
+          aria-pressed={@picked == place}
+          on.click={pick(place)}
+        >
+          <LayerText wells={@wells} place={place}>
+            if untied > 0 { <span class="muted">"{untied} left it untied"</span> }
+          </LayerText>
+        </button>
+      }
+      <Figure wells={@wells} label={picture.label} marked={@picked} on.pick={pick(value)}>
+        if @single is some(ties) { <CrossSection wells={@wells} ties={ties}/> }
+        <CountedTies
+          wells={@wells}
+          tallies={@drawn}
+          total={answers.size}
+          reading={@reading}
+          mine={@mine}
+          has_bands={@single is none}
+        />
+      </Figure>
+    </Logs>
+    <p class="legend">
+      <span class="agreed">"In the senior's reading"</span>
+      <span class="departs">"Not in it"</span>
+      if not @mine.is_empty() { <strong>"Your ties have solid labels."</strong> }
+      if @picked is some(place) {
+        <button class="link" on.click={@picked = none}>
+          "Showing only {place.code()}. Show every tie"
+        </button>
+      } else if picture is :team {
+        "These are the ties that more than half of the juniors made."
+      } else {
+        "The more juniors made a tie, the heavier it's drawn. Pick a layer to see only its ties."
+      }
+    </p>
+  </div>
+}
+
+view CountedTies(wells: Wells, tallies: List<Tally>, total: Int, reading: Ties, mine: Ties, has_bands: Bool) {
+  live labels = section.labels(wells, tallies.map(tally => tally.tie))
+
+  <Lines>
+    for tally in tallies key tally.tie.code() {
+      share = F64(tally.juniors) / F64(max(total, 1))
+      <g class={if reading.has(tally.tie) { "agreed" } else { "departs" }}>
+        if has_bands {
+          <Band wells={wells} tie={tally.tie} fill-opacity={0.4 * share}/>
+        }
+        <TieLine wells={wells} tie={tally.tie} stroke-width={1.0 + 5.0 * share}/>
+      </g>
+    }
+  </Lines>
+  for i, label in @labels key label.tie.code() {
+    <span
+      class="tie-label {if reading.has(label.tie) { "agreed" } else { "departs" }}"
+      class.mine={mine.has(label.tie)}
+      style.left="{label.x}%"
+      style.top="{label.y}%"
+    >
+      <span class="sr-only">"{label.tie.code()}: "</span>
+      "{tallies[i].juniors} of {total}"
+    </span>
+  }
+}

@@ -1,0 +1,78 @@
+// Reads back what the overlay shows, and compares it with counts that were made by hand.
+import test_tabs { css }
+import server/scenarios { TestClient, becomes_true }
+import ../share/ties { tie }
+import ./account { joined }
+import ./answers { make_ties }
+import ./main { play }
+import ./running { close_it, opened, senior }
+
+with scenarios, test_tabs
+
+// The senior's reading is A1–B1, A2–B3 and A4–B4. Ann has the same, Bo and Cy both tie the tuff to
+// the basalt, and Di has only looked. It returns Bo and the closed exercise's id.
+pub fn closed_exercise() -> (TestClient, Text) {
+  (sam, bo, _) = (senior("sam"), joined("bo"), joined("di"))
+  id = opened(sam)
+  make_ties(joined("ann"), id, [tie(1, 1), tie(2, 3), tie(4, 4)])
+  make_ties(bo, id, [tie(1, 1), tie(2, 2), tie(3, 3)])
+  make_ties(joined("cy"), id, [tie(1, 1), tie(2, 2), tie(4, 4)])
+  bo.send(Server.answers.set_handed_in(id, true))
+  close_it(sam, id)
+  (bo, id)
+}
+
+test "the overlay shows how many juniors made each tie, and who" {
+  play(() => {
+    tab = closed_exercise().0.open_tab("/")
+    tab.click("North to South")
+    expect tab.texts(css(".stats dd")) == ["3", "1", "1", "4"]
+    expect tab.texts(css(".tie-label.agreed"))
+      == ["A1–B1: 3 of 3", "A2–B3: 1 of 3", "A4–B4: 2 of 3"]
+    expect tab.texts(css(".tie-label.departs")) == ["A2–B2: 2 of 3", "A3–B3: 1 of 3"]
+    expect tab.texts(css(".tie-label.mine .sr-only")) == ["A1–B1:", "A2–B2:", "A3–B3:"]
+    expect tab.attribute(css("line[data-tie='A1–B1']"), "stroke-width") == "6"
+    expect tab.attribute(css("g:has([data-tie='A2–B3']) .band"), "points")
+      == "0,20 100,28 100,60 0,40"
+    expect tab.texts(css(".log.left .outcome span")) == ["2 left it untied", "1 left it untied"]
+    expect tab.has_text(css("button[data-layer=B3]"), "1 left it untied")
+
+    expect tab.texts(css("tbody .tally")) == ["3 of 3", "2 of 3", "1 of 3", "1 of 3", "2 of 3"]
+    expect tab.texts(css("tbody tr:has(.departs) strong")) == ["A2–B2", "A3–B3"]
+    expect tab.texts(css("tbody tr"))[1]
+      == "A2–B2 Tuff, 100–200 m Basalt, 60–140 m 2 of 3 Not tied bo (you), cy"
+  })
+}
+
+test "the overlay can show just the team's picture, the senior's reading or one layer" {
+  play(() => {
+    (bo, id) = closed_exercise()
+    tab = bo.open_tab("/exercises/{id}/overlay")
+    tab.click("The team's picture")
+    expect tab.texts(css(".tie-label")) == ["A1–B1: 3 of 3", "A2–B2: 2 of 3", "A4–B4: 2 of 3"]
+    expect tab.count(css(".fill.untied[data-layer=B3]")) == 1
+    tab.click("The senior's reading")
+    expect tab.texts(css(".tie-label")) == ["A1–B1: 3 of 3", "A2–B3: 1 of 3", "A4–B4: 2 of 3"]
+    expect tab.count(css(".fill.untied[data-layer=B2]")) == 1
+    tab.click("All answers")
+    tab.click(css("button[data-layer=B3]"))
+    expect tab.texts(css(".tie-label")) == ["A2–B3: 1 of 3", "A3–B3: 1 of 3"]
+  })
+}
+
+test "the senior watches answers come in, while a junior is kept out" {
+  play(() => {
+    (sam, ann) = (senior("sam"), joined("ann"))
+    id = opened(sam)
+    office = sam.open_tab("/exercises/{id}")
+    office.click("Overlay")
+    expect office.texts(css(".stats dd")) == ["0", "0", "0", "0"]
+    make_ties(ann, id, [tie(3, 2)])
+    expect becomes_true(2s, () => office.texts(css(".tie-label.departs")) == ["A3–B2: 1 of 1"])
+
+    tab = ann.open_tab("/exercises/{id}")
+    expect not tab.is_visible("Overlay")
+    tab.visit("/exercises/{id}/overlay")
+    expect tab.is_visible("The answers stay hidden until the exercise closes.")
+  })
+}
