@@ -13,7 +13,7 @@
 .screens a:hover { color: var(--foreground) }
 .screens a[aria-current] { border-color: var(--primary); color: var(--foreground) }
 
-/* Where answers are compared, a tie that both have is blue, and any other is orange and dashed. */
+/* A tie that's in the picture being compared with is blue, and any other is orange and dashed. */
 .agreed { --verdict: light-dark(#17568f, #8cc2f5) }
 .departs { --verdict: light-dark(#b84500, #ffab73) }
 .lines .agreed, .lines .departs { fill: var(--verdict); stroke: var(--verdict) }
@@ -46,4 +46,8 @@
 .tally { display: inline-flex; gap: 0.5rem; align-items: center; white-space: nowrap }
 .tally progress { width: 5rem }
 .screens + .stats > div { padding-top: 0; border: 0 }
-.segmented [role="tab"] { border: 0 }
+
+/* Tabs that only change the picture are quieter than the links above them. */
+.switcher { gap: 0; width: fit-content; max-width: 100%; padding: 3px; border: 0; border-radius: var(--radius); background: var(--muted); box-shadow: none }
+.switcher [role="tab"] { min-height: 0; margin: 0; padding: 0.3rem 0.7rem; border: 0; border-radius: var(--radius); box-shadow: none }
+.switcher [aria-selected="true"] { background: var(--card); box-shadow: 0 1px 2px #0003 }

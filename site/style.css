@@ -18,6 +18,21 @@
 p.alert { max-width: none }
 h1 { overflow-wrap: anywhere }
 
+/* A grid of cards, each of which is covered by one link. */
+.cards {
+  display: grid;
+  grid-template-columns: repeat(auto-fill, minmax(min(100%, 19rem), 1fr));
+  gap: 1rem;
+  padding: 0;
+  list-style: none;
+}
+
+.cards > .card { position: relative; display: grid; align-content: start; gap: 0.6rem; margin: 0 }
+.cards > .card:hover { border-color: var(--primary) }
+.cards :is(h3, p) { margin: 0 }
+.covering { color: inherit; text-decoration: none; overflow-wrap: anywhere }
+.covering::after { content: ""; position: absolute; inset: 0; z-index: 1 }
+
 .sign-in { width: 100%; max-width: 24rem; margin-inline: auto }
 .signed-out { visibility: hidden }
 .sign-in-again { width: 26rem; border: 0; background: none; box-shadow: none }

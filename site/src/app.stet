@@ -3,6 +3,7 @@ import calls { CallError }
 import site
 import ./layout { Layout }
 import ./account_screen
+import ./differences_screens
 import ./exercise_screen
 import ./home_screen
 import ./overlay_screen

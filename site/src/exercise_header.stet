@@ -14,7 +14,7 @@ table tone(stage: Stage) -> Literal {
   :closed => "primary"
 }
 
-pub type Screen = own | overlay
+pub type Screen = own | overlay | differences
 
 pub view ExerciseHeader(exercise: Summary, current: Screen) {
   live stage = exercise.standing.stage
@@ -52,6 +52,7 @@ view Screens(exercise: Summary, current: Screen) {
     <a href="/exercises/{exercise.id}/overlay" aria-current={if current is :overlay { "page" }}>
       "Overlay"
     </a>
+    <a href="/exercises/{exercise.id}/differences" aria-current={if current is :differences { "page" }}>"Differences"</a>
   </nav>
 }
 

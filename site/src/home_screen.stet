@@ -66,9 +66,9 @@ view ExerciseCard(exercise: Summary) {
     <Thumbnail wells={@wells} ties={exercise.my_answer.ties} label="Your cross section"/>
     <h3>
       if exercise.standing.stage is :closed {
-        <a href="/exercises/{exercise.id}/overlay">{exercise.setup.title}</a>
+        <a class="covering" href="/exercises/{exercise.id}/overlay">{exercise.setup.title}</a>
       } else {
-        <a href="/exercises/{exercise.id}">{exercise.setup.title}</a>
+        <a class="covering" href="/exercises/{exercise.id}">{exercise.setup.title}</a>
       }
     </h3>
     <div class="row">

@@ -31,7 +31,7 @@ view OverlayScreen(
     <Totals answers={@answers} reading={@results.reading.ties} tallies={@tallies}/>
     <tabs.Tabs
       id="picture"
-      class="segmented"
+      class="switcher"
       aria-label="Picture"
       items={Picture.all}
       selected={@picture}

@@ -1,0 +1,42 @@
+// Says in words where an answer departs from another picture.
+import ../../share/ties { Ties }
+import ../../share/wells { Side, Wells }
+import ./comparing
+import ./comparing { Difference }
+
+// What an answer is compared with.
+pub table Yardstick | label: Str | subject: Str | same: Str {
+  senior | "The senior's reading" | "The senior" | "No differences from the senior's reading."
+  team | "The team's picture" | "The team's picture" | "No differences from the team's picture."
+}
+
+pub view DifferenceList(wells: Wells, own: Ties, other: Ties, yardstick: Yardstick) {
+  live differences = comparing.differences(own, other)
+
+  if @differences.is_empty() {
+    <p class="success">{yardstick.same}</p>
+  } else {
+    <ul class="differences">
+      for difference in @differences key difference.left {
+        <li>
+          <strong>{wells.describe(:left, difference.left)}</strong>
+          " "
+          <span>{in_words(difference, yardstick)}</span>
+        </li>
+      }
+    </ul>
+  }
+}
+
+fn in_words(difference: Difference, yardstick: Yardstick) -> Text {
+  own = difference.own.map(tie => "Tied to {Side.right.code(tie.right)}") else "Left untied"
+  other = difference.other.map(tie => "ties it to {Side.right.code(tie.right)}") else "leaves it untied"
+  "{own}. {yardstick.subject} {other}."
+}
+
+// As in "Made 5 of the senior's 7 ties, and 1 other".
+pub fn agreement(own: Ties, reading: Ties) -> Text {
+  shared = comparing.shared_count(own, reading)
+  made = "Made {shared} of the senior's {reading.size.with_noun("tie", "ties")}"
+  if shared == own.size { made } else { "{made}, and {(own.size - shared).with_noun("other", "others")}" }
+}

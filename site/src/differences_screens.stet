@@ -1,0 +1,129 @@
+// Each junior's cross section and differences, first all together and then one at a time.
+import avatar { Avatar }
+import widgets/tabs
+import ../../share/ties { Ties }
+import ../../share/wells { Wells }
+import ../../src/results { JuniorsAnswer, Results }
+import ./comparing
+import ./difference_list { agreement, DifferenceList, Yardstick }
+import ./exercise_header { ExerciseHeader }
+import ./figure { CrossSection, DepthAxis, Figure, Lines, Thumbnail, TieLine }
+import ./layout { Shell }
+import ./section
+
+view Everyone(id: Text) at "/exercises/{id}/differences" in Shell {
+  live results = await Server.results.of(id)
+
+  <main class="flow">
+    <ExerciseHeader exercise={@results.exercise} current={:differences}/>
+    if @results.answers.is_empty() { <p class="empty">"No junior has answered."</p> } else { <p class="muted">"Each junior's differences from the senior's reading. Open one to see the two side by side."</p> }
+    <ul class="cards">
+      // The user's own comes first.
+      for answer in @results.answers.sorted_by(answer => not answer.is_mine) {
+        <AnswerCard results={@results} answer={answer}/>
+      }
+    </ul>
+  </main>
+}
+
+view AnswerCard(results: Results, answer: JuniorsAnswer) {
+  live wells = results.exercise.setup.wells
+
+  <li class="card">
+    <h2 class="row">
+      <Avatar name={answer.name}/>
+      <a class="covering" href="/exercises/{results.exercise.id}/differences/{answer.person_id}">{answer.name}</a>
+      <Badges answer={answer}/>
+    </h2>
+    <Thumbnail wells={@wells} ties={answer.ties} label="{answer.name}'s cross section"/>
+    <p class="agreement muted">{agreement(answer.ties, results.reading.ties)}</p>
+    <DifferenceList wells={@wells} own={answer.ties} other={results.reading.ties} yardstick={:senior}/>
+  </li>
+}
+
+view Badges(answer: JuniorsAnswer) {
+  if answer.is_mine { <span class="badge">"You"</span> }
+  if not answer.is_handed_in { <span class="badge warning">"Not handed in"</span> }
+}
+
+view OnePerson(
+  id: Text,
+  person_id: Text,
+  edit against: Yardstick = :senior,
+) at "/exercises/{id}/differences/{person_id}" in Shell {
+  live results = await Server.results.of(id)
+
+  <main class="flow">
+    <ExerciseHeader exercise={@results.exercise} current={:differences}/>
+    if @results.answers.first_where(answer => answer.person_id == person_id) is some(answer) {
+      <div class="row">
+        <h2 class="row"><Avatar name={answer.name}/>{answer.name}<Badges answer={answer}/></h2>
+        <span class="muted">"compared with"</span>
+        <tabs.Tabs
+          id="against"
+          class="switcher"
+          aria-label="Compare with"
+          items={Yardstick.all}
+          selected={@against}
+          on.select={@against = value}
+        >
+          view label(choice) { {choice.label} }
+        </tabs.Tabs>
+        <a class="end" href="/exercises/{id}/differences">"Everyone's answers"</a>
+      </div>
+      <tabs.Panel id="against"><Comparison results={@results} answer={answer} yardstick={@against}/></tabs.Panel>
+    } else {
+      <p class="empty">"That person has no answer to this exercise."</p>
+    }
+  </main>
+}
+
+view Comparison(results: Results, answer: JuniorsAnswer, yardstick: Yardstick) {
+  live wells = results.exercise.setup.wells
+  live other: Ties = match yardstick {
+    :senior => results.reading.ties
+    :team => comparing.team_picture(results.answers.map(it => it.ties))
+  }
+
+  <div class="comparison">
+    <MarkedSection title="{answer.name}'s answer" wells={@wells} own={answer.ties} other={@other} tone="departs"/>
+    <MarkedSection title={yardstick.label} wells={@wells} own={@other} other={answer.ties} tone="agreed"/>
+    <div class="stack">
+      <h3>"Differences"</h3>
+      <DifferenceList wells={@wells} own={answer.ties} other={@other} yardstick={yardstick}/>
+      <Reasoning name={answer.name} text={answer.reasoning}/>
+      if yardstick is :senior {
+        <Reasoning name={results.exercise.senior} text={results.reading.reasoning}/>
+      }
+    </div>
+  </div>
+}
+
+// A cross section that marks each tie which the other one lacks.
+view MarkedSection(title: Str, wells: Wells, own: Ties, other: Ties, tone: Literal) {
+  live departures = own.filter(tie => not other.has(tie))
+
+  <figure>
+    <figcaption>{title}</figcaption>
+    <div class="scale"><DepthAxis wells={wells}/></div>
+    <Figure wells={wells} label={title}>
+      <CrossSection wells={wells} ties={own}/>
+      <Lines>
+        for tie in @departures key tie.code() {
+          <TieLine wells={wells} tie={tie} class={tone} stroke-width="3"/>
+        }
+      </Lines>
+      for label in section.labels(wells, @departures) key label.tie.code() {
+        <span class="tie-label {tone}" style.left="{label.x}%" style.top="{label.y}%">{label.tie.code()}</span>
+      }
+    </Figure>
+    <small class="muted">"{wells.left.name} to {wells.right.name}, in meters. Lines mark the ties that differ."</small>
+  </figure>
+}
+
+view Reasoning(name: Str, text: Str) {
+  if not text.is_blank() {
+    <h3>"{name}'s reasoning"</h3>
+    <p class="prose">{text}</p>
+  }
+}
