@@ -5,9 +5,10 @@ import server/backend { User }
 import server/private_rows { Private }
 import ../share/setup { Stage }
 import ./roles
+import ./roles { Role }
 import ./state { Answer, Exercise, State }
 
-pub type Action = read | answer | review | change | delete | open | withdraw | close
+pub type Action = read | answer | review | duplicate | change | delete | open | withdraw | close
 
 // What someone is to one exercise. An onlooker is a senior who didn't set it.
 type Part = its_senior | junior | onlooker | admin
@@ -32,6 +33,7 @@ table refusal(action: Action, part: Part, stage: Stage) -> Str? {
   :review          | :its_senior                         | _       => none
   :review          | _                                   | :closed => none
   :review          | _                                   | _       => "The answers stay hidden until the exercise closes."
+  :duplicate       | :its_senior                         | _       => none
   :change or :delete or :open or :withdraw or :close | _ | :closed => "This exercise has closed, so it can't be changed."
   :close           | :its_senior or :admin               | :open   => none
   :close           | :its_senior                         | :draft  => "This exercise hasn't been opened."
@@ -44,6 +46,15 @@ table refusal(action: Action, part: Part, stage: Stage) -> Str? {
   _                | _                                   | _       => "Only the senior who set this exercise can do that."
 }
 
+// Someone who has been demoted still runs their exercises, but sets no more.
+fn refusal_for(user: User, saved: Exercise, action: Action) -> Str? {
+  if action is :duplicate and user.role < Role.senior.rank() {
+    return "Only a senior can set an exercise."
+  }
+
+  refusal(action, part_of(user, saved), saved.stage)
+}
+
 // To everyone else, a draft doesn't exist.
 fn may_see(user: User, saved: Exercise) -> Bool {
   saved.stage != :draft or is_its_senior(user, saved)
@@ -51,7 +62,7 @@ fn may_see(user: User, saved: Exercise) -> Bool {
 
 // The page offers just these.
 pub fn allowed(user: User, saved: Exercise) -> List<Action> {
-  Action.all.filter(action => refusal(action, part_of(user, saved), saved.stage) is none)
+  Action.all.filter(action => refusal_for(user, saved, action) is none)
 }
 
 // Returns the exercise if the user may do `action` to it. Otherwise the page shows why they may
@@ -60,9 +71,7 @@ pub fn exercise(db: State, user: User, id: Str, action: Action) -> Exercise {
   missing = "There's no such exercise, or its senior has withdrawn it."
   saved = db.exercises.get(id) else fail calls.not_found(missing)
   if not may_see(user, saved) { fail calls.not_found(missing) }
-  if refusal(action, part_of(user, saved), saved.stage) is some(reason) {
-    fail calls.forbidden(reason)
-  }
+  if refusal_for(user, saved, action) is some(reason) { fail calls.forbidden(reason) }
 
   saved
 }

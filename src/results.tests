@@ -60,6 +60,7 @@ test "a promoted junior's answer still counts, and a demoted senior still runs t
     signed_in("admin").send(Server.people.set_role(sam_id, :junior))
     expect make_ties(ann, id, [tie(2, 2)]) fails e and e.kind is :forbidden
     expect names_seen_by(ann, id) fails e and e.kind is :forbidden
+    expect sam.send(Server.running.duplicate(id)) fails e and e.kind is :forbidden
     close_it(sam, id)
     expect names_seen_by(ann, id) == ["ann"]
   })

@@ -16,6 +16,16 @@ export mutation create(senior: Staff, edit db: State, edit tx: Tx, setup: Setup)
   id
 }
 
+// Makes a draft with the same wells and reading, to run the exercise again or to mend its wells.
+export mutation duplicate(user: User, edit db: State, edit tx: Tx, id: Text) -> Text {
+  original = access.exercise(db, user, id, :duplicate)
+  reading = access.own_answer(db, user, id)
+  new_id = tx.new_id()
+  db.exercises.insert(new_id, Exercise { senior_id: user.id, setup: original.setup, since: tx.now })
+  answers.save(edit db, user, new_id, reading)
+  new_id
+}
+
 export mutation change(user: User, edit db: State, id: Text, setup: Edit<Setup>) -> Setup {
   var saved = access.exercise(db, user, id, :change)
   edited = setup.over(saved.setup)
@@ -56,7 +66,9 @@ export mutation open(user: User, edit db: State, edit tx: Tx, seen: Seen<Standin
 export mutation withdraw(user: User, edit db: State, edit tx: Tx, seen: Seen<Standing>) {
   saved = decided_on(db, user, seen, :withdraw)
   if db.has_juniors_work(seen.value.id, user.id) {
-    fail calls.invalid("A junior has already begun, so this can't go back to being a draft.")
+    fail calls.invalid(
+      "A junior has already begun, so this can't go back to being a draft. You can copy it to a new one."
+    )
   }
 
   db.exercises.put(seen.value.id, Exercise { ..saved, stage: :draft, since: tx.now })

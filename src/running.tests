@@ -63,6 +63,7 @@ test "nobody else runs a senior's exercise, except that an admin can close it" w
     expect drafted(ann) fails e and e.kind is :forbidden
     for other in [copy ann, copy sue, copy admin] {
       expect other.send(Server.running.change(id, retitled())) fails e and e.kind is :forbidden
+      expect other.send(Server.running.duplicate(id)) fails e and e.kind is :forbidden
       expect other.send(Server.running.withdraw(seen)) fails e and e.kind is :forbidden
       expect other.send(Server.running.delete(seen)) fails e and e.kind is :forbidden
     }

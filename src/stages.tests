@@ -6,7 +6,8 @@ import ./account { joined }
 import ./answers { make_ties }
 import ./exercises
 import ./main { play }
-import ./running { as_seen, drafted, opened, senior }
+import ./running { as_seen, close_it, drafted, opened, senior }
+import ./results
 
 with scenarios, test_tabs
 
@@ -63,5 +64,23 @@ test "a senior withdraws an exercise, which a waiting junior is told, and delete
     office.click("Delete this draft")
     office.click("Delete")
     expect office.address() == "/" and office.is_visible("No exercises yet")
+  })
+}
+
+test "a copy of a closed exercise has its reading, and none of its answers" {
+  play(() => {
+    sam = senior("sam")
+    id = opened(sam)
+    make_ties(joined("ann"), id, [tie(1, 2)])
+    close_it(sam, id)
+    office = sam.open_tab("/exercises/{id}")
+    office.click("More")
+    office.click("Copy to a new draft")
+    office.type("Title", "For the next intake")
+    office.click("Save")
+    expect office.texts(css(".tie-label")) == ["A1–B1", "A2–B3", "A4–B4"]
+    newest = copy sam.send(Server.exercises.list())[0]
+    expect newest.setup.title == "For the next intake" and newest.standing.stage is :draft
+    expect sam.send(Server.results.of(newest.id)).answers.is_empty()
   })
 }

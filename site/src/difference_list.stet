@@ -5,9 +5,9 @@ import ./comparing
 import ./comparing { Difference }
 
 // What an answer is compared with.
-pub table Yardstick | label: Str | subject: Str | same: Str {
-  senior | "The senior's reading" | "The senior" | "No differences from the senior's reading."
-  team | "The team's picture" | "The team's picture" | "No differences from the team's picture."
+pub table Yardstick | label: Str             | subject: Str         | same: Str {
+  senior            | "The senior's reading" | "The senior"         | "No differences from the senior's reading."
+  team              | "The team's picture"   | "The team's picture" | "No differences from the team's picture."
 }
 
 pub view DifferenceList(wells: Wells, own: Ties, other: Ties, yardstick: Yardstick) {
@@ -30,7 +30,8 @@ pub view DifferenceList(wells: Wells, own: Ties, other: Ties, yardstick: Yardsti
 
 fn in_words(difference: Difference, yardstick: Yardstick) -> Text {
   own = difference.own.map(tie => "Tied to {Side.right.code(tie.right)}") else "Left untied"
-  other = difference.other.map(tie => "ties it to {Side.right.code(tie.right)}") else "leaves it untied"
+  other =
+    difference.other.map(tie => "ties it to {Side.right.code(tie.right)}") else "leaves it untied"
   "{own}. {yardstick.subject} {other}."
 }
 
@@ -38,5 +39,9 @@ fn in_words(difference: Difference, yardstick: Yardstick) -> Text {
 pub fn agreement(own: Ties, reading: Ties) -> Text {
   shared = comparing.shared_count(own, reading)
   made = "Made {shared} of the senior's {reading.size.with_noun("tie", "ties")}"
-  if shared == own.size { made } else { "{made}, and {(own.size - shared).with_noun("other", "others")}" }
+  if shared == own.size {
+    made
+  } else {
+    "{made}, and {(own.size - shared).with_noun("other", "others")}"
+  }
 }

@@ -16,7 +16,13 @@ view Everyone(id: Text) at "/exercises/{id}/differences" in Shell {
 
   <main class="flow">
     <ExerciseHeader exercise={@results.exercise} current={:differences}/>
-    if @results.answers.is_empty() { <p class="empty">"No junior has answered."</p> } else { <p class="muted">"Each junior's differences from the senior's reading. Open one to see the two side by side."</p> }
+    if @results.answers.is_empty() {
+      <p class="empty">"No junior has answered."</p>
+    } else {
+      <p class="muted">
+        "Each junior's differences from the senior's reading. Open one to see the two side by side."
+      </p>
+    }
     <ul class="cards">
       // The user's own comes first.
       for answer in @results.answers.sorted_by(answer => not answer.is_mine) {
@@ -32,12 +38,19 @@ view AnswerCard(results: Results, answer: JuniorsAnswer) {
   <li class="card">
     <h2 class="row">
       <Avatar name={answer.name}/>
-      <a class="covering" href="/exercises/{results.exercise.id}/differences/{answer.person_id}">{answer.name}</a>
+      <a class="covering" href="/exercises/{results.exercise.id}/differences/{answer.person_id}">
+        {answer.name}
+      </a>
       <Badges answer={answer}/>
     </h2>
     <Thumbnail wells={@wells} ties={answer.ties} label="{answer.name}'s cross section"/>
     <p class="agreement muted">{agreement(answer.ties, results.reading.ties)}</p>
-    <DifferenceList wells={@wells} own={answer.ties} other={results.reading.ties} yardstick={:senior}/>
+    <DifferenceList
+      wells={@wells}
+      own={answer.ties}
+      other={results.reading.ties}
+      yardstick={:senior}
+    />
   </li>
 }
 
@@ -71,7 +84,9 @@ view OnePerson(
         </tabs.Tabs>
         <a class="end" href="/exercises/{id}/differences">"Everyone's answers"</a>
       </div>
-      <tabs.Panel id="against"><Comparison results={@results} answer={answer} yardstick={@against}/></tabs.Panel>
+      <tabs.Panel id="against">
+        <Comparison results={@results} answer={answer} yardstick={@against}/>
+      </tabs.Panel>
     } else {
       <p class="empty">"That person has no answer to this exercise."</p>
     }
@@ -86,8 +101,20 @@ view Comparison(results: Results, answer: JuniorsAnswer, yardstick: Yardstick) {
   }
 
   <div class="comparison">
-    <MarkedSection title="{answer.name}'s answer" wells={@wells} own={answer.ties} other={@other} tone="departs"/>
-    <MarkedSection title={yardstick.label} wells={@wells} own={@other} other={answer.ties} tone="agreed"/>
+    <MarkedSection
+      title="{answer.name}'s answer"
+      wells={@wells}
+      own={answer.ties}
+      other={@other}
+      tone="departs"
+    />
+    <MarkedSection
+      title={yardstick.label}
+      wells={@wells}
+      own={@other}
+      other={answer.ties}
+      tone="agreed"
+    />
     <div class="stack">
       <h3>"Differences"</h3>
       <DifferenceList wells={@wells} own={answer.ties} other={@other} yardstick={yardstick}/>
@@ -114,10 +141,14 @@ view MarkedSection(title: Str, wells: Wells, own: Ties, other: Ties, tone: Liter
         }
       </Lines>
       for label in section.labels(wells, @departures) key label.tie.code() {
-        <span class="tie-label {tone}" style.left="{label.x}%" style.top="{label.y}%">{label.tie.code()}</span>
+        <span class="tie-label {tone}" style.left="{label.x}%" style.top="{label.y}%">
+          {label.tie.code()}
+        </span>
       }
     </Figure>
-    <small class="muted">"{wells.left.name} to {wells.right.name}, in meters. Lines mark the ties that differ."</small>
+    <small class="muted">
+      "{wells.left.name} to {wells.right.name}, in meters. Lines mark the ties that differ."
+    </small>
   </figure>
 }
 

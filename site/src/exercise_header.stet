@@ -52,7 +52,12 @@ view Screens(exercise: Summary, current: Screen) {
     <a href="/exercises/{exercise.id}/overlay" aria-current={if current is :overlay { "page" }}>
       "Overlay"
     </a>
-    <a href="/exercises/{exercise.id}/differences" aria-current={if current is :differences { "page" }}>"Differences"</a>
+    <a
+      href="/exercises/{exercise.id}/differences"
+      aria-current={if current is :differences { "page" }}
+    >
+      "Differences"
+    </a>
   </nav>
 }
 
@@ -74,9 +79,16 @@ view StageButtons(exercise: Summary) {
   }
 
   <div class="row">
-    if @allowed.has(:delete) or @allowed.has(:withdraw) {
+    if @allowed.any(action => action is :duplicate | :withdraw | :delete) {
       <menus.Menu aria-label="More">
         view label() { <Icon name={icons.ellipsis}/> }
+        if @allowed.has(:duplicate) {
+          <menus.MenuItem
+            on.click={router.push("/exercises/{await Server.running.duplicate(exercise.id)}/edit")}
+          >
+            "Copy to a new draft"
+          </menus.MenuItem>
+        }
         if @allowed.has(:withdraw) {
           <menus.MenuItem on.click={await Server.running.withdraw(@decision.seen)}>
             "Make it a draft again"

@@ -136,7 +136,14 @@ view Overlay(results: Results, answers: List<Ties>, tallies: List<Tally>, pictur
   </div>
 }
 
-view CountedTies(wells: Wells, tallies: List<Tally>, total: Int, reading: Ties, mine: Ties, has_bands: Bool) {
+view CountedTies(
+  wells: Wells,
+  tallies: List<Tally>,
+  total: Int,
+  reading: Ties,
+  mine: Ties,
+  has_bands: Bool,
+) {
   live labels = section.labels(wells, tallies.map(tally => tally.tie))
 
   <Lines>
