@@ -11,7 +11,6 @@
 }
 
 .borehole, .between { position: relative }
-.between { overflow: hidden }
 
 .borehole > div {
   position: absolute;
@@ -29,6 +28,10 @@
 .borehole > .marked { z-index: 1; outline: 3px solid var(--picked) }
 
 .fill, .lines, .leader, .axis { position: absolute; inset: 0; width: 100%; height: 100% }
+
+/* The halves of a bed overlap slightly, or a hairline would show where they meet. */
+.fill[data-layer^="B"] { left: -2px; width: calc(100% + 2px) }
+
 .lines { pointer-events: none }
 .lines * { vector-effect: non-scaling-stroke }
 .contact { stroke: var(--ink); stroke-opacity: 0.5; stroke-width: 1 }

@@ -48,6 +48,17 @@
 .screens + .stats > div { padding-top: 0; border: 0 }
 
 /* Tabs that only change the picture are quieter than the links above them. */
-.switcher { gap: 0; width: fit-content; max-width: 100%; padding: 3px; border: 0; border-radius: var(--radius); background: var(--muted); box-shadow: none }
+.switcher {
+  gap: 0;
+  width: fit-content;
+  max-width: 100%;
+  padding: 3px;
+  border: 0;
+  border-radius: var(--radius);
+  background: var(--muted);
+  box-shadow: none;
+}
+
 .switcher [role="tab"] { min-height: 0; margin: 0; padding: 0.3rem 0.7rem; border: 0; border-radius: var(--radius); box-shadow: none }
+@media (width < 30rem) { .switcher [role="tab"] { padding-inline: 0.4rem; font-size: 0.8rem } }
 .switcher [aria-selected="true"] { background: var(--card); box-shadow: 0 1px 2px #0003 }

@@ -1,5 +1,6 @@
 // Joining, signing in, and a user's own account.
 import calls
+import calls { Edit }
 import server/backend { Password, Session, User }
 import ../share/joining { anyone_may_join }
 import ./account_mail
@@ -10,13 +11,21 @@ pub type UserName = state.UserName
 
 pub fn name_of(db: State, user_id: Str) -> Text { db.names.get(user_id) else "" }
 
-export query my_name(user: User, db: State) -> Text { name_of(db, user.id) }
+export query my_name(user: User, db: State) -> UserName {
+  db.names.get(user.id) else panic("every account is made with a name")
+}
+
+export mutation rename(user: User, edit db: State, name: Edit<UserName>) -> UserName {
+  edited = name.over(my_name(user, db))
+  db.names.put(user.id, edited)
+  edited
+}
 
 export query is_senior(user: User) -> Bool { user.role >= Role.senior.rank() }
 export query is_admin(user: User) -> Bool { user.role >= Role.admin.rank() }
 
 // The page calls this twice: the first call mails a code, and the second brings it. Without that, a
-// stranger could take someone's address, and be given their records by staff who go by it. The
+// stranger could take someone's address, and be given their records by seniors who go by it. The
 // function that's passed last runs in the transaction that adds the user. It can refuse them or
 // save rows.
 export mutation join(

@@ -10,6 +10,7 @@ view PeopleScreen() at "/people" in Narrow {
 
   <title>"People"</title>
   <h1>"People"</h1>
+  <p class="muted">"Juniors answer exercises. Seniors set them, and admins also give out roles."</p>
   <ul class="list">
     for person in @everyone { <PersonRow person={person} is_admin={@is_admin}/> }
   </ul>
@@ -45,6 +46,7 @@ view PersonRow(person: Person, is_admin: Bool) {
       <small>
         {person.role.name}
         if person.is_invited { ", invited" }
+        if person.is_disabled { ", disabled" }
       </small>
     </div>
     if person.may_change {
