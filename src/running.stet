@@ -10,9 +10,9 @@ import ./exercises { Standing }
 import ./state { Exercise, State }
 
 // Saves a new draft, and returns its id.
-export mutation create(senior: Staff, edit db: State, edit tx: Tx, setup: Setup) -> Text {
+export mutation create(_: Staff, edit db: State, edit tx: Tx, setup: Setup) -> Text {
   id = tx.new_id()
-  db.exercises.insert(id, Exercise { senior_id: senior.id, setup, since: tx.now })
+  db.exercises.insert(id, Exercise { senior_id: tx.user_id, setup, since: tx.now })
   id
 }
 

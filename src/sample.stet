@@ -9,10 +9,10 @@ import ../share/wells { Depth, Description, Layer, Well, WellName, Wells }
 import ./state { Answer, Exercise, State }
 
 // Adds it as a draft, with a reading, and returns its id.
-export mutation load(senior: Staff, edit db: State, edit tx: Tx) -> Text {
+export mutation load(_: Staff, edit db: State, edit tx: Tx) -> Text {
   id = tx.new_id()
-  db.exercises.insert(id, Exercise { senior_id: senior.id, setup: kettle_flat, since: tx.now })
-  db.answers.insert((id, senior.id), Private(senior.id, reading))
+  db.exercises.insert(id, Exercise { senior_id: tx.user_id, setup: kettle_flat, since: tx.now })
+  db.answers.insert((id, tx.user_id), Private(tx.user_id, reading))
   id
 }
 

@@ -7,6 +7,7 @@ import server/store
 import ../share/setup { Setup, Stage }
 import ../share/ties { Ties }
 import ./roles { Role }
+import ./rules
 
 pub type UserName = Text
   where not it.is_blank() and it.char_count() <= 100, "Enter a name of up to 100 characters."
@@ -64,66 +65,58 @@ pub State is saved_state.Stored {
   staff_role = Role.senior.rank()  // The lowest rank for an export that takes `Staff`.
 
   // This runs after every change, whichever mutation, job or sign-up made it. If a rule is broken,
-  // nothing is saved. state.tests breaks each one on purpose.
+  // nothing is saved. `stet prove` shows that no mutation breaks one, and state.tests breaks each
+  // on purpose.
   fn rules(before: State, after: State, edit tx: saved_state.Tx) {
-    State { names, exercises, answers } = after
-    is_senior = tx.role >= Role.senior.rank()
+    State { names: _, exercises: _, answers: _ } = after  // A new table has to be listed here.
 
-    only_own_name = names.all_changes(before.names, (member_id, _, _) => member_id == tx.user_id)
-    tx.guard_rule("only a senior can set someone else's name", only_own_name or is_senior)
-
-    set_by_senior = exercises.all_new_values(
-      before.exercises,
-      exercise => exercise.senior_id,
-      id => id == tx.user_id and is_senior,
+    kept_names = tx.keeps_rule(
+      "only a senior can set someone else's name",
+      rules.names_are_own(before, after, tx),
     )
-    tx.guard_rule("only a senior sets an exercise, in their own name", set_by_senior)
+    proved require kept_names
 
-    run_by_its_senior = exercises.all_changes(before.exercises, (_, was, now) => {
-      previous = was else return true
-      previous.senior_id == tx.user_id
-        or (tx.role >= Role.admin.rank()
-          and now is some(closed)
-          and closed == Exercise { ..previous, stage: :closed, since: closed.since })
-    })
+    kept_setting = tx.keeps_rule(
+      "only a senior sets an exercise, in their own name",
+      rules.set_by_a_senior(before, after, tx),
+    )
+    proved require kept_setting
 
-    tx.guard_rule(
+    kept_running = tx.keeps_rule(
       "only its senior changes an exercise, but an admin can close it",
-      run_by_its_senior,
+      rules.run_by_its_senior(before, after, tx),
     )
+    proved require kept_running
 
-    stages_in_order =
-      exercises.all_changes(before.exercises, (_, was, now) => may_follow(was?.stage, now?.stage))
-    tx.guard_rule("an exercise starts as a draft, and closing it is final", stages_in_order)
+    kept_stages = tx.keeps_rule(
+      "an exercise starts as a draft, and closing it is final",
+      rules.stages_are_in_order(before, after),
+    )
+    proved require kept_stages
 
-    wells_are_fixed = exercises.all_changes(before.exercises, (_, was, now) => {
-      was?.stage != :open or now?.setup.wells == was?.setup.wells
-    })
+    kept_wells = tx.keeps_rule(
+      "the wells can't change while an exercise is open",
+      rules.open_wells_are_fixed(before, after),
+    )
+    proved require kept_wells
 
-    tx.guard_rule("the wells can't change while an exercise is open", wells_are_fixed)
+    kept_work = tx.keeps_rule(
+      "an exercise isn't withdrawn once a junior has begun",
+      rules.withdrawn_only_if_unanswered(before, after, tx),
+    )
+    proved require kept_work
 
-    only_own_answer = answers.all_changes(before.answers, ((_, person_id), _, now) => {
-      person_id == tx.user_id and (now?.owner else person_id) == person_id
-    })
+    kept_owners = tx.keeps_rule(
+      "nobody changes another person's answer",
+      rules.answers_are_own(before, after, tx),
+    )
+    proved require kept_owners
 
-    tx.guard_rule("nobody changes another person's answer", only_own_answer)
-
-    answered_in_time = answers.all_changes(before.answers, ((id, _), _, _) => {
-      exercise = before.exercises.get(id) else exercises.get(id) else return false
-      if exercise.senior_id == tx.user_id {
-        exercise.stage != :closed
-      } else {
-        exercise.stage == :open and not is_senior
-      }
-    })
-
-    tx.guard_rule("only juniors answer, and only while it's open", answered_in_time)
-
-    drafts_are_unanswered = exercises.all_changes(before.exercises, (id, was, now) => {
-      was?.stage != :open or now?.stage != :draft or not after.has_juniors_work(id, tx.user_id)
-    })
-
-    tx.guard_rule("an exercise isn't withdrawn once a junior has begun", drafts_are_unanswered)
+    kept_timing = tx.keeps_rule(
+      "only juniors answer, and only while it's open",
+      rules.answered_while_open(before, after, tx),
+    )
+    proved require kept_timing
   }
 
   // A start tests these on all of the rows too. That no layer has two ties, and that none cross, is
@@ -142,16 +135,6 @@ pub State is saved_state.Stored {
     })
 
     checks.guard_rule("every tie joins two layers that exist", answers_fit and exercises_fit)
-  }
-}
-
-// The stages that one change can take an exercise between. None stands for one that doesn't exist.
-fn may_follow(was: Stage?, now: Stage?) -> Bool {
-  match was {
-    none => now == :draft
-    some(:draft) => now != :closed
-    some(:open) => now is not none
-    some(:closed) => false
   }
 }
 

@@ -1,0 +1,73 @@
+// What each change to the saved data has to obey. Each function says whether going from `before` to
+// `after` keeps one rule, and `State.rules` applies them all.
+import server/saved_state { Tx }
+import ./roles { Role }
+import ./state { Exercise, State }
+
+fn is_senior(tx: Tx) -> Bool { tx.role >= Role.senior.rank() }
+
+// A senior names the people whom they invite.
+pub fn names_are_own(before: State, after: State, tx: Tx) -> Bool {
+  is_senior(tx) or after.names.all_changes(before.names, (id, _, _) => id == tx.user_id)
+}
+
+// ## Exercises
+
+pub fn set_by_a_senior(before: State, after: State, tx: Tx) -> Bool {
+  after.exercises.all_new_values(
+    before.exercises,
+    exercise => exercise.senior_id,
+    id => id == tx.user_id and is_senior(tx),
+  )
+}
+
+pub fn run_by_its_senior(before: State, after: State, tx: Tx) -> Bool {
+  after.exercises.all_changes(before.exercises, (_, was, now) => {
+    previous = was else return true
+    previous.senior_id == tx.user_id
+      or (tx.role >= Role.admin.rank()
+        and now is some(closed)
+        and closed == Exercise { ..previous, stage: :closed, since: closed.since })
+  })
+}
+
+pub fn stages_are_in_order(before: State, after: State) -> Bool {
+  after.exercises.all_changes(before.exercises, (_, was, now) => match was?.stage {
+    none => now?.stage == :draft
+    some(:draft) => now?.stage != :closed
+    some(:open) => now is not none
+    some(:closed) => false
+  })
+}
+
+pub fn open_wells_are_fixed(before: State, after: State) -> Bool {
+  after.exercises.all_changes(before.exercises, (_, was, now) => {
+    was?.stage != :open or now?.setup.wells == was?.setup.wells
+  })
+}
+
+pub fn withdrawn_only_if_unanswered(before: State, after: State, tx: Tx) -> Bool {
+  after.exercises.all_changes(before.exercises, (id, was, now) => {
+    was?.stage != :open or now?.stage != :draft or not after.has_juniors_work(id, tx.user_id)
+  })
+}
+
+// ## Answers
+
+pub fn answers_are_own(before: State, after: State, tx: Tx) -> Bool {
+  after.answers.all_changes(before.answers, ((_, person_id), _, now) => {
+    person_id == tx.user_id and (now?.owner else person_id) == person_id
+  })
+}
+
+// A senior may add an exercise and its reading in one change.
+pub fn answered_while_open(before: State, after: State, tx: Tx) -> Bool {
+  after.answers.all_changes(before.answers, ((id, _), _, _) => {
+    exercise = before.exercises.get(id) else after.exercises.get(id) else return false
+    if exercise.senior_id == tx.user_id {
+      exercise.stage != :closed
+    } else {
+      exercise.stage == :open and not is_senior(tx)
+    }
+  })
+}
