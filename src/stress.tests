@@ -1,0 +1,101 @@
+// The largest exercise, faults, and people who act at the same time.
+import calls { Edit }
+import tasks
+import test_tabs { css }
+import server/scenarios
+import ../share/rocks { Rock }
+import ../share/setup { Setup }
+import ../share/ties { tie }
+import ../share/wells { Layer, max_layers, Meters, Well, Wells }
+import ./account { joined }
+import ./answers { make_ties, ties_of }
+import ./main { play }
+import ./results
+import ./running { as_seen, close_it, opened, senior }
+
+with scenarios
+
+// It has all the layers and the longest descriptions that it may. The first layer is 10 cm thick.
+fn largest_well(filler: Str) -> Well {
+  var layers = List<Layer>()
+  for id in 0..max_layers {
+    base = Meters.units(if id == 0 { 1 } else { (id + 1) * 3_750 })
+    layers.push(Layer {
+      id,
+      base,
+      rock: Rock.all[id % Rock.all.size],
+      description: filler.repeat(240),
+    })
+  }
+
+  Well { name: filler.repeat(30), layers }
+}
+
+pub fn largest(filler: Str) -> Setup {
+  wells = Wells { left: largest_well(filler), right: largest_well(filler) }
+  Setup { title: filler.repeat(100), brief: filler.repeat(2_000), wells }
+}
+
+test "the largest exercise can be saved, edited, answered and compared" with test_tabs {
+  set_time_limit(2m)
+  play(() => {
+    (sam, ann) = (senior("sam"), joined("ann"))
+    id = sam.send(Server.running.create(largest("🌋")))
+    _ = sam.send(Server.running.change(id, Edit.of(largest("🌋"), Setup {
+      ..largest("🌋"),
+      title: "Deep",
+    })))
+
+    for number in 1..=40 { make_ties(sam, id, [tie(number, number)]) }
+    sam.send(Server.running.open(as_seen(sam, id)))
+    for number in 1..40 { make_ties(ann, id, [tie(number, number + 1)]) }
+    close_it(sam, id)
+
+    tab = ann.open_tab("/exercises/{id}/overlay")
+    expect tab.count(css(".tie-label")) == 79 and tab.has_text(css("main"), "1–25 of 79")
+    tab.click("Differences")
+    expect tab.count(css(".differences li")) == 40
+  })
+}
+
+test "when ties race with the close, the results have just those that were accepted" {
+  play(() => {
+    simulate(only: [], () => {
+      (sam, juniors) = (senior("sam"), ["ann", "bo", "cy"].map(name => joined(name)))
+      id = opened(sam)
+      closing = Server.running.close(as_seen(sam, id))
+      replies = tasks.map_index(4, i => match juniors.get(i) {
+        some(junior) => junior.post_call(Server.answers.tie(id, 1, tie(1, 1), []))
+        none => sam.post_call(closing)
+      })
+
+      expect replies[3].status() == 200
+      expect replies.all(reply => reply.status() is 200 | 403)
+      accepted = replies[..3].count(reply => reply.status() == 200)
+      expect sam.send(Server.results.of(id)).answers.size == accepted
+    })
+  })
+}
+
+test "a replaced tie is never lost without its replacement, even in a crash" {
+  set_time_limit(2m)
+  play(() => {
+    (ann, id) = (joined("ann"), opened(senior("sam")))
+    make_ties(ann, id, [tie(2, 3)])
+    replacing = Server.answers.tie(id, 1, tie(3, 2), [tie(2, 3)])
+    _ = simulate(() => ann.post_call(replacing))
+    expect ties_of(ann, id) == [tie(2, 3)] or ties_of(ann, id) == [tie(3, 2)]
+    ann.send(replacing)
+    expect ties_of(ann, id) == [tie(3, 2)]
+  })
+}
+
+test "nothing that a junior or the senior presses breaks the page" with test_tabs {
+  set_time_limit(2m)
+  play(() => {
+    (sam, ann) = (senior("sam"), joined("ann"))
+    address = "/exercises/{opened(sam)}"
+    ann.open_tab(address).run_random_steps(60)
+    sam.open_tab(address).run_random_steps(60)
+  })
+}
