@@ -112,3 +112,16 @@ test "a tie that arrives after the close is refused, and the board is put away" 
     expect ties_of(ann, id).is_empty()
   })
 }
+
+test "on a slow line, a refusal stays on show while the next tie is saved" {
+  play(() => {
+    (ann, id) = (joined("ann"), opened(senior("sam")))
+    make_ties(ann, id, [tie(2, 3)])
+    tab = ann.open_tab("/exercises/{id}")
+    tab.set_network(:late_request(2s))
+    pick(tab, ["A3", "B2", "A4", "B4"])
+    wait(20s)
+    expect drawn_ties(tab) == ["A2–B3", "A4–B4"]
+    expect tab.has_text(css(".prompt"), "A3 can't be tied to B2.")
+  })
+}

@@ -26,18 +26,20 @@ pub view Board(exercise: Summary) {
   action make(wanted: Tie, replacing: List<Tie>) {
     queue if running
 
-    @refused = none
     await Server.answers.tie(exercise.id, @revision, wanted, replacing) catch error {
       if error.code != ties.clash_code { fail error }
       @refused = Refused { wanted, message: error.message }
     }
   }
 
-  action untie(unwanted: Tie) {
-    queue if running
-
+  fn replace_blockers(wanted: Tie) {
+    make(wanted, @blockers)
     clear()
-    await Server.answers.untie(exercise.id, @revision, unwanted)
+  }
+
+  fn untie(unwanted: Tie) {
+    clear()
+    Server.answers.untie(exercise.id, @revision, unwanted)
   }
 
   fn clear() { (@picked, @refused) = (none, none) }
@@ -88,7 +90,7 @@ pub view Board(exercise: Summary) {
       if @refused is some(refusal) {
         <Icon name={icons.triangle_alert}/>
         <p role="alert">{refusal.message}</p>
-        <button on.click={make(refusal.wanted, @blockers)}>
+        <button on.click={replace_blockers(refusal.wanted)}>
           {replacing_label(@blockers, refusal.wanted)}
         </button>
         <button class="ghost" on.click={clear()}>"Keep my ties"</button>
