@@ -63,7 +63,12 @@ button.layer.in-the-way { --mark: var(--destructive) }
 
 .prompt > p { flex: 1 1 15rem; max-width: none; margin: 0 }
 .prompt > svg { flex: none; color: var(--primary-text) }
-.prompt.refused { border-color: var(--destructive); background: color-mix(in srgb, var(--destructive) 8%, var(--card)) }
+
+.prompt.refused {
+  border-color: var(--destructive);
+  background: color-mix(in srgb, var(--destructive) 8%, var(--card));
+}
+
 .prompt.refused > svg { color: var(--destructive) }
 
 @media (width < 48rem) { .prompt { bottom: 4.25rem; font-size: 0.875rem } }

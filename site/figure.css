@@ -72,10 +72,27 @@
   row-gap: 0.5rem;
 }
 
-.well-name { display: flex; gap: 0.5rem; align-items: center; margin: 0; font-size: 1.05rem }
+.well-name {
+  display: flex;
+  gap: 0.5rem;
+  align-items: center;
+  margin: 0;
+  font-size: 1.05rem;
+  overflow-wrap: anywhere;
+}
+
 .well-name.left { grid-area: left-name }
 .well-name.right { grid-area: right-name; padding-left: 3.5rem }
-.scale-note { grid-area: note; align-self: end; margin: 0; color: var(--muted-foreground); font-size: 0.8rem; text-align: center }
+
+.scale-note {
+  grid-area: note;
+  align-self: end;
+  margin: 0;
+  color: var(--muted-foreground);
+  font-size: 0.8rem;
+  text-align: center;
+}
+
 .picture { grid-area: picture; position: relative }
 .leaders { position: relative }
 .leaders.left { grid-area: left-leaders }
@@ -104,7 +121,9 @@
 .layer-heading { display: flex; flex-wrap: wrap; gap: 0.1rem 0.45rem; align-items: center }
 .depths, .description { color: var(--muted-foreground); font-size: 0.82rem; line-height: 1.3 }
 .depths { font-variant-numeric: tabular-nums }
-.outcome { margin-inline-start: auto; font-size: 0.78rem }
+
+/* This is as wide untied as tied, so that making a tie doesn't move the rows. */
+.outcome { min-width: 4.25rem; margin-inline-start: auto; font-size: 0.78rem; text-align: end }
 
 .layer-heading .code, .well-name .code {
   min-width: 1.7rem;
@@ -136,5 +155,5 @@
   .picture { margin-left: 2rem }
   .leaders.right, .leader { display: none }
   .log { grid-auto-rows: auto; align-content: start }
-  .outcome { margin: 0 }
+  .outcome { margin: 0; text-align: start }
 }

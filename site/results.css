@@ -21,7 +21,11 @@
 .band { stroke: var(--paper); stroke-opacity: 0.7 }
 .tie-label.mine:is(.agreed, .departs) { background: var(--verdict); color: #fff }
 .tie-label:is(.agreed, .departs) { border-color: var(--verdict); color: var(--verdict) }
-.badge:is(.agreed, .departs) { background: color-mix(in srgb, var(--verdict) 12%, transparent); color: var(--verdict) }
+
+.badge:is(.agreed, .departs) {
+  background: color-mix(in srgb, var(--verdict) 12%, transparent);
+  color: var(--verdict);
+}
 
 .legend {
   display: flex;
@@ -59,6 +63,14 @@
   box-shadow: none;
 }
 
-.switcher [role="tab"] { min-height: 0; margin: 0; padding: 0.3rem 0.7rem; border: 0; border-radius: var(--radius); box-shadow: none }
+.switcher [role="tab"] {
+  min-height: 0;
+  margin: 0;
+  padding: 0.3rem 0.7rem;
+  border: 0;
+  border-radius: var(--radius);
+  box-shadow: none;
+}
+
 @media (width < 30rem) { .switcher [role="tab"] { padding-inline: 0.4rem; font-size: 0.8rem } }
 .switcher [aria-selected="true"] { background: var(--card); box-shadow: 0 1px 2px #0003 }

@@ -8,7 +8,13 @@ h3 { margin: 0 }
   align-items: start;
 }
 
-figure { display: grid; grid-template: auto 32rem auto / 2.25rem minmax(0, 1fr); gap: 0.5rem 0; margin: 0 }
+figure {
+  display: grid;
+  grid-template: auto 32rem auto / 2.25rem minmax(0, 1fr);
+  gap: 0.5rem 0;
+  margin: 0;
+}
+
 figcaption { color: var(--foreground); font-size: 1rem; font-weight: 650; overflow-wrap: anywhere }
 figcaption, figure > small { grid-column: 2 }
 .scale { position: relative; grid-column: 1 }

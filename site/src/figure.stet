@@ -6,7 +6,7 @@ import ./section
 import ./section { Piece }
 
 // A layer that's less than this percentage of the picture has no room for its code.
-const least_labeled = 2.5
+const least_labeled = 2.2
 
 // A figure is always light, like a printed log, so that the rocks keep their colors.
 pub view Figure(wells: Wells, label: Str, marked: Place? = none, on.pick: Place, children: view()) {

@@ -36,7 +36,7 @@ pub view Shell(children: view()) in Layout {
     <header>
       <a class="brand" href="/"><Icon name={icons.layers}/>"Well Ties"</a>
       <nav>
-        <a href="/" aria-current={if @area == "exercises" { "page" }}>
+        <a href="/" aria-current={if @area is "exercises" | "new" { "page" }}>
           <Icon name={icons.mountain}/>
           "Exercises"
         </a>

@@ -1,4 +1,5 @@
 .well { display: grid; gap: 0.5rem; min-width: 0 }
+.well > .row { align-items: start }
 legend { float: left; font-size: 1.05rem; font-weight: 650 }
 
 .layer-row {
