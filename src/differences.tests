@@ -44,6 +44,7 @@ test "one answer is drawn beside the senior's reading, or the team's picture" {
     expect tab.texts(css("figure:nth-child(2) .tie-label")) == ["A2–B3", "A4–B4"]
     expect tab.count(css("figure:nth-child(1) .untied[data-layer=A4]")) == 1
     expect tab.count(css("figure:nth-child(2) .untied[data-layer=A4]")) == 0
+    expect tab.texts(css(".prose")) == ["I kept the beds level.", "The tuff is the marker."]
 
     // Most of the team made Bo's A2–B2 too.
     tab.click("The team's picture")

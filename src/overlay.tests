@@ -1,4 +1,5 @@
 // Reads back what the overlay shows, and compares it with counts that were made by hand.
+import calls { Edit }
 import test_tabs { css }
 import server/scenarios { TestClient, becomes_true }
 import ../share/ties { tie }
@@ -18,6 +19,8 @@ pub fn closed_exercise() -> (TestClient, Text) {
   make_ties(bo, id, [tie(1, 1), tie(2, 2), tie(3, 3)])
   make_ties(joined("cy"), id, [tie(1, 1), tie(2, 2), tie(4, 4)])
   bo.send(Server.answers.set_handed_in(id, true))
+  _ = bo.send(Server.answers.explain(id, Edit.of("", "I kept the beds level.")))
+  _ = sam.send(Server.answers.explain(id, Edit.of("", "The tuff is the marker.")))
   close_it(sam, id)
   (bo, id)
 }
@@ -37,6 +40,7 @@ test "the overlay shows how many juniors made each tie, and who" {
     expect tab.texts(css(".log.left .outcome span")) == ["2 left it untied", "1 left it untied"]
     expect tab.has_text(css("button[data-layer=B3]"), "1 left it untied")
 
+    expect tab.texts(css(".prose")) == ["The tuff is the marker."]
     expect tab.texts(css("tbody .tally")) == ["3 of 3", "2 of 3", "1 of 3", "1 of 3", "2 of 3"]
     expect tab.texts(css("tbody tr:has(.departs) strong")) == ["A2–B2", "A3–B3"]
     expect tab.texts(css("tbody tr"))[1]
