@@ -17,7 +17,7 @@ It needs Node 22.15 or later. `stet test` runs the tests, and `stet prove` the p
 ## What's proved
 - A tie is turned down exactly when it would give a layer a second tie or cross another. One that's accepted is added, and no other changes. That's proved of the function that decides, and a saved answer's type can't hold ties that clash. That the server then saves the tie, and the words of its refusal, are only tested.
 - No mutation changes another person's answer, or any answer after the close. Only juniors answer, and only while the exercise is open, apart from its senior's own reading.
-- Only a senior or an admin sets an exercise. Only its senior changes it, except that an admin can close it. Its wells don't change while it's open, it isn't withdrawn once a junior has work in it, and it never changes once it's closed.
+- Only a senior or an admin sets an exercise. Only its senior changes it, except that an admin can close it. Its wells don't change while it's open, and it never changes once it's closed. It isn't withdrawn if a junior's work is found in it, but finding that is only tested.
 - Only one function can look inside a saved answer, apart from a check that sends nothing. It opens one just for its owner, for the exercise's senior, or once the exercise has closed. Until then, another person's answer makes no difference to what anyone else gets when they ask for that exercise or its results. That the other calls give nothing away is only tested.
 - Each tie's count is the number of answers that have it, and no tie is left out of the counts. A list of differences has just the ties that are in one answer and not the other. Choosing the answers that count, and putting these on the screen, are only tested.
 
