@@ -17,17 +17,30 @@ pub fn tallies(answers: [Ties], reading: Ties) -> List<Tally> {
       == (reading.has(tie) or answers.any(answer => answer.has(tie)))
   }
 
+  // So no tie is listed twice.
+  claim every j in 0..result.size {
+    every i in 0..j { is_above(result[i].tie, result[j].tie) }
+  }
+
   listed = distinct(reading + answers.flat_map(answer => answer))
   listed.map(tie => Tally { tie, juniors: answers.count(answer => answer.has(tie)) })
+}
+
+spec fn is_above(a: Tie, b: Tie) -> Bool {
+  a.left < b.left or (a.left == b.left and a.right < b.right)
 }
 
 // Lists each tie once, from the top down.
 fn distinct(all: [Tie]) -> List<Tie> {
   claim every tie: Tie { result.has(tie) == all.has(tie) }
+  claim every j in 0..result.size {
+    every i in 0..j { is_above(result[i], result[j]) }
+  }
 
   var found = List<Tie>()
   for at, tie in all {
     invariant every other: Tie { found.has(other) == all[..at].has(other) }
+    invariant found.all_distinct(it => it)
 
     if not found.has(tie) { found.push(tie) }
   }
@@ -58,6 +71,14 @@ pub fn differences(own: Ties, other: Ties) -> List<Difference> {
     result.any(it => it.other == tie) == (other.has(tie) and not own.has(tie))
   }
 
+  // A row names the layer that its ties begin at, and says that it's untied only if it is.
+  claim every row in result { row.tells_of(own, other) }
+
+  // So no layer is listed twice.
+  claim every j in 0..result.size {
+    every i in 0..j { result[i].left < result[j].left }
+  }
+
   // Nobody is told that they agree when they don't, or the other way round.
   claim result.is_empty() == every tie: Tie { own.has(tie) == other.has(tie) }
 
@@ -71,7 +92,7 @@ pub fn differences(own: Ties, other: Ties) -> List<Difference> {
       found.any(it => it.other == tie) == (tie.left < left and other.has(tie) and not own.has(tie))
     }
 
-    invariant found.all(it => it.own != it.other)
+    invariant every row in found { row.left < left and row.tells_of(own, other) }
 
     difference = Difference {
       left,
@@ -83,6 +104,13 @@ pub fn differences(own: Ties, other: Ties) -> List<Difference> {
   }
 
   found
+}
+
+spec fn Difference.tells_of(self, own: [Tie], other: [Tie]) -> Bool {
+  @own != @other and every tie: Tie {
+    (@own == tie) == (own.has(tie) and tie.left == @left)
+      and (@other == tie) == (other.has(tie) and tie.left == @left)
+  }
 }
 
 pub fn shared_count(own: [Tie], other: [Tie]) -> Int { own.count(tie => other.has(tie)) }
