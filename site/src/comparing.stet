@@ -48,14 +48,46 @@ fn distinct(all: [Tie]) -> List<Tie> {
   found.sorted_by(tie => (tie.left, tie.right))
 }
 
-// The ties that more than half of the juniors made. Any two of those are together in someone's
-// answer, so they can't clash.
+// The ties that more than half of the juniors made.
 pub fn team_picture(answers: [Ties]) -> Ties {
-  tallies(answers, []).filter(tally => 2 * tally.juniors > answers.size).map(tally => tally.tie)
+  claim every tie: Tie { result.has(tie) == has_majority(answers, tie) }
+
+  picture =
+    tallies(answers, []).filter(tally => 2 * tally.juniors > answers.size).map(tally => tally.tie)
+
+  // So the result's type never turns it down, which would blank the screen.
+  prove ties.are_in_order(picture) by {
+    prove every a in picture {
+      every b in picture { (a.left < b.left) == (a.right < b.right) }
+    } by {
+      majorities_never_clash(answers, a, b)
+    }
+  }
+
+  picture
+}
+
+spec fn has_majority(answers: [Ties], tie: Tie) -> Bool {
+  answers.count(answer => answer.has(tie)) > answers.count(answer => not answer.has(tie))
+}
+
+// Two ties that each have a majority are together in someone's answer.
+proof fn majorities_never_clash(answers: [Ties], a: Tie, b: Tie) {
+  require has_majority(answers, a), has_majority(answers, b)
+  claim (a.left < b.left) == (a.right < b.right)
+
+  counts_overlap(answers, answer => answer.has(a), answer => answer.has(b))
 }
 
 pub fn left_untied(answers: [Ties], place: Place) -> Int {
+  claim result == answers.count(answer => not answer.any(tie => touches(tie, place)))
+
   answers.count(answer => ties.tie_of(answer, place.side, place.position) is none)
+}
+
+spec fn touches(tie: Tie, place: Place) -> Bool {
+  place == Place { side: :left, position: tie.left }
+    or place == Place { side: :right, position: tie.right }
 }
 
 // A layer of the left well that two answers treat differently. Every tie has one such layer, so
