@@ -67,7 +67,7 @@ pub fn clash(a: Tie, b: Tie) -> Clash? {
 }
 
 // The ties that would have to go before `wanted` could be made.
-pub fn in_the_way(ties: [Tie], wanted: Tie) -> List<Tie> {
+pub fn in_the_way(ties: Ties, wanted: Tie) -> Ties {
   claim every tie: Tie {
     result.has(tie) == (ties.has(tie) and breaks_rule(tie, wanted))
   }
@@ -111,25 +111,41 @@ pub fn carried_over(ties: [Tie], before: Wells, after: Wells) -> Ties {
 pub const clash_code = "clashing_tie"
 
 // Names each tie that's in the way of `wanted`, and says why it is.
-pub fn refusal(wells: Wells, ties: [Tie], wanted: Tie) -> Text {
-  var sentences: List<Text> = [
-    "{Side.left.code(wanted.left)} can't be tied to {Side.right.code(wanted.right)}.",
-  ]
-
-  for side in Side.all {
-    taken = ties.first_where(tie => clash(tie, wanted) == some(:shares_layer(side))) else continue
-    (layer, partner) = (side.code(taken.on(side)), taken.on(side.other()))
-    sentences.push(
-      "{layer} is already tied to {wells.describe(side.other(), partner)}, and a layer has at most one tie."
-    )
+pub fn refusal(wells: Wells, ties: Ties, wanted: Tie) -> Text {
+  claim every tie in ties {
+    if breaks_rule(tie, wanted) { result.contains(mention(tie, wanted)) }
   }
 
-  crossed = ties.filter(tie => clash(tie, wanted) == some(:crosses)).map(tie => tie.code())
-  if not crossed.is_empty() {
-    sentences.push("It would cross {wording.listed(crossed)}, and ties never cross.")
+  blockers = in_the_way(ties, wanted)
+  "{Side.left.code(wanted.left)} can't be tied to {Side.right.code(wanted.right)}."
+    + already_tied(wells, blockers, wanted, :left)
+    + already_tied(wells, blockers, wanted, :right)
+    + would_cross(blockers, wanted)
+}
+
+// Each of these is a sentence with a space before it, or nothing if it doesn't apply.
+fn already_tied(wells: Wells, blockers: Ties, wanted: Tie, side: Side) -> Text {
+  claim every tie in blockers {
+    if tie != wanted and tie.on(side) == wanted.on(side) { result.contains(mention(tie, wanted)) }
   }
 
-  sentences.join(" ")
+  taken = tie_of(blockers, side, wanted.on(side)) else return ""
+  partner = wells.describe(side.other(), taken.on(side.other()))
+  conflict = "{side.code(taken.on(side))} is already tied to {partner}"
+  prove if taken != wanted { conflict.starts_with(mention(taken, wanted)) } by { cases side }
+  " {conflict}, and a layer has at most one tie."
+}
+
+fn would_cross(blockers: Ties, wanted: Tie) -> Text {
+  claim every tie in blockers {
+    if tie.left != wanted.left and tie.right != wanted.right {
+      result.contains(mention(tie, wanted))
+    }
+  }
+
+  crossed = blockers.filter(tie => tie.left != wanted.left and tie.right != wanted.right)
+  if crossed.is_empty() { return "" }
+  " It would cross {wording.listed(crossed.map(tie => tie.code()))}, and ties never cross."
 }
 
 // ## What's proved
@@ -139,6 +155,14 @@ spec fn breaks_rule(a: Tie, b: Tie) -> Bool {
   share_a_layer = a.left == b.left or a.right == b.right
   cross = (a.left < b.left and a.right > b.right) or (a.left > b.left and a.right < b.right)
   a != b and (share_a_layer or cross)
+}
+
+// The words by which a refusal names a tie that's in the way of `wanted`.
+spec fn mention(tie: Tie, wanted: Tie) -> [u8] {
+  (a, b) = (tie.left + 1, tie.right + 1)
+  if tie.left == wanted.left { return "A{a} is already tied to B{b} (" }
+  if tie.right == wanted.right { return "B{b} is already tied to A{a} (" }
+  "A{a}–B{b}"
 }
 
 pub proof fn every_answer_keeps_the_rule(ties: Ties) {

@@ -1,4 +1,5 @@
-import ./wells { two_wells }
+import ./rocks { Rock }
+import ./wells { two_wells, well }
 
 // Makes a tie from its layers' numbers as people see them, so `tie(2, 3)` is A2–B3.
 pub fn tie(a: Int, b: Int) -> Tie { Tie { left: a - 1, right: b - 1 } }
@@ -37,6 +38,32 @@ test "a tie that clashes in every way at once has all its conflicts named" {
   expect message.contains("A1 is already tied to B1")
     and message.contains("B4 is already tied to A4")
   expect message.contains("It would cross A2–B3,")
+}
+
+// The proof says that no conflict is left out. This adds that nothing else is blamed, with layers
+// on both sides of the tenth, where one's code begins another's.
+test "a refusal names just the ties that are in the way" (
+  tries: List<(Small, Small)>,
+  a: Small,
+  b: Small,
+) {
+  numbers = [0, 1, 2, 9, 10, 11, 12]
+  deep = well("Deep", List.filled_by(12, i => (10 * (i + 1), Rock.tuff)))
+  made = accepted(tries).map(it => tie(numbers[it.left + 1], numbers[it.right + 1]))
+  (x, y) = (numbers[a], numbers[b])
+
+  var (from_left, from_right, crossed) = (List<Text>(), List<Text>(), List<Text>())
+  for Tie { left, right } in made {
+    (p, q) = (left + 1, right + 1)
+    if p == x and q != y { from_left = ["A{p}", "B{q}"] }
+    if q == y and p != x { from_right = ["B{q}", "A{p}"] }
+    if (p - x) * (q - y) < 0 { crossed.push("A{p}–B{q}") }
+  }
+
+  message = refusal(Wells { left: deep, right: deep }, made, tie(x, y))
+  words = message.replace(",", "").replace(".", "").words().list()
+  named = words.filter(word => word.size > 1 and word[0] is 'A' | 'B').map(word => Text(word))
+  expect named == ["A{x}", "B{y}"] + from_left + from_right + crossed
 }
 
 test "removing what's in a tie's way lets it be made" (

@@ -1,5 +1,7 @@
 // Joins words as a sentence would, as in "Ann, Bo and Cy".
 pub fn listed(words: [Text]) -> Text {
+  claim every word in words { result.contains(word) }
+
   if words.size <= 1 { return words.join("") }
   "{words[..words.size - 1].join(", ")} and {words[words.size - 1]}"
 }
