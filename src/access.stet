@@ -68,6 +68,9 @@ pub fn allowed(user: User, saved: Exercise) -> List<Action> {
 // Returns the exercise if the user may do `action` to it. Otherwise the page shows why they may
 // not.
 pub fn exercise(db: State, user: User, id: Str, action: Action) -> Exercise {
+  claim succeeds == may(db, user, id, action)
+  claim if succeeds { identical(db.exercises.row(id), some(result)) }
+
   missing = "There's no such exercise, or its senior has withdrawn it."
   saved = db.exercises.get(id) else fail calls.not_found(missing)
   if not may_see(user, saved) { fail calls.not_found(missing) }
@@ -78,6 +81,12 @@ pub fn exercise(db: State, user: User, id: Str, action: Action) -> Exercise {
 
 // The exercises that the user may see, with their ids.
 pub fn exercises(db: State, user: User) -> List<(Text, Exercise)> {
+  claim every id: Text {
+    result.any(((listed, _)) => listed == id) == may(db, user, id, :read)
+  }
+
+  claim every (id, saved) in result { identical(db.exercises.row(id), some(saved)) }
+
   db.exercises.all().to_list().filter(((_, saved)) => may_see(user, saved))
 }
 
@@ -116,4 +125,24 @@ pub fn juniors_answers(db: State, user: User, id: Str) -> List<(Text, Answer)> {
   }
 
   found
+}
+
+// ## What's proved
+
+// Who may do what, as NOTES.md gives it. It shares nothing with the code above.
+pub spec fn may(db: State, user: User, id: Str, action: Action) -> Bool {
+  Exercise { senior_id, stage, .. } = db.exercises.row(id) else return false
+  (set_it, is_junior, is_admin) =
+    (senior_id == user.id, user.role < Role.senior.rank(), user.role >= Role.admin.rank())
+
+  match action {
+    :read => set_it or stage != :draft
+    :answer => (set_it and stage != :closed) or (is_junior and stage == :open)
+    :review => set_it or stage == :closed
+    :duplicate => set_it and not is_junior
+    :change => set_it and stage != :closed
+    :delete | :open => set_it and stage == :draft
+    :withdraw => set_it and stage == :open
+    :close => (set_it or is_admin) and stage == :open
+  }
 }
