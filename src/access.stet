@@ -112,7 +112,13 @@ pub fn answer_by(db: State, user: User, id: Str, person_id: Str) -> Answer {
   read_answer(user, saved, stored) else Answer {}
 }
 
-pub fn own_answer(db: State, user: User, id: Str) -> Answer { answer_by(db, user, id, user.id) }
+pub fn own_answer(db: State, user: User, id: Str) -> Answer {
+  claim if db.is_valid() and db.exercises.row(id) is not none {
+    result == db.saved_answer(id, user.id)
+  }
+
+  answer_by(db, user, id, user.id)
+}
 
 // The juniors' answers that count, with their authors' ids. It leaves out any that the user may not
 // see.

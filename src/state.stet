@@ -135,6 +135,13 @@ pub State is saved_state.Stored {
     })
 
     checks.guard_rule("every tie joins two layers that exist", answers_fit and exercises_fit)
+
+    are_filed = answers.all_changes(before.answers, ((_, person_id), _, now) => {
+      (now?.owner else person_id) == person_id
+    })
+
+    checks.guard_rule("an answer is saved under its owner's id", are_filed)
+    proved require if before.is_valid() and checks.have_passed() { after.is_valid() }
   }
 }
 
@@ -145,4 +152,21 @@ fn fits(answer: Answer?, exercise: Exercise?) -> Bool {
 
 pub fn State.has_juniors_work(self, id: Str, senior_id: Str) -> Bool {
   @answers.count_under(id) > (if @answers.has((id, senior_id)) { 1 } else { 0 })
+}
+
+// ## For claims about the saved data
+
+// `State.invariants` proves that this is always true, so other claims may start from it.
+pub spec fn State.is_valid(self) -> Bool {
+  every key: (Text, Text) {
+    if @answers.row(key) is some(stored) { stored.owner == key.1 }
+  }
+}
+
+pub proof fn a_new_server_is_valid() { claim State {}.is_valid() }
+
+// What's saved as a person's answer, whoever may see it. It's blank if they haven't begun.
+pub spec fn State.saved_answer(self, id: Str, person_id: Str) -> Answer {
+  stored = @answers.row((id, person_id)) else return Answer {}
+  stored.read(private_rows.read_as(stored.owner)) else Answer {}
 }
