@@ -151,14 +151,14 @@ fn would_cross(blockers: Ties, wanted: Tie) -> Text {
 // ## What's proved
 
 // The rule as the brief gives it, apart from the code that applies it.
-spec fn breaks_rule(a: Tie, b: Tie) -> Bool {
+pub spec fn breaks_rule(a: Tie, b: Tie) -> Bool {
   share_a_layer = a.left == b.left or a.right == b.right
   cross = (a.left < b.left and a.right > b.right) or (a.left > b.left and a.right < b.right)
   a != b and (share_a_layer or cross)
 }
 
 // The words by which a refusal names a tie that's in the way of `wanted`.
-spec fn mention(tie: Tie, wanted: Tie) -> [u8] {
+pub spec fn mention(tie: Tie, wanted: Tie) -> [u8] {
   (a, b) = (tie.left + 1, tie.right + 1)
   if tie.left == wanted.left { return "A{a} is already tied to B{b} (" }
   if tie.right == wanted.right { return "B{b} is already tied to A{a} (" }

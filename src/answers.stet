@@ -19,6 +19,31 @@ export mutation tie(
   wanted: Tie,
   replacing: List<Tie>,
 ) {
+  spec was = (old db).saved_answer(id, user.id)
+  spec staying = was.ties.filter(it => not replacing.has(it))
+  spec is_asked_well =
+    may_tie(old db, user, id, wells_revision) and joins_layers(old db, id, wanted)
+
+  // A valid tie is accepted, and no other is.
+  claim if (old db).is_valid() {
+    succeeds == (is_asked_well and not staying.any(it => ties.breaks_rule(it, wanted)))
+  }
+
+  claim if (old db).is_valid() and succeeds {
+    now = db.saved_answer(id, user.id)
+    keeps_the_rest(was, now)
+      and every it: Tie { now.ties.has(it) == (it == wanted or staying.has(it)) }
+  }
+
+  // The refusal that's sent names every tie in the way.
+  claim if (old db).is_valid() and is_asked_well and fails {
+    fails calls.CallError(refused) and refused.code == ties.clash_code and every it in staying {
+      if ties.breaks_rule(it, wanted) { refused.message.contains(ties.mention(it, wanted)) }
+    }
+  }
+
+  claim if fails { identical(db, old db) } else { changes_one_answer(old db, db, id, user.id) }
+
   wells = exercise_as_seen(db, user, id, wells_revision).setup.wells
   if not wanted.fits(wells) { fail calls.invalid("These wells have no such layer.") }
 
@@ -30,6 +55,17 @@ export mutation tie(
 }
 
 export mutation untie(user: User, edit db: State, id: Text, wells_revision: Int, unwanted: Tie) {
+  spec was = (old db).saved_answer(id, user.id)
+
+  claim succeeds == may_tie(old db, user, id, wells_revision)
+  claim if (old db).is_valid() and succeeds {
+    now = db.saved_answer(id, user.id)
+    keeps_the_rest(was, now)
+      and every it: Tie { now.ties.has(it) == (it != unwanted and was.ties.has(it)) }
+  }
+
+  claim if fails { identical(db, old db) } else { changes_one_answer(old db, db, id, user.id) }
+
   _ = exercise_as_seen(db, user, id, wells_revision)
   saved = access.own_answer(db, user, id)
   save(edit db, user, id, saved.with_ties(ties.without(saved.ties, [unwanted])))
@@ -41,6 +77,13 @@ export mutation explain(
   id: Text,
   reasoning: Edit<Reasoning>,
 ) -> Reasoning {
+  claim if (old db).is_valid() and succeeds {
+    db.saved_answer(id, user.id)
+      == Answer { ..(old db).saved_answer(id, user.id), reasoning: result }
+  }
+
+  claim if fails { identical(db, old db) } else { changes_one_answer(old db, db, id, user.id) }
+
   _ = access.exercise(db, user, id, :answer)
   saved = access.own_answer(db, user, id)
   edited = reasoning.over(saved.reasoning)
@@ -49,6 +92,13 @@ export mutation explain(
 }
 
 export mutation set_handed_in(user: User, edit db: State, id: Text, is_handed_in: Bool) {
+  claim succeeds == access.may(old db, user, id, :answer)
+  claim if (old db).is_valid() and succeeds {
+    db.saved_answer(id, user.id) == Answer { ..(old db).saved_answer(id, user.id), is_handed_in }
+  }
+
+  claim if fails { identical(db, old db) } else { changes_one_answer(old db, db, id, user.id) }
+
   _ = access.exercise(db, user, id, :answer)
   save(edit db, user, id, Answer { ..access.own_answer(db, user, id), is_handed_in })
 }
@@ -65,9 +115,34 @@ fn exercise_as_seen(db: State, user: User, id: Str, wells_revision: Int) -> Exer
 
 // A blank answer has no row, so that the rows are just those of the people who have begun.
 pub fn save(edit db: State, user: User, id: Str, take answer: Answer) {
+  claim db.saved_answer(id, user.id) == old answer
+  claim (db.answers.row((id, user.id)) is none) == (old answer == Answer {})
+  claim changes_one_answer(old db, db, id, user.id)
+
   if answer == Answer {} {
     db.answers.remove((id, user.id))
   } else {
     db.answers.put((id, user.id), Private(user.id, answer))
   }
+}
+
+// ## For the claims above
+
+spec fn may_tie(db: State, user: User, id: Str, wells_revision: Int) -> Bool {
+  access.may(db, user, id, :answer) and db.exercises.row(id)?.wells_revision == wells_revision
+}
+
+spec fn joins_layers(db: State, id: Str, wanted: Tie) -> Bool {
+  wells = db.exercises.row(id)?.setup.wells else return false
+  wanted.left < wells.left.layers.size and wanted.right < wells.right.layers.size
+}
+
+// The reasoning stays, and so does the hand-in unless a tie has changed.
+spec fn keeps_the_rest(was: Answer, now: Answer) -> Bool {
+  now.reasoning == was.reasoning and now.is_handed_in == (was.is_handed_in and now.ties == was.ties)
+}
+
+spec fn changes_one_answer(before: State, after: State, id: Str, person_id: Str) -> Bool {
+  identical(after, State { ..before, answers: after.answers })
+    and after.answers.differs_only_at(before.answers, (id, person_id))
 }
