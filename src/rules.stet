@@ -46,9 +46,11 @@ pub fn open_wells_are_fixed(before: State, after: State) -> Bool {
   })
 }
 
-pub fn withdrawn_only_if_unanswered(before: State, after: State, tx: Tx) -> Bool {
+// This doesn't call `has_juniors_work` as `withdraw` does, or one slip there would change both.
+pub fn withdrawn_only_if_unanswered(before: State, after: State) -> Bool {
   after.exercises.all_changes(before.exercises, (id, was, now) => {
-    was?.stage != :open or now?.stage != :draft or not after.has_juniors_work(id, tx.user_id)
+    if was?.stage != :open or now?.stage != :draft { return true }
+    before.answers.all().under(id).keys().all(((_, person_id)) => was?.senior_id == person_id)
   })
 }
 

@@ -64,6 +64,14 @@ export mutation open(user: User, edit db: State, edit tx: Tx, seen: Seen<Standin
 
 // Makes an open exercise a draft again, so that its wells can be corrected.
 export mutation withdraw(user: User, edit db: State, edit tx: Tx, seen: Seen<Standing>) {
+  spec id = seen.value.id
+  spec is_unanswered = every person_id: Text {
+    person_id == user.id or (old db).answers.row((id, person_id)) is none
+  }
+
+  claim succeeds == (may_decide(old db, user, seen, :withdraw) and is_unanswered)
+  claim if succeeds { db.exercises.row(id)?.stage == :draft }
+
   saved = decided_on(db, user, seen, :withdraw)
   if db.has_juniors_work(seen.value.id, user.id) {
     fail calls.invalid(
@@ -84,4 +92,9 @@ fn decided_on(db: State, user: User, seen: Seen<Standing>, action: Action) -> Ex
   saved = access.exercise(db, user, seen.value.id, action)
   seen.check_unchanged(Standing(seen.value.id, saved))
   saved
+}
+
+spec fn may_decide(db: State, user: User, seen: Seen<Standing>, action: Action) -> Bool {
+  saved = db.exercises.row(seen.value.id) else return false
+  access.may(db, user, seen.value.id, action) and seen.value == Standing(seen.value.id, saved)
 }

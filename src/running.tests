@@ -138,6 +138,26 @@ test "an exercise can be withdrawn only while no junior has work in it" with sce
   })
 }
 
+test "reasoning or a hand-in is work too, whether or not the senior has a reading" with scenarios {
+  (has_reading, has_handed_in) = (each(true, false), each(true, false))
+  play(() => {
+    (sam, ann) = (senior("sam"), joined("ann"))
+    id = opened(sam)
+    if not has_reading {
+      for made in ties_of(sam, id) { sam.send(Server.answers.untie(id, 1, made)) }
+    }
+
+    if has_handed_in {
+      ann.send(Server.answers.set_handed_in(id, true))
+    } else {
+      _ = ann.send(Server.answers.explain(id, Edit.of("", "Still thinking")))
+    }
+
+    expect sam.send(Server.running.withdraw(as_seen(sam, id))) fails e
+      and e.message.starts_with("A junior has already begun")
+  })
+}
+
 test "the reading follows its layers when the wells are edited" with scenarios {
   play(() => {
     sam = senior("sam")

@@ -102,7 +102,7 @@ pub State is saved_state.Stored {
 
     kept_work = tx.keeps_rule(
       "an exercise isn't withdrawn once a junior has begun",
-      rules.withdrawn_only_if_unanswered(before, after, tx),
+      rules.withdrawn_only_if_unanswered(before, after),
     )
     proved require kept_work
 
@@ -151,6 +151,10 @@ fn fits(answer: Answer?, exercise: Exercise?) -> Bool {
 }
 
 pub fn State.has_juniors_work(self, id: Str, senior_id: Str) -> Bool {
+  claim result == any person_id: Text {
+    person_id != senior_id and @answers.row((id, person_id)) is not none
+  }
+
   @answers.count_under(id) > (if @answers.has((id, senior_id)) { 1 } else { 0 })
 }
 

@@ -20,7 +20,8 @@ table role_of(user_id: Str) -> Role {
 }
 
 // Returns whether the rules let `user_id` make this edit, starting from a State in which Sam has an
-// exercise at each stage, whose id is the stage's name. Ann has begun the open one.
+// exercise at each stage, whose id is the stage's name. Ann has begun the open one. Another, called
+// "unanswered", is open and has only Sam's reading.
 fn is_allowed(user_id: Str, make_edit: fn(edit State)) -> Bool {
   var before = State {}
   for stage in Stage.all {
@@ -28,6 +29,8 @@ fn is_allowed(user_id: Str, make_edit: fn(edit State)) -> Bool {
   }
 
   put_answer(edit before, "open", "ann", [tie(1, 1)])
+  before.exercises.insert("unanswered", exercise_by("sam", :open))
+  put_answer(edit before, "unanswered", "sam", [tie(1, 1)])
   var after = copy before
   var tx = saved_state.fake_tx(user_id, Moment.epoch(), role_of(user_id).rank())
   make_edit(edit after)
@@ -99,6 +102,7 @@ test "only juniors answer, and only while it's open" {
 
 test "an exercise isn't withdrawn once a junior has begun" {
   expect not is_allowed("sam", db => move_to(edit db, "open", :draft))
+  expect is_allowed("sam", db => move_to(edit db, "unanswered", :draft))
 }
 
 test "every tie joins two layers that exist" {
