@@ -123,14 +123,41 @@ pub fn own_answer(db: State, user: User, id: Str) -> Answer {
 // The juniors' answers that count, with their authors' ids. It leaves out any that the user may not
 // see.
 pub fn juniors_answers(db: State, user: User, id: Str) -> List<(Text, Answer)> {
-  saved = db.exercises.get(id) else return []
-  var found = List<(Text, Answer)>()
-  for stored in db.answers.all().under(id).values() {
-    answer = read_answer(user, saved, stored) else continue
-    if stored.owner != saved.senior_id and answer.counts() { found.push((stored.owner, answer)) }
+  claim if may(db, user, id, :review) {
+    every person_id: Text {
+      result.any(it => it.0 == person_id) == db.is_counted(id, person_id)
+    }
   }
 
-  found
+  claim every (person_id, answer) in result { answer == db.saved_answer(id, person_id) }
+  claim result.strictly_sorted((a, b) => a.0 < b.0)  // so nobody is there twice
+
+  saved = db.exercises.get(id) else return []
+  rows = db.answers.all().under(id).to_list()
+  prove every (key, stored) in rows { key.0 == id and identical(db.answers.row(key), some(stored)) }
+  prove rows.strictly_sorted((a, b) => a.0.1 < b.0.1)
+  readable = rows.map((((_, person_id), stored)) => {
+    (person_id, read_answer(user, saved, stored) else Answer {})
+  })
+
+  prove readable.strictly_sorted((a, b) => a.0 < b.0)
+  prove every (person_id, answer) in readable {
+    answer == Answer {} or answer == db.saved_answer(id, person_id)
+  }
+
+  prove if may(db, user, id, :review) {
+    every (person_id, answer) in readable { answer == db.saved_answer(id, person_id) }
+  }
+
+  prove every person_id: Text {
+    if db.is_counted(id, person_id) { rows.any(row => row.0 == (id, person_id)) }
+  }
+
+  prove every person_id: Text {
+    if db.is_counted(id, person_id) { readable.any(it => it.0 == person_id) }
+  }
+
+  readable.filter(((person_id, answer)) => person_id != saved.senior_id and answer.counts())
 }
 
 // ## What's proved

@@ -174,3 +174,11 @@ pub spec fn State.saved_answer(self, id: Str, person_id: Str) -> Answer {
   stored = @answers.row((id, person_id)) else return Answer {}
   stored.read(private_rows.read_as(stored.owner)) else Answer {}
 }
+
+// Whether a person is one of the m in an exercise's "n of m". It doesn't call `Answer.counts`, so
+// that a slip there is caught.
+pub spec fn State.is_counted(self, id: Str, person_id: Str) -> Bool {
+  senior_id = @exercises.row(id)?.senior_id else return false
+  answer = @saved_answer(id, person_id)
+  person_id != senior_id and (answer.ties.size > 0 or answer.is_handed_in)
+}
