@@ -95,13 +95,44 @@ pub fn without(ties: Ties, unwanted: [Tie]) -> Ties {
   ties.filter(tie => not unwanted.has(tie))
 }
 
-// Follows each tie's layers through an edit of the wells, and drops a tie that has lost one.
-pub fn carried_over(ties: [Tie], before: Wells, after: Wells) -> Ties {
+// Where this tie's layers are after an edit of the wells, or none if one of them has gone.
+fn Tie.followed(self, before: Wells, after: Wells) -> Tie? {
+  claim every now: Tie {
+    (result == now) == join_same_layers(self, before, now, after)
+  }
+
+  left = try after.left.position_of(before.left.layers[@left].id)
+  right = try after.right.position_of(before.right.layers[@right].id)
+  Tie { left, right }
+}
+
+// Ties that an edit of the wells would make cross, by their places before it.
+pub data Tangled { ties: List<Tie> }
+
+// Follows each tie's layers through an edit of the wells, and drops a tie only if it has lost one.
+pub fn carried_over(ties: Ties, before: Wells, after: Wells) -> Ties fails Tangled {
+  claim if succeeds {
+    every now: Tie { result.has(now) == is_carried(ties, before, now, after) }
+  }
+
+  claim fails == any a: Tie {
+    any b: Tie {
+      is_carried(ties, before, a, after)
+        and is_carried(ties, before, b, after)
+        and breaks_rule(a, b)
+    }
+  }
+
   var kept: Ties = []
-  for tie in ties {
-    left = after.left.position_of(before.left.layers[tie.left].id) else continue
-    right = after.right.position_of(before.right.layers[tie.right].id) else continue
-    kept = with_tie(kept, Tie { left, right }) else continue
+  for at, tie in ties {
+    invariant every now: Tie { kept.has(now) == is_carried(ties[..at], before, now, after) }
+
+    moved = tie.followed(before, after) else continue
+    kept = with_tie(kept, moved) else {
+      blockers = in_the_way(kept, moved)
+      crossed = ties.filter(other => other.followed(before, after) is some(it) and blockers.has(it))
+      fail Tangled { ties: crossed + [tie] }
+    }
   }
 
   kept
@@ -155,6 +186,19 @@ pub spec fn breaks_rule(a: Tie, b: Tie) -> Bool {
   share_a_layer = a.left == b.left or a.right == b.right
   cross = (a.left < b.left and a.right > b.right) or (a.left > b.left and a.right < b.right)
   a != b and (share_a_layer or cross)
+}
+
+// Whether a tie in the wells as they were, and one in the wells as they are, join the same layers.
+spec fn join_same_layers(was: Tie, before: Wells, now: Tie, after: Wells) -> Bool {
+  ids_of(was, before) is some(ids) and ids_of(now, after) == ids
+}
+
+spec fn ids_of(tie: Tie, wells: Wells) -> (Int, Int)? {
+  ((try wells.left.layers.get(tie.left)).id, (try wells.right.layers.get(tie.right)).id)
+}
+
+pub spec fn is_carried(ties: [Tie], before: Wells, now: Tie, after: Wells) -> Bool {
+  any was in ties { join_same_layers(was, before, now, after) }
 }
 
 // The words by which a refusal names a tie that's in the way of `wanted`.

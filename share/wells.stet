@@ -25,10 +25,16 @@ pub data Well { name: WellName, top: Depth = 0, layers: Layers }
   where goes_downward(top, layers), "Each layer has to end deeper than it begins."
 
 pub fn has_distinct_ids(layers: [Layer]) -> Bool {
+  claim result == layers.all_distinct(layer => layer.id)
+
   layers.all(layer => layers.count(other => other.id == layer.id) == 1)
 }
 
 pub fn goes_downward(top: Depth, layers: [Layer]) -> Bool {
+  claim result == every i in 0..layers.size {
+    layers[i].base > if i == 0 { top } else { layers[i - 1].base }
+  }
+
   var above = top
   for layer in layers {
     if layer.base <= above { return false }
@@ -47,6 +53,8 @@ pub fn Well.boundary(self, count: Int) -> Depth {
 pub fn Well.bottom(self) -> Depth { @boundary(@layers.size) }
 
 pub fn Well.position_of(self, layer_id: Int) -> Int? {
+  claim every i: Int { (result == i) == (@layers.get(i)?.id == layer_id) }
+
   @layers.find_where(layer => layer.id == layer_id)
 }
 

@@ -3,6 +3,8 @@ import calls { Edit, Seen }
 import server/backend { Staff, Tx, User }
 import ../share/setup { Setup }
 import ../share/ties
+import ../share/ties { Tie }
+import ../share/wording
 import ./access
 import ./access { Action }
 import ./answers
@@ -27,6 +29,21 @@ export mutation duplicate(user: User, edit db: State, edit tx: Tx, id: Text) -> 
 }
 
 export mutation change(user: User, edit db: State, id: Text, setup: Edit<Setup>) -> Setup {
+  // The reading joins the same layers as before, and only loses a tie that has lost a layer.
+  claim if (old db).is_valid() and succeeds and (old db).exercises.row(id) is some(was) {
+    made = (old db).saved_answer(id, user.id).ties
+    every tie: Tie {
+      db.saved_answer(id, user.id).ties.has(tie)
+        == if result.wells == was.setup.wells {
+          made.has(tie)
+        } else {
+          ties.is_carried(made, was.setup.wells, tie, result.wells)
+        }
+    }
+  }
+
+  claim if succeeds { db.exercises.row(id)?.setup == result }
+
   var saved = access.exercise(db, user, id, :change)
   edited = setup.over(saved.setup)
   if edited.wells != saved.setup.wells {
@@ -35,7 +52,13 @@ export mutation change(user: User, edit db: State, id: Text, setup: Edit<Setup>)
     }
 
     reading = access.own_answer(db, user, id)
-    kept = ties.carried_over(reading.ties, saved.setup.wells, edited.wells)
+    kept = ties.carried_over(reading.ties, saved.setup.wells, edited.wells) catch tangled {
+      names = wording.listed(tangled.ties.map(tie => tie.code()))
+      fail calls.invalid(
+        "With the layers in that order, your ties {names} would cross. Untie them first."
+      )
+    }
+
     answers.save(edit db, user, id, reading.with_ties(kept))
     saved.wells_revision += 1
   }

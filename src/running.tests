@@ -1,6 +1,6 @@
 import server/scenarios { TestClient }
 import ../share/ties { tie }
-import ../share/wells { two_wells, well }
+import ../share/wells { Layer, Side, two_wells, well }
 import ./account { joined, signed_in }
 import ./answers { make_ties, ties_of }
 import ./main { play }
@@ -155,6 +155,30 @@ test "reasoning or a hand-in is work too, whether or not the senior has a readin
 
     expect sam.send(Server.running.withdraw(as_seen(sam, id))) fails e
       and e.message.starts_with("A junior has already begun")
+  })
+}
+
+// The page has no way to reorder layers, but a call can.
+fn with_top_layers_swapped(side: Side) -> Edit<Setup> {
+  var edited = north_to_south()
+  var layers: List<Layer> = copy edited.wells.on(side).layers
+  (layers[0].id, layers[1].id) = (layers[1].id, layers[0].id)
+  if side is :left { edited.wells.left.layers = layers } else { edited.wells.right.layers = layers }
+  Edit.of(north_to_south(), edited)
+}
+
+test "an edit that would make the reading's ties cross is refused, and names them" with scenarios {
+  play(() => {
+    sam = senior("sam")
+    id = drafted(sam)
+    expect sam.send(Server.running.change(id, with_top_layers_swapped(:left))) fails e
+      and e.message
+        == "With the layers in that order, your ties A1–B1 and A2–B3 would cross. Untie them first."
+    expect sam.send(Server.exercises.one(id)).setup == north_to_south()
+    expect ties_of(sam, id) == [tie(1, 1), tie(2, 3), tie(4, 4)]
+
+    _ = sam.send(Server.running.change(id, with_top_layers_swapped(:right)))
+    expect ties_of(sam, id) == [tie(1, 2), tie(2, 3), tie(4, 4)]
   })
 }
 
