@@ -32,7 +32,7 @@ Exercises
 - An exercise can't be opened until the senior's reading has a tie.
 - An open exercise can go back to being a draft only while no junior has any work saved in it. Only a draft can be deleted. Its senior can copy an exercise at any stage to a new draft, which has their reading and no answers.
 - The title and the brief can be edited until the close.
-- Editing a draft's wells keeps the senior's ties between the layers that are left. An edit that would make those cross is refused, with the ties named. Pasting a well's layers replaces them, and so drops the ties.
+- Editing a draft's wells keeps the senior's ties between the layers that are left. An edit that would make those cross is refused, with the ties named. Removing a layer drops its tie, and pasting a well's layers drops them all. The form lists those ties before it's saved.
 - After a refusal, a person can choose to replace the ties that were in the way. That happens whole or not at all.
 - Each tie is saved as it's made. Handing in tells the senior that a junior is done, and changing a tie takes that back.
 - An answer counts if it has a tie or was handed in. So a junior who thinks that nothing ties hands in an empty one.

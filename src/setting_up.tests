@@ -73,6 +73,38 @@ test "the reading keeps its layers when one is inserted and another removed" {
   })
 }
 
+test "before saving, the senior is told just which ties an edit will drop" {
+  play(() => {
+    sam = senior("sam")
+    tab = sam.open_tab("/exercises/{drafted(sam)}/edit")
+    warning = css("form .alert")
+    tab.click("Remove A3")  // It's untied.
+    expect tab.count(warning) == 0
+    tab.click("Remove B3")
+    expect tab.texts(warning) == [
+      "Saving will drop 1 tie from your reading, because of the layers that you've removed: A2–B3.",
+    ]
+
+    tab.click("Remove A1")
+    expect tab.has_text(warning, "drop 2 ties") and tab.has_text(warning, ": A1–B1 and A2–B3.")
+    tab.click("Save")
+    expect tab.texts(css(".tie-label")) == ["A2–B3"]  // This was A4–B4.
+  })
+}
+
+test "pasting over a well drops every tie, and says so first" {
+  play(() => {
+    sam = senior("sam")
+    tab = sam.open_tab("/exercises/{drafted(sam)}/edit")
+    tab.click("Paste layers into well B")
+    tab.type("Cells", "0\t60\tAlluvium")
+    tab.click("Use these layers")
+    expect tab.has_text(css("form .alert"), ": A1–B1, A2–B3 and A4–B4.")
+    tab.click("Save")
+    expect tab.is_visible("0 ties, 5 layers untied")
+  })
+}
+
 test "an open exercise's wells are locked, and a junior gets no form" {
   play(() => {
     (sam, ann) = (senior("sam"), joined("ann"))

@@ -3,8 +3,10 @@ import drafts
 import editing { Draft }
 import router
 import ../../share/setup { Setup }
+import ../../share/wells { Layer, Well }
+import ../../share/wording
 import ../../src/account
-import ../../src/exercises
+import ../../src/exercises { Summary }
 import ../../src/running
 import ./layout { Field, Shell }
 import ./well_fields { blank_layer, WellFields }
@@ -65,6 +67,7 @@ view EditExercise(id: Text) at "/exercises/{id}/edit" in Shell {
       }
     >
       <SetupFields setup={edit @draft} are_wells_fixed={@exercise.standing.stage != :draft}/>
+      <DroppedTies exercise={@exercise} edited={@draft}/>
       <drafts.Autosave name="exercise"/>
       <footer>
         <button
@@ -80,6 +83,26 @@ view EditExercise(id: Text) at "/exercises/{id}/edit" in Shell {
       </footer>
     </form>
   </main>
+}
+
+// A tie goes with either of its layers, so the senior is told before they save.
+view DroppedTies(exercise: Summary, edited: Draft<Setup>) {
+  live wells = exercise.setup.wells
+  live dropped = exercise.my_answer.ties.filter(tie => {
+    is_gone(@wells.left.layers[tie.left], edited.wells.left)
+      or is_gone(@wells.right.layers[tie.right], edited.wells.right)
+  })
+
+  if not @dropped.is_empty() {
+    codes = wording.listed(@dropped.map(tie => tie.code()))
+    <p class="alert warning" role="status">
+      "Saving will drop {@dropped.size.with_noun("tie", "ties")} from your reading, because of the layers that you've removed: {codes}."
+    </p>
+  }
+}
+
+fn is_gone(layer: Layer, well: Draft<Well>) -> Bool {
+  not well.layers.any(kept => kept.id.value() == layer.id)
 }
 
 view SetupFields(edit setup: Draft<Setup>, are_wells_fixed: Bool) {
