@@ -86,6 +86,7 @@ pub fn exercises(db: State, user: User) -> List<(Text, Exercise)> {
   }
 
   claim every (id, saved) in result { identical(db.exercises.row(id), some(saved)) }
+  claim result.strictly_sorted((a, b) => a.0 < b.0)
 
   db.exercises.all().to_list().filter(((_, saved)) => may_see(user, saved))
 }
@@ -123,14 +124,7 @@ pub fn own_answer(db: State, user: User, id: Str) -> Answer {
 // The juniors' answers that count, with their authors' ids. It leaves out any that the user may not
 // see.
 pub fn juniors_answers(db: State, user: User, id: Str) -> List<(Text, Answer)> {
-  claim if may(db, user, id, :review) {
-    every person_id: Text {
-      result.any(it => it.0 == person_id) == db.is_counted(id, person_id)
-    }
-  }
-
-  claim every (person_id, answer) in result { answer == db.saved_answer(id, person_id) }
-  claim result.strictly_sorted((a, b) => a.0 < b.0)  // so nobody is there twice
+  claim if may(db, user, id, :review) { identical(result, db.counted_answers(id)) }
 
   saved = db.exercises.get(id) else return []
   rows = db.answers.all().under(id).to_list()
@@ -157,7 +151,16 @@ pub fn juniors_answers(db: State, user: User, id: Str) -> List<(Text, Answer)> {
     if db.is_counted(id, person_id) { readable.any(it => it.0 == person_id) }
   }
 
-  readable.filter(((person_id, answer)) => person_id != saved.senior_id and answer.counts())
+  counted =
+    readable.filter(((person_id, answer)) => person_id != saved.senior_id and answer.counts())
+  prove counted.strictly_sorted((a, b) => a.0 < b.0)
+  prove if may(db, user, id, :review) { identical(counted, db.counted_answers(id)) } by {
+    prove every it in counted { db.counted_answers(id).has(it) }
+    prove every it in db.counted_answers(id) { counted.has(it) }
+    same_members_sorted(counted, db.counted_answers(id), (a, b) => a.0 < b.0)
+  }
+
+  counted
 }
 
 // ## What's proved

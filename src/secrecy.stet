@@ -1,51 +1,139 @@
-// Proofs that another person's answer makes no difference to what a user is sent, until the
-// exercise closes. Each function asks a query twice, with that answer changed in between, and
-// claims that the replies or the refusals are the same. Nothing calls them.
+// Proofs that what's hidden from a user makes no difference to what they're sent. Each function
+// makes one call in two States that differ only in what's hidden, and claims that the replies or
+// the refusals are the same. Nothing calls them.
 import server/backend { User }
-import server/private_rows { Private }
+import ./access
 import ./exercises
 import ./results
-import ./state { Answer, State }
+import ./state { Answer, Exercise, State }
 
-// Someone's answer to an exercise, and what it might be instead. None stands for no answer at all.
-pub data Secret { id: Text, person_id: Text, instead: Answer? }
-
-fn Secret.is_hidden_from(self, db: State, user: User) -> Bool {
-  saved = db.exercises.get(@id) else return false
-  @person_id != user.id and saved.senior_id != user.id and saved.stage != :closed
+// These two say what a user may know, as NOTES.md gives it. They share nothing with access.stet.
+spec fn known_exercise(db: State, user: User, id: Str) -> Exercise? {
+  saved = try db.exercises.row(id)
+  if saved.stage != :draft or saved.senior_id == user.id { saved } else { none }
 }
 
-fn Secret.swap(self, edit db: State) {
-  match @instead {
-    some(answer) => db.answers.put((@id, @person_id), Private(@person_id, answer))
-    none => db.answers.remove((@id, @person_id))
+spec fn may_know_answer(db: State, user: User, id: Str, person_id: Str) -> Bool {
+  saved = known_exercise(db, user, id) else return false
+  person_id == user.id or saved.senior_id == user.id or saved.stage == :closed
+}
+
+// The two may differ in any number of other people's drafts and hidden answers, and in whether
+// those exist at all.
+spec fn look_alike(a: State, b: State, user: User) -> Bool {
+  same_exercises = every id: Text {
+    identical(known_exercise(a, user, id), known_exercise(b, user, id))
   }
+
+  same_answers = every key: (Text, Text) {
+    if may_know_answer(a, user, key.0, key.1) { identical(a.answers.row(key), b.answers.row(key)) }
+  }
+
+  identical(a.names, b.names) and same_exercises and same_answers
+}
+
+// These two keep `look_alike` from asking so much that the proofs below say nothing.
+pub proof fn anothers_answer_is_hidden(a: State, b: State, user: User, id: Text, person_id: Text) {
+  require identical(b, State { ..a, answers: b.answers })
+  require b.answers.differs_only_at(a.answers, (id, person_id)), person_id != user.id
+  require a.exercises.row(id) is some(saved)
+    and saved.senior_id != user.id
+    and saved.stage != :closed
+  claim look_alike(a, b, user)
+}
+
+pub proof fn anothers_draft_is_hidden(a: State, b: State, user: User, id: Text) {
+  require identical(b, State { ..a, exercises: b.exercises })
+  require b.exercises.differs_only_at(a.exercises, id), a.exercises.row(id) is none
+  require b.exercises.row(id) is some(saved)
+    and saved.senior_id != user.id
+    and saved.stage == :draft
+  claim look_alike(a, b, user)
 }
 
 type Outcome<T, E> = replied(T) | refused(E)
 
-fn outcome<T, E>(query: fn() -> T fails E) -> Outcome<T, E> {
-  :replied(query() catch refusal { return :refused(refusal) })
+fn outcome<T, E>(call: fn() -> T fails E) -> Outcome<T, E> {
+  :replied(call() catch refusal { return :refused(refusal) })
 }
 
-pub fn the_exercise_shows_nothing(edit db: State, user: User, secret: Secret) -> ProofOnly<Bool>
+// ## Queries
+
+pub fn an_exercise_shows_nothing(a: State, b: State, user: User, id: Text) -> ProofOnly<Bool>
     fails nothing {
+  proved require look_alike(a, b, user)
   claim result
 
-  if not secret.is_hidden_from(db, user) { return proof_only(true) }
-  before = outcome(() => exercises.one(user, db, secret.id))
-  secret.swap(edit db)
-  after = outcome(() => exercises.one(user, db, secret.id))
-  proof_only(identical(before, after))
+  proof same_counted(a, b, user, id)
+  in_a = outcome(() => exercises.one(user, a, id))
+  in_b = outcome(() => exercises.one(user, b, id))
+  proof_only(identical(in_a, in_b))
 }
 
-pub fn its_results_show_nothing(edit db: State, user: User, secret: Secret) -> ProofOnly<Bool>
+pub fn the_editor_shows_nothing(a: State, b: State, user: User, id: Text) -> ProofOnly<Bool>
     fails nothing {
+  proved require look_alike(a, b, user)
   claim result
 
-  if not secret.is_hidden_from(db, user) { return proof_only(true) }
-  before = outcome(() => results.of(user, db, secret.id))
-  secret.swap(edit db)
-  after = outcome(() => results.of(user, db, secret.id))
-  proof_only(identical(before, after))
+  proof same_counted(a, b, user, id)
+  in_a = outcome(() => exercises.to_edit(user, a, id))
+  in_b = outcome(() => exercises.to_edit(user, b, id))
+  proof_only(identical(in_a, in_b))
+}
+
+pub fn results_show_nothing(a: State, b: State, user: User, id: Text) -> ProofOnly<Bool>
+    fails nothing {
+  proved require look_alike(a, b, user)
+  claim result
+
+  proof same_counted(a, b, user, id)
+  in_a = outcome(() => results.of(user, a, id))
+  in_b = outcome(() => results.of(user, b, id))
+  proof_only(identical(in_a, in_b))
+}
+
+pub fn the_list_shows_nothing(a: State, b: State, user: User) -> ProofOnly<Bool> fails nothing {
+  proved require look_alike(a, b, user)
+  claim result
+
+  // Both list the same exercises, and each of those has the same summary.
+  (listed_a, listed_b) = (access.exercises(a, user), access.exercises(b, user))
+  prove identical(listed_a, listed_b) by {
+    prove every it in listed_a { listed_b.has(it) }
+    prove every it in listed_b { listed_a.has(it) }
+    same_members_sorted(listed_a, listed_b, (x, y) => x.0 < y.0)
+  }
+
+  summaries_a = listed_a.map(((id, saved)) => exercises.summary(a, user, id, saved))
+  summaries_b = listed_b.map(((id, saved)) => exercises.summary(b, user, id, saved))
+  prove every i, (id, saved) in listed_a { identical(summaries_a[i], summaries_b[i]) } by {
+    same_summary(a, b, user, id, saved)
+  }
+
+  prove identical(summaries_a, summaries_b)
+
+  in_a = outcome(() => exercises.list(user, a))
+  in_b = outcome(() => exercises.list(user, b))
+  proof_only(identical(in_a, in_b))
+}
+
+proof fn same_summary(a: State, b: State, user: User, id: Str, saved: Exercise) {
+  require look_alike(a, b, user), identical(known_exercise(a, user, id), some(saved))
+  claim if exercises.summary(a, user, id, saved) returns in_a
+      and exercises.summary(b, user, id, saved) returns in_b {
+    identical(in_a, in_b)
+  }
+
+  same_counted(a, b, user, id)
+}
+
+proof fn same_counted(a: State, b: State, user: User, id: Str) {
+  require look_alike(a, b, user)
+  claim if access.may(a, user, id, :review) {
+    identical(a.counted_answers(id), b.counted_answers(id))
+  }
+
+  if access.may(a, user, id, :review) {
+    same_members_sorted(a.counted_answers(id), b.counted_answers(id), (x, y) => x.0 < y.0)
+  }
 }

@@ -182,3 +182,16 @@ pub spec fn State.is_counted(self, id: Str, person_id: Str) -> Bool {
   answer = @saved_answer(id, person_id)
   person_id != senior_id and (answer.ties.size > 0 or answer.is_handed_in)
 }
+
+// The answers that count, with their authors' ids, in the order of those.
+pub spec fn State.counted_answers(self, id: Str) -> [(Text, Answer)] {
+  claim every person_id: Text {
+    result.any(it => it.0 == person_id) == @is_counted(id, person_id)
+  }
+
+  claim every (person_id, answer) in result { answer == @saved_answer(id, person_id) }
+  claim result.strictly_sorted((a, b) => a.0 < b.0)
+
+  rows = @answers.entries().filter(((key, _)) => key.0 == id and @is_counted(id, key.1))
+  rows.map(((key, _)) => (key.1, @saved_answer(id, key.1)))
+}
