@@ -1,11 +1,17 @@
 // Proofs that what's hidden from a user makes no difference to what they're sent. Each function
 // makes one call in two States that differ only in what's hidden, and claims that the replies or
 // the refusals are the same. Nothing calls them.
-import server/backend { User }
+import calls { Edit, Seen }
+import server/backend { Tx, User }
+import ../share/setup { Setup }
+import ../share/ties { Tie }
 import ./access
+import ./answers
 import ./exercises
+import ./exercises { Standing }
 import ./results
-import ./state { Answer, Exercise, State }
+import ./running
+import ./state { Exercise, Reasoning, State }
 
 // These two say what a user may know, as NOTES.md gives it. They share nothing with access.stet.
 spec fn known_exercise(db: State, user: User, id: Str) -> Exercise? {
@@ -136,4 +142,86 @@ proof fn same_counted(a: State, b: State, user: User, id: Str) {
   if access.may(a, user, id, :review) {
     same_members_sorted(a.counted_answers(id), b.counted_answers(id), (x, y) => x.0 < y.0)
   }
+}
+
+// ## Mutations
+// A refusal could tell too. These cover each mutation that acts on an exercise, so add a case for a
+// new one. They're in groups because the prover doesn't finish on all of them at once.
+
+pub type Answering =
+  | tie(wells_revision: Int, wanted: Tie, replacing: List<Tie>)
+  | untie(wells_revision: Int, unwanted: Tie)
+  | explain(Edit<Reasoning>)
+  | set_handed_in(Bool)
+
+fn Answering.make(self, user: User, edit db: State, id: Text) -> Reasoning? {
+  match self {
+    :tie(revision, wanted, replacing) => answers.tie(user, edit db, id, revision, wanted, replacing)
+    :untie(revision, unwanted) => answers.untie(user, edit db, id, revision, unwanted)
+    :explain(reasoning) => return answers.explain(user, edit db, id, reasoning)
+    :set_handed_in(is_handed_in) => answers.set_handed_in(user, edit db, id, is_handed_in)
+  }
+
+  none
+}
+
+pub fn answering_shows_nothing(
+  edit a: State,
+  edit b: State,
+  user: User,
+  id: Text,
+  call: Answering,
+) -> ProofOnly<Bool> fails nothing {
+  proved require look_alike(a, b, user)
+  claim result
+
+  in_a = outcome(() => call.make(user, edit a, id))
+  in_b = outcome(() => call.make(user, edit b, id))
+  proof_only(identical(in_a, in_b) and look_alike(a, b, user))
+}
+
+pub fn editing_shows_nothing(
+  edit a: State,
+  edit b: State,
+  user: User,
+  id: Text,
+  setup: Edit<Setup>,
+) -> ProofOnly<Bool> fails nothing {
+  proved require look_alike(a, b, user)
+  claim result
+
+  in_a = outcome(() => running.change(user, edit a, id, setup))
+  in_b = outcome(() => running.change(user, edit b, id, setup))
+  proof_only(identical(in_a, in_b) and look_alike(a, b, user))
+}
+
+pub type Running = duplicate | delete | open | withdraw | close
+
+fn Running.make(self, user: User, edit db: State, edit tx: Tx, seen: Seen<Standing>) -> Text? {
+  match self {
+    :duplicate => return running.duplicate(user, edit db, edit tx, seen.value.id)
+    :delete => running.delete(user, edit db, seen)
+    :open => running.open(user, edit db, edit tx, seen)
+    :withdraw => running.withdraw(user, edit db, edit tx, seen)
+    :close => running.close(user, edit db, edit tx, seen)
+  }
+
+  none
+}
+
+pub fn running_shows_nothing(
+  edit a: State,
+  edit b: State,
+  edit tx_a: Tx,
+  edit tx_b: Tx,
+  user: User,
+  seen: Seen<Standing>,
+  call: Running,
+) -> ProofOnly<Bool> fails nothing {
+  proved require look_alike(a, b, user) and identical(tx_a, tx_b)
+  claim result
+
+  in_a = outcome(() => call.make(user, edit a, edit tx_a, seen))
+  in_b = outcome(() => call.make(user, edit b, edit tx_b, seen))
+  proof_only(identical(in_a, in_b))
 }
