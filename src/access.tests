@@ -1,4 +1,5 @@
 import calls { Edit }
+import json
 import server/access_test { Customer }
 import server/scenarios { TestClient, anonymous }
 import server/two_worlds
@@ -8,6 +9,7 @@ import ./answers { make_ties }
 import ./main { play }
 import ./people { invited }
 import ./running { as_seen, close_it, drafted, north_to_south, opened, senior }
+import ./sample
 
 // This fails if a user can see or change what's another's, or use what's only for seniors. It finds
 // each export by itself. What the app is meant to share is listed here.
@@ -51,6 +53,49 @@ test "nobody but the senior can tell what a junior has tied" with scenarios {
       () => ann.post_call(Server.answers.tie(id, 1, tie(2, 3), [])),
     )
     make_ties(outsiders[0], id, [tie(3, 2)])
+    try_to_edit(outsiders, id)
+  })
+}
+
+// Sue runs an exercise of her own and a third has closed. So the outsiders are sent progress and
+// results, with Ann's answers to those in them.
+test "nobody but the senior can tell what a junior has written, or that they've handed in"
+    with scenarios {
+  set_time_limit(5m)
+  is_reasoning = each(true, false)
+  two_worlds.run(play, worlds => {
+    (sam, sue, ann, bo) = (senior("sam"), senior("sue"), joined("ann"), joined("bo"))
+    (id, sues, closed) = (opened(sam), opened(sue), opened(sam))
+    for other in [sues, closed] { make_ties(ann, other, [tie(1, 1)]) }
+    close_it(sam, closed)
+    make_ties(bo, id, [tie(3, 2)])
+
+    outsiders = [bo, sue, signed_in("admin")]
+    _ = worlds.secretly(owner: ann, outsiders: outsiders, () => if is_reasoning {
+      ann.post_call(Server.answers.explain(id, Edit.of("", "A fault runs between them.")))
+    } else {
+      ann.post_call(Server.answers.set_handed_in(id, true))
+    })
+
+    try_to_edit(outsiders, id)
+  })
+}
+
+test "nobody else can tell that a draft exists" with scenarios {
+  set_time_limit(5m)
+  two_worlds.run(play, worlds => {
+    (sam, sue) = (senior("sam"), senior("sue"))
+    (_, outsiders) = (opened(sam), [joined("ann"), copy sue, signed_in("admin"), anonymous()])
+    reply =
+      worlds.secretly(owner: sam, outsiders: outsiders, () => sam.post_call(Server.sample.load()))
+    id = json.decode<Text>(reply.body)
+
+    // The id of a later exercise mustn't count the hidden one.
+    _ = opened(sue)
+    for outsider in outsiders {
+      _ = outsider.post_call(Server.answers.tie(id, 1, tie(1, 1), []))
+    }
+
     try_to_edit(outsiders, id)
   })
 }
