@@ -77,6 +77,24 @@ test "when ties race with the close, the results have just those that were accep
   })
 }
 
+test "when a first tie races with withdrawing, just one of them happens" {
+  play(() => {
+    (sam, ann) = (senior("sam"), joined("ann"))
+    id = opened(sam)
+    withdrawing = Server.running.withdraw(as_seen(sam, id))
+    replies = simulate(only: [], () => tasks.map_index(2, i => if i == 0 {
+      ann.post_call(Server.answers.tie(id, 1, tie(1, 1), []))
+    } else {
+      sam.post_call(withdrawing)
+    }))
+
+    (is_tied, is_withdrawn) = (replies[0].status() == 200, replies[1].status() == 200)
+    expect is_tied != is_withdrawn
+    expect as_seen(sam, id).value.stage == if is_withdrawn { :draft } else { :open }
+    expect sam.send(Server.results.of(id)).answers.size == if is_tied { 1 } else { 0 }
+  })
+}
+
 test "a replaced tie is never lost without its replacement, even in a crash" {
   set_time_limit(2m)
   play(() => {
