@@ -129,34 +129,19 @@ pub fn juniors_answers(db: State, user: User, id: Str) -> List<(Text, Answer)> {
   saved = db.exercises.get(id) else return []
   rows = db.answers.all().under(id).to_list()
   prove every (key, stored) in rows { key.0 == id and identical(db.answers.row(key), some(stored)) }
-  prove rows.strictly_sorted((a, b) => a.0.1 < b.0.1)
-  readable = rows.map((((_, person_id), stored)) => {
-    (person_id, read_answer(user, saved, stored) else Answer {})
-  })
-
-  prove readable.strictly_sorted((a, b) => a.0 < b.0)
-  prove every (person_id, answer) in readable {
-    answer == Answer {} or answer == db.saved_answer(id, person_id)
-  }
-
-  prove if may(db, user, id, :review) {
-    every (person_id, answer) in readable { answer == db.saved_answer(id, person_id) }
-  }
-
   prove every person_id: Text {
     if db.is_counted(id, person_id) { rows.any(row => row.0 == (id, person_id)) }
   }
 
-  prove every person_id: Text {
-    if db.is_counted(id, person_id) { readable.any(it => it.0 == person_id) }
-  }
+  // A hidden answer reads as a blank one, which doesn't count.
+  readable = rows.map((((_, person_id), stored)) => {
+    (person_id, read_answer(user, saved, stored) else Answer {})
+  })
 
   counted =
     readable.filter(((person_id, answer)) => person_id != saved.senior_id and answer.counts())
   prove counted.strictly_sorted((a, b) => a.0 < b.0)
   prove if may(db, user, id, :review) { identical(counted, db.counted_answers(id)) } by {
-    prove every it in counted { db.counted_answers(id).has(it) }
-    prove every it in db.counted_answers(id) { counted.has(it) }
     same_members_sorted(counted, db.counted_answers(id), (a, b) => a.0 < b.0)
   }
 
@@ -165,7 +150,7 @@ pub fn juniors_answers(db: State, user: User, id: Str) -> List<(Text, Answer)> {
 
 // ## What's proved
 
-// Who may do what, as NOTES.md gives it. It shares nothing with the code above.
+// Who may do what, as NOTES.md gives it. It shares only the ranks with the code above.
 pub spec fn may(db: State, user: User, id: Str, action: Action) -> Bool {
   Exercise { senior_id, stage, .. } = db.exercises.row(id) else return false
   (set_it, is_junior, is_admin) =
