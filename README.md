@@ -15,18 +15,39 @@ Open http://127.0.0.1:8081, sign in, and press "Add the sample". Anyone else who
 It needs Node 22.15 or later. `stet test` runs the tests, and `stet prove` the proofs. NOTES.md has the rules. To read the code, begin with share/ties.stet, src/state.stet and src/access.stet.
 
 ## What's proved
-- A tie is turned down exactly when it would give a layer a second tie or cross another. One that's accepted is added, and no other changes. That's proved of the function that decides, and a saved answer's type can't hold ties that clash. That the server then saves the tie, and the words of its refusal, are only tested.
-- No mutation changes another person's answer, or any answer after the close. Only juniors answer, and only while the exercise is open, apart from its senior's own reading.
-- Only a senior or an admin sets an exercise. Only its senior changes it, except that an admin can close it. Its wells don't change while it's open, and it never changes once it's closed. It isn't withdrawn if a junior's work is found in it, but finding that is only tested.
-- Only one function can look inside a saved answer, apart from a check that sends nothing. It opens one just for its owner, for the exercise's senior, or once the exercise has closed. Until then, another person's answer makes no difference to what anyone else gets when they ask for that exercise or its results. That the other calls give nothing away is only tested.
-- Each tie's count is the number of answers that have it, and no tie is left out of the counts. A list of differences has just the ties that are in one answer and not the other. Choosing the answers that count, and putting these on the screen, are only tested.
+**Ties**
+- Someone who may answer has a tie saved exactly when it joins two layers of the wells as they saw them, and wouldn't give a layer a second tie or cross another. No other tie changes, apart from any that they asked to replace. Untying removes just the one. A change of ties keeps the reasoning and takes back the hand-in.
+- A refused tie changes nothing, and the server's refusal of a clash names every tie in its way. That it blames no other is only tested.
+- Editing a draft's wells keeps each of the senior's ties on the same two layers, and drops one only if it has lost a layer. The warning that lists those, and the words that refuse an edit which would cross them, are only tested.
 
-The proofs take Stet's store and sign-in on trust.
+**Who may do what**
+- No mutation changes another person's answer, or any answer after the close. Only juniors answer, and only while the exercise is open, apart from its senior's own reading.
+- Only a senior or an admin sets an exercise. Only its senior changes it, except that an admin can close it. Its wells don't change while it's open, and it never changes once it's closed.
+- From an up-to-date screen, its senior can withdraw an open exercise exactly when nobody else has anything saved in it. No other mutation makes one that has such work a draft.
+
+**Secrets**
+- Only one function can look inside a saved answer, apart from a check that sends nothing. It opens one just for its owner, for the exercise's senior, or once the exercise has closed.
+- Until then, another person's ties, reasoning and hand-in, and whether they've begun, make no difference to anyone else's reply or refusal. Nor does another senior's draft, or whether it exists. That covers the list of exercises, any exercise, its editor and its results, and each mutation that acts on an existing exercise.
+- Those proofs are each about one call, and src/secrecy.stet names the calls, so a new export isn't covered until it's added there. That the other calls give nothing away is only tested. Nothing covers how long a reply takes, and open pages refresh after every save, so someone could tell that something was saved.
+
+**Results**
+- An exercise's results have every junior's answer to it that has a tie or was handed in, once each, as it was saved and under its author's name. They have no other, and the senior's reading is sent apart from them.
+- Given those answers, each tie that anyone made is listed once, with the number that have it. The team's picture is just the ties that more than half have, and those never clash. The number that left a layer untied is right too.
+- A list of differences has just the ties that are in one answer and not the other. It names each left-hand layer at most once, and says truly what both answers did with it.
+- Passing the results to those functions, and putting their figures on the screen, are only tested.
+
+The proofs take Stet's store and sign-in on trust, and say nothing of a call that panics. Some start from each answer being saved under its owner's id, which every mutation is proved to keep, and which is checked of the rows that another release saved.
+
+## What's checked as it runs
+- On every save, that each saved tie joins two layers that exist.
+- Whenever ties or wells are read from a call, that the ties don't clash and each layer ends deeper than it begins. Those two tests are proved to be right.
 
 ## What's only tested
-- That every tie joins layers that exist, and that each layer has some thickness. Both are also checked on every save.
-- That only its senior sees a draft.
-- The cross section, the team's picture, pasting from a spreadsheet, and what the screens show. Page tests read back the figures, lists and shapes.
+- That visitors see no exercise, that opening needs a reading, and what a copy of an exercise holds.
+- The senior's line of who has handed in, the overlay's totals, and "made 2 of the senior's 3 ties".
+- The cross section, pasting from a spreadsheet, and what the screens show. Page tests read back the figures, lists and shapes.
+- Secrecy through the whole server. src/access.tests plays scenes with and without a junior's tie, reasoning and hand-in, a change to the reading, and a draft, and compares all that outsiders are sent.
+- Answering through the whole server, which src/model.tests compares with a plain model.
 - Stale screens, calls that race, lost replies, crashes and restarts.
 
 ## The cross section
