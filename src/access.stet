@@ -129,6 +129,7 @@ pub fn juniors_answers(db: State, user: User, id: Str) -> List<(Text, Answer)> {
   saved = db.exercises.get(id) else return []
   rows = db.answers.all().under(id).to_list()
   prove every (key, stored) in rows { key.0 == id and identical(db.answers.row(key), some(stored)) }
+  prove rows.strictly_sorted((a, b) => a.0.1 < b.0.1)
   prove every person_id: Text {
     if db.is_counted(id, person_id) { rows.any(row => row.0 == (id, person_id)) }
   }
