@@ -1,0 +1,66 @@
+// What someone presses while the server is out of reach is saved later, in the order that they
+// pressed it.
+import test_tabs { BrowserTab }
+import server/scenarios { TestClient, wait }
+import ../share/ties { tie }
+import ./account { joined }
+import ./answers { make_ties }
+import ./board { pick }
+import ./exercises { OwnAnswer }
+import ./main { play }
+import ./running { opened, senior }
+
+with scenarios, test_tabs
+
+fn answer_of(person: TestClient, id: Str) -> OwnAnswer {
+  person.send(Server.exercises.one(id)).my_answer
+}
+
+// Returns the answer of a junior who had tied A2–B3, and then did this while their line was down.
+fn answer_after_outage(presses: fn(BrowserTab)) -> OwnAnswer {
+  (ann, id) = (joined("ann"), opened(senior("sam")))
+  make_ties(ann, id, [tie(2, 3)])
+  tab = ann.open_tab("/exercises/{id}")
+  tab.set_network(:offline)
+  presses(tab)
+  wait(2s)
+  tab.set_network(:ok)
+  wait(30s)
+  answer_of(ann, id)
+}
+
+test "a hand-in isn't taken back by ties that were made before it" {
+  play(() => {
+    answer = answer_after_outage(tab => {
+      tab.click("Untie A2–B3")
+      pick(tab, ["A1", "B1", "A2", "B2", "A4", "B4"])
+      tab.click("Hand in")
+    })
+
+    expect answer.ties == [tie(1, 1), tie(2, 2), tie(4, 4)]
+    expect answer.is_handed_in
+  })
+}
+
+test "a tie that's made after a hand-in takes it back" {
+  play(() => {
+    answer = answer_after_outage(tab => {
+      tab.click("Hand in")
+      pick(tab, ["A1", "B1"])
+    })
+
+    expect answer.ties == [tie(1, 1), tie(2, 3)]
+    expect not answer.is_handed_in
+  })
+}
+
+test "a tie that was untied last stays untied" {
+  play(() => {
+    answer = answer_after_outage(tab => {
+      pick(tab, ["A1", "B1", "A2", "B3"])
+      tab.click("Untie A2–B3")
+    })
+
+    expect answer.ties == [tie(1, 1)]
+  })
+}
