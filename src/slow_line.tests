@@ -64,3 +64,41 @@ test "a tie that was untied last stays untied" {
     expect answer.ties == [tie(1, 1)]
   })
 }
+
+// The board stays as it was while the line is down, so A2–B3 is the one tie that can be untied.
+// A2–B2 clashes with it.
+type Press = tie_a1_b1 | tie_a2_b2 | tie_a2_b3 | untie | hand_in
+
+// Presses it in the tab, and has the twin send its call directly.
+fn press_for_both(press: Press, tab: BrowserTab, twin: TestClient, id: Str) {
+  wanted = match press {
+    :tie_a1_b1 => tie(1, 1)
+    :tie_a2_b2 => tie(2, 2)
+    :tie_a2_b3 => tie(2, 3)
+    :untie => {
+      tab.click("Untie A2–B3")
+      return twin.send(Server.answers.untie(id, 1, tie(2, 3)))
+    }
+    :hand_in => {
+      tab.click("Hand in")
+      return twin.send(Server.answers.set_handed_in(id, true))
+    }
+  }
+
+  pick(tab, ["A{wanted.left + 1}", "B{wanted.right + 1}"])
+  _ = twin.post_call(Server.answers.tie(id, 1, wanted, []))
+}
+
+test "any three presses during an outage come to the same as their calls do, one by one" {
+  presses = [each(Press.all), each(Press.all), each(Press.all)]
+  if presses.count(press => press is :hand_in) > 1 { return }  // A waiting form takes no presses.
+  play(() => {
+    (twin, id) = (joined("bo"), opened(senior("sue")))
+    make_ties(twin, id, [tie(2, 3)])
+    answer = answer_after_outage(tab => {
+      for press in presses { press_for_both(press, tab, twin, id) }
+    })
+
+    expect answer == answer_of(twin, id)
+  })
+}
