@@ -34,7 +34,8 @@ Exercises
 - The title and the brief can be edited until the close.
 - Editing a draft's wells keeps the senior's ties between the layers that are left. An edit that would make those cross is refused, with the ties named. Removing a layer drops its tie, and pasting a well's layers drops them all. The form lists those ties before it's saved.
 - After a refusal, a person can choose to replace the ties that were in the way. That happens whole or not at all.
-- Each tie is saved as it's made. Handing in tells the senior that a junior is done, and changing a tie takes that back.
+- Each tie is saved as it's made. On a slow line, ties, unties and the hand-in are saved in the order that they were pressed. Handing in tells the senior that a junior is done, and changing a tie takes that back.
+- A double click or a double tap on the layer that completes a tie counts once.
 - An answer counts if it has a tie or was handed in. So a junior who thinks that nothing ties hands in an empty one.
 - The senior's reading is never counted among the juniors' answers.
 - "The team's picture" is the ties that more than half of the counted juniors made.

@@ -115,10 +115,11 @@ test "nobody else can tell what the senior's reading is" with scenarios {
   })
 }
 
-// two_worlds can't make up a whole Setup, so the scenes send this call themselves.
+// two_worlds can't always make up an Edit, so the scenes send these calls themselves.
 fn try_to_edit(outsiders: [TestClient], id: Str) {
   for outsider in outsiders {
     _ = outsider.post_call(Server.running.change(id, Edit.of(north_to_south(), north_to_south())))
+    _ = outsider.post_call(Server.answers.hand_in(id, Edit.of("", "I'm done.")))
   }
 }
 

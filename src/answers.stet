@@ -103,6 +103,27 @@ export mutation set_handed_in(user: User, edit db: State, id: Text, is_handed_in
   save(edit db, user, id, Answer { ..access.own_answer(db, user, id), is_handed_in })
 }
 
+// Saves the reasoning and hands in. It's one call so that a later tie can't come between the two.
+export mutation hand_in(
+  user: User,
+  edit db: State,
+  id: Text,
+  reasoning: Edit<Reasoning>,
+) -> Reasoning {
+  claim if (old db).is_valid() and succeeds {
+    db.saved_answer(id, user.id)
+      == Answer { ..(old db).saved_answer(id, user.id), reasoning: result, is_handed_in: true }
+  }
+
+  claim if fails { identical(db, old db) } else { changes_one_answer(old db, db, id, user.id) }
+
+  _ = access.exercise(db, user, id, :answer)
+  saved = access.own_answer(db, user, id)
+  edited = reasoning.over(saved.reasoning)
+  save(edit db, user, id, Answer { ..saved, reasoning: edited, is_handed_in: true })
+  edited
+}
+
 // A tie names its layers by position, so it would mean something else in wells that have changed.
 fn exercise_as_seen(db: State, user: User, id: Str, wells_revision: Int) -> Exercise {
   saved = access.exercise(db, user, id, :answer)

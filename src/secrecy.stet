@@ -153,6 +153,7 @@ pub type Answering =
   | untie(wells_revision: Int, unwanted: Tie)
   | explain(Edit<Reasoning>)
   | set_handed_in(Bool)
+  | hand_in(Edit<Reasoning>)
 
 fn Answering.make(self, user: User, edit db: State, id: Text) -> Reasoning? {
   match self {
@@ -160,6 +161,7 @@ fn Answering.make(self, user: User, edit db: State, id: Text) -> Reasoning? {
     :untie(revision, unwanted) => answers.untie(user, edit db, id, revision, unwanted)
     :explain(reasoning) => return answers.explain(user, edit db, id, reasoning)
     :set_handed_in(is_handed_in) => answers.set_handed_in(user, edit db, id, is_handed_in)
+    :hand_in(reasoning) => return answers.hand_in(user, edit db, id, reasoning)
   }
 
   none

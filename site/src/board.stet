@@ -23,8 +23,10 @@ pub view Board(exercise: Summary) {
   // The tie that was refused, or else the one that a click would ask for.
   live proposed = @refused?.wanted else joining(@picked, @hovered)
 
+  // The tab sends its mutations in order. A tie that waited in a queue here would lose its place to
+  // a later untie or hand-in.
   action make(wanted: Tie, replacing: List<Tie>) {
-    queue if running
+    overlap if running
 
     await Server.answers.tie(exercise.id, @revision, wanted, replacing) catch error {
       if error.code != ties.clash_code { fail error }

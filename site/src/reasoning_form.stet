@@ -16,10 +16,10 @@ pub view ReasoningForm(exercise: Summary) {
     edits={edit @draft}
     key={exercise.id}
     on.submit={
-      await Server.answers.explain(exercise.id, form)
       if @is_handing_in {
-        await Server.answers.set_handed_in(exercise.id, true)
+        await Server.answers.hand_in(exercise.id, form)
       } else {
+        await Server.answers.explain(exercise.id, form)
         toasts.show("Your reasoning is saved.", kind: :success)
       }
     }
