@@ -30,3 +30,25 @@ test "forty layers fit, and no more" {
 }
 
 test "any text is either read or refused" (text: Text) { _ = problem(text) }
+
+test "a first layer whose depths can't be read isn't taken for a heading" {
+  first = each("0 m\t45 m\tAlluvium", "0.25\t44.95\tSinter", "Surface\t?\tAlluvium")
+  expect problem("{first}\n45\t90\tBasalt").starts_with("Row 1 needs two depths")
+}
+
+// A spreadsheet copies a cell that has just a quotation mark as it is.
+test "ditto marks in two rows don't swallow the second" {
+  log = read("0\t45\tTuff\tRed\n45\t90\tTuff\t\"\n90\t100\tTuff\t\"\n")
+  expect log.layers.map(layer => layer.base) == [45, 90, 100]
+  expect log.layers.map(layer => layer.description) == ["Red", "\"", "\""]
+}
+
+test "a log that's headed in feet isn't read as meters" {
+  heading = each("From (ft)\tTo (ft)", "Top, feet\tBase", "top_ftMD\tbase_ftMD")
+  expect problem("{heading}\tRock\n0\t450\tTuff").contains("feet")
+}
+
+// The form's field would drop the line break, and show "Redand fine".
+test "the lines of a cell don't run together" {
+  expect read("0\t45\tTuff\t\"Red\nand fine\"\n").layers[0].description == "Red and fine"
+}
