@@ -52,3 +52,58 @@ test "a log that's headed in feet isn't read as meters" {
 test "the lines of a cell don't run together" {
   expect read("0\t45\tTuff\t\"Red\nand fine\"\n").layers[0].description == "Red and fine"
 }
+
+// Cells that people write, as a spreadsheet copies them and as the layer should have them.
+table Note       | copied: Str         | wanted: Str {
+  blank          | ""                  | ""
+  plain          | "Red"               | "Red"
+  ditto          | "\""                | "\""
+  open_quote     | "\"Blue clay"       | "\"Blue clay"
+  inches         | "Shoe, 9 5/8\""     | "Shoe, 9 5/8\""
+  two_lines      | "\"Red\nand fine\"" | "Red and fine"
+  trailing_break | "\"Red\r\n\""       | "Red"
+}
+
+table Heading | copied: Str {
+  absent      | ""
+  plain       | "From\tTo\tRock\tNotes\n"
+  meters      | "\nTop (m)\tBase (m)\tLithology\n"
+  feet        | "Top (ft)\tBase (ft)\tLithology\n"
+}
+
+// Only bare numbers are depths.
+table Figures | before: Str | after: Str {
+  bare        | ""          | ""
+  with_unit   | ""          | " m"
+  rough       | "c. "       | ""
+  too_fine    | ""          | ".25"
+}
+
+data Sheet { heading: Heading, rows: List<(Rock, Note)>, odd_row: Int, figures: Figures }
+  where 1 <= rows.size <= max_layers and 0 <= odd_row <= 3
+
+test "a sheet is read whole and in meters, or else it's refused at the row that's wrong" (
+  sheet: Sheet,
+) {
+  var text = Text(sheet.heading.copied)
+  for at, (rock, note) in sheet.rows {
+    figures = if at == sheet.odd_row { sheet.figures } else { Figures.bare }
+    for depth in [10 * at, 10 * at + 10] { text.add("{figures.before}{depth}{figures.after}\t") }
+    text.add("{rock.label}\t{note.copied}\r\n")
+  }
+
+  if sheet.heading is :feet {
+    expect problem(text).contains("feet")
+  } else if sheet.figures is not :bare and sheet.odd_row < sheet.rows.size {
+    row = sheet.heading.copied.lines().size + sheet.odd_row + 1
+    expect problem(text).starts_with("Row {row} needs two depths")
+  } else {
+    log = read(text)
+    expect log.top == 0 and log.layers.size == sheet.rows.size
+    for at, (rock, note) in sheet.rows {
+      layer = log.layers[at]
+      expect layer.base.units == 100 * (at + 1) and layer.rock == rock
+      expect layer.description == note.wanted
+    }
+  }
+}
