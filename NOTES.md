@@ -28,6 +28,7 @@ Exercises
 ## Other rules that a user would notice
 - Whoever joins is a junior. An admin makes seniors.
 - Depths are in meters, to a tenth, from 0 to 15,000. A well has 1 to 40 layers. A stretch with no samples is entered as a layer of "No returns".
+- A paste is taken whole or refused. Blank rows are skipped, and so is a heading above the first layer, which is a row with no figure for a depth and no rock. A heading that says feet is refused.
 - Layers are called A1, A2… and B1, B2…, from the top of each well.
 - An exercise can't be opened until the senior's reading has a tie.
 - An open exercise can go back to being a draft only while no junior has any work saved in it. Only a draft can be deleted. Its senior can copy an exercise at any stage to a new draft, which has their reading and no answers.

@@ -20,7 +20,7 @@ pub view PasteDialog(on.paste: PastedLog, on.close) {
     <div class="stack">
       <h2>"Paste layers"</h2>
       <p>
-        "Copy four columns from a spreadsheet: from, to, rock and description. They replace this well's layers, and any ties that you've made to them."
+        "Copy four columns from a spreadsheet: from and to in meters, rock and description. They replace this well's layers, and any ties that you've made to them."
       </p>
       <textarea
         aria-label="Cells"

@@ -11,8 +11,16 @@ pub data Unreadable { message: Text }
 // Each layer's id is the index of its row.
 pub fn read(text: Str) -> PastedLog {
   var log = PastedLog { top: 0, layers: [] }
-  for index, cells in clipboard_text.read(text) {
-    if cells.all(cell => cell.is_blank()) or (index == 0 and is_heading(cells)) { continue }
+  for index, cells in rows_in(text) {
+    if cells.all(cell => cell.is_blank()) { continue }
+    if log.layers.is_empty() and is_heading(cells) {
+      if depth_cells(cells).any(cell => mentions_feet(cell)) {
+        fail Unreadable { message: "These depths are in feet. Convert them to meters first." }
+      }
+
+      continue
+    }
+
     (top, layer) = read_row(cells, index) catch problem {
       fail Unreadable { message: "Row {index + 1} {problem.message}" }
     }
@@ -35,7 +43,41 @@ pub fn read(text: Str) -> PastedLog {
   log
 }
 
-fn is_heading(cells: [Text]) -> Bool { cells.all(cell => depth_in(cell) is none) }
+// A spreadsheet doesn't escape a ditto mark, so two of them look like one quoted cell that has the
+// row between them inside it. Reading from one tab to the next keeps a quotation from running on.
+fn rows_in(text: Str) -> List<List<Text>> {
+  var rows = List<List<Text>>(), row = List<Text>()
+  for between_tabs in text.split('\t') {
+    for at, cells in clipboard_text.read("{between_tabs}\n") {
+      if at > 0 { rows.push(replace(edit row, [])) }
+      row.extend(cells)
+    }
+  }
+
+  rows.push(row)
+  rows
+}
+
+// A row that has a figure for a depth, or that names a rock, is a layer even if it can't be read.
+fn is_heading(cells: [Text]) -> Bool {
+  has_figure = depth_cells(cells).any(cell => cell.bytes.any(byte => byte.is_digit()))
+  not has_figure and rock_named(cells.get(2) else "") is none
+}
+
+fn depth_cells(cells: [Text]) -> [Text] { cells[..min(2, cells.size)] }
+
+// As in "From (ft)", "Top, feet" or "top_ftMD", but not "Shaft top".
+fn mentions_feet(heading: Str) -> Bool {
+  letters = heading.lower_ascii().bytes.map(byte => if byte is 'a'..='z' { byte } else { ' ' })
+  letters.words().any(word => word.starts_with("ft") or word == "feet")
+}
+
+fn rock_named(cell: Str) -> Rock? {
+  Rock.all.first_where(known => known.label.equals_no_case_ascii(unicode.trim(cell)))
+}
+
+// A description's field has only one line.
+fn on_one_line(cell: Str) -> Text { unicode.trim(cell).lines().join(" ") }
 
 fn depth_in(cell: Str) -> Depth? { Depth.of(try Meters.read(unicode.trim(cell))) }
 
@@ -49,12 +91,11 @@ fn read_row(cells: [Text], id: Int) -> (Depth, Layer) {
     fail Unreadable { message: "has to end deeper than it begins." }
   }
 
-  name = unicode.trim(rock_name)
-  rock = Rock.all.first_where(known => known.label.equals_no_case_ascii(name))
+  rock = rock_named(rock_name)
 
   // The name of a rock that isn't on the list goes in the description, so that it isn't lost.
-  var notes = cells[3..].map(cell => Text(unicode.trim(cell)))
-  if rock is none { notes.insert(0, name) }
+  var notes = cells[3..].map(cell => on_one_line(cell))
+  if rock is none { notes.insert(0, on_one_line(rock_name)) }
   description = Description.of(notes.filter(note => not note.is_empty()).join(". "))
     else fail Unreadable { message: "has a description of over 240 characters." }
   (top, Layer { id, base, rock: rock else :other, description })

@@ -107,3 +107,5 @@ test "a sheet is read whole and in meters, or else it's refused at the row that'
     }
   }
 }
+
+expect not mentions_feet("Shaft top (m)")
