@@ -1,9 +1,11 @@
 // Entering an exercise through the page.
 import test_tabs { BrowserTab, css }
-import server/scenarios
+import server/scenarios { TestClient, wait }
 import ./account { joined }
+import ./exercises
 import ./main { play }
 import ./running { drafted, opened, senior }
+import ./sample
 
 with scenarios, test_tabs
 
@@ -12,8 +14,8 @@ fn fill_layer(tab: BrowserTab, code: Str, base: Str, rock: Str) {
   tab.type("Rock of {code}", rock)
 }
 
-fn new_form() -> BrowserTab {
-  tab = senior("sam").open_tab("/")
+fn new_form(sam: TestClient) -> BrowserTab {
+  tab = sam.open_tab("/")
   tab.click("New exercise")
   tab.type("Title", "Across the stream")
   tab.type("Name of well A", "W-1")
@@ -25,7 +27,7 @@ fn new_form() -> BrowserTab {
 
 test "a senior enters two wells, and sees their layers as they typed them" {
   play(() => {
-    tab = new_form()
+    tab = new_form(senior("sam"))
     tab.type("Top of well B", "12")
     tab.click("Add a layer to well A")
     fill_layer(tab, "A2", "200", "Tuff")
@@ -40,7 +42,7 @@ test "a senior enters two wells, and sees their layers as they typed them" {
 
 test "a layer that ends above its top is pointed out, and isn't saved" {
   play(() => {
-    tab = new_form()
+    tab = new_form(senior("sam"))
     tab.click("Add a layer to well A")
     fill_layer(tab, "A2", "60", "Tuff")
     expect tab.is_visible("Must be deeper than 80.5 m")
@@ -52,7 +54,7 @@ test "a layer that ends above its top is pointed out, and isn't saved" {
 
 test "what was typed is still there after a reload" {
   play(() => {
-    tab = new_form()
+    tab = new_form(senior("sam"))
     tab.click("Add a layer to well B")
     fill_layer(tab, "B2", "300", "Dacite")
     tab.reload()
@@ -118,7 +120,7 @@ test "an open exercise's wells are locked, and a junior gets no form" {
 
 test "a well's layers can be pasted from a spreadsheet" {
   play(() => {
-    tab = new_form()
+    tab = new_form(senior("sam"))
     tab.click("Paste layers into well B")
     tab.type("Cells", "10\t60\tTuff\n70\t90\tDacite")
     tab.click("Use these layers")
@@ -127,5 +129,35 @@ test "a well's layers can be pasted from a spreadsheet" {
     tab.click("Use these layers")
     tab.click("Save as a draft")
     expect tab.texts(css(".log.right .depths")) == ["10–60 m", "60–90 m"] and tab.is_visible("Pink")
+  })
+}
+
+// Sam describes B1 in one tab and removes it in another. It returns what the first tab then asks.
+fn question_about_b1(sam: TestClient, id: Str) -> Text {
+  (first, second) = (sam.open_tab("/exercises/{id}/edit"), sam.open_tab("/exercises/{id}/edit"))
+  first.type("Description of B1", "Peaty")
+  second.click("Remove B1")
+  second.click("Save")
+  wait(2s)
+  first.click("Save")
+  first.texts(css("form [role=alert], form .alert")).join(" ")
+}
+
+test "when two tabs disagree about a layer of the sample, the question names that layer" {
+  play(() => {
+    sam = senior("sam")
+    expect question_about_b1(sam, sam.send(Server.sample.load())).contains("“70.0” was removed")
+  })
+}
+
+test "when two tabs disagree about a layer that was typed in, the question names that layer" {
+  play(() => {
+    sam = senior("sam")
+    tab = new_form(sam)
+    tab.click("Add a layer to well B")
+    fill_layer(tab, "B2", "300", "Dacite")
+    tab.click("Save as a draft")
+    id = copy sam.send(Server.exercises.list())[0].id
+    expect question_about_b1(sam, id).contains("“120.0” was removed")
   })
 }
