@@ -161,3 +161,45 @@ test "when two tabs disagree about a layer that was typed in, the question names
     expect question_about_b1(sam, id).contains("“120.0” was removed")
   })
 }
+
+type Entry = add | insert | replace_first | paste
+
+fn enter_layer(tab: BrowserTab, entry: Entry, well: Str) {
+  match entry {
+    :add => {
+      tab.click("Add a layer to well {well}")
+      fill_layer(tab, "{well}{tab.count(css("[aria-label^='Base of {well}']"))}", "2000", "Tuff")
+    }
+    :insert | :replace_first => {
+      tab.click("Insert a layer above {well}1")
+      fill_layer(tab, "{well}1", "5", "Tuff")
+      if entry is :replace_first { tab.click("Remove {well}2") }
+    }
+    :paste => {
+      tab.click("Paste layers into well {well}")
+      tab.type("Cells", "0\t60\tTuff\n60\t90\tDacite")
+      tab.click("Use these layers")
+    }
+  }
+}
+
+// The form tells layers apart by their ids alone, whichever well they're in.
+test "however its layers are entered, no two of an exercise have the same id" {
+  (is_sample, in_a, in_b) = (each(true, false), each(Entry.all), each(Entry.all))
+  play(() => {
+    sam = senior("sam")
+    tab = if is_sample {
+      sam.open_tab("/exercises/{sam.send(Server.sample.load())}/edit")
+    } else {
+      new_form(sam)
+    }
+
+    enter_layer(tab, in_a, "A")
+    enter_layer(tab, in_b, "B")
+    tab.click(if is_sample { "Save" } else { "Save as a draft" })
+    expect tab.is_visible("Draft")
+    wells = copy sam.send(Server.exercises.list())[0].setup.wells
+    ids = wells.left.layers.map(layer => layer.id) + wells.right.layers.map(layer => layer.id)
+    expect Set.of(ids).size == ids.size
+  })
+}
