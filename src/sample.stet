@@ -19,7 +19,7 @@ export mutation load(_: Staff, edit db: State, edit tx: Tx) -> Text {
 const kettle_flat = Setup {
   title: "Kettle Flat: across the rhyolite dome",
   brief: "KF-7 was drilled 850 m east of KF-3, toward the middle of the basin. Match the layers by what the rock was before it was altered.",
-  wells: Wells { left: logged("KF-3", west), right: logged("KF-7", east) },
+  wells: Wells { left: logged("KF-3", west, 0), right: logged("KF-7", east, west.size) },
 }
 
 const west: List<(Depth, Rock, Description)> = [
@@ -60,8 +60,8 @@ const reading = Answer {
   reasoning: "Start from the markers: the accretionary lapilli, the diatoms and the carbonaceous siltstone. The embayed quartz then ties A7 to B9, and not to B7, which has none. The tuff is one bed, though its biotite has turned to chlorite in KF-7. Both lavas stop short of the basin.",
 }
 
-fn logged(name: WellName, rows: [(Depth, Rock, Description)]) -> Well {
+fn logged(name: WellName, rows: [(Depth, Rock, Description)], first_id: Int) -> Well {
   var layers = List<Layer>()
-  for id, (base, rock, description) in rows { layers.push(Layer { id, base, rock, description }) }
+  for at, (base, rock, description) in rows { layers.push(Layer { id: first_id + at, base, rock, description }) }
   Well { name, layers }
 }

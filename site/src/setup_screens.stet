@@ -24,7 +24,7 @@ view NewExercise() at "/new" in Shell {
 view NewForm() {
   var draft = Draft<Setup>.blank().preset((edit new) => {
     new.wells.left.layers.push(blank_layer(0))
-    new.wells.right.layers.push(blank_layer(0))
+    new.wells.right.layers.push(blank_layer(1))
   })
 
   <form
