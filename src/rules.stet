@@ -46,6 +46,16 @@ pub fn open_wells_are_fixed(before: State, after: State) -> Bool {
   })
 }
 
+// So a revision never stands for two sets of wells, and a tie from an old screen can't land on
+// other layers.
+pub fn changed_wells_are_revised(before: State, after: State) -> Bool {
+  after.exercises.all_changes(before.exercises, (_, was, now) => {
+    (some(earlier), some(later)) = (was, now) else return true
+    later.wells_revision > earlier.wells_revision
+      or (later.wells_revision == earlier.wells_revision and later.setup.wells == earlier.setup.wells)
+  })
+}
+
 // This doesn't call `has_juniors_work` as `withdraw` does, or one slip there would change both.
 pub fn withdrawn_only_if_unanswered(before: State, after: State) -> Bool {
   after.exercises.all_changes(before.exercises, (id, was, now) => {

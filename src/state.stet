@@ -100,6 +100,12 @@ pub State is saved_state.Stored {
     )
     proved require kept_wells
 
+    kept_revisions = tx.keeps_rule(
+      "wells that have changed get a later revision",
+      rules.changed_wells_are_revised(before, after),
+    )
+    proved require kept_revisions
+
     kept_work = tx.keeps_rule(
       "an exercise isn't withdrawn once a junior has begun",
       rules.withdrawn_only_if_unanswered(before, after),

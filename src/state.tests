@@ -74,15 +74,21 @@ test "an exercise starts as a draft, and closing it is final" {
   expect is_allowed("sam", db => db.exercises.remove("draft"))
 }
 
-fn drop_last_layer(edit db: State, id: Str) {
+fn drop_last_layer(edit db: State, id: Str, revision: Int = 2) {
   _ = db.exercises.update(id, exercise => {
     exercise.setup.wells.left = well("North", [(100, :alluvium), (200, :tuff), (260, :limestone)])
+    exercise.wells_revision = revision
   })
 }
 
 test "the wells can't change while an exercise is open" {
   expect is_allowed("sam", db => drop_last_layer(edit db, "draft"))
   expect not is_allowed("sam", db => drop_last_layer(edit db, "open"))
+}
+
+test "wells that have changed get a later revision" {
+  expect is_allowed("sam", db => drop_last_layer(edit db, "draft", revision: 2))
+  expect not is_allowed("sam", db => drop_last_layer(edit db, "draft", revision: each(0, 1)))
 }
 
 test "nobody changes another person's answer" {
