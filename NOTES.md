@@ -3,7 +3,11 @@
 ## Open questions about the spec
 - **Who is "the senior" if a team has several?** We take it to be the one who set the exercise. Other seniors and admins see its wells while it's open, but nobody's ties, and they don't answer it.
 - **Does an answer that wasn't handed in count?** We count it if it has a tie, and mark it as not handed in, so that nobody's work is lost at the close.
-- **Who sees the results?** Everyone who is signed in, with the juniors' names, whether or not they took part.
+- **Who sees the results?** Everyone who is signed in, with the juniors' names, whether or not they took part. Anyone can create an account, so on a public address that includes strangers, and one junior could answer several times. share/joining.stet turns that off.
+- **Should a closed exercise be hidden while a copy of it is open?** It isn't, so the copy's juniors can read the senior's reading and everyone's ties in the original. The alternative is to let a senior hide a closed exercise, or to show its results only to those who took part.
+- **May an exercise close with no reading?** Its senior can untie everything once it's open. They're warned at the close, but an admin who closes it isn't, and juniors then read "Made 0 of the senior's 0 ties". The alternative is to refuse the last untie.
+- **Does reasoning alone count as an answer?** It doesn't unless it was handed in, so that junior is left out of the results and of the warning at the close. Counting it would say that they think no layer ties.
+- **Must names differ?** They needn't, and anyone can change theirs, so the results can list "Ann, Ann". The alternative is to refuse a name that's taken.
 
 ## Rules that must always hold
 Ties
@@ -33,7 +37,7 @@ Exercises
 - An exercise can't be opened until the senior's reading has a tie.
 - An open exercise can go back to being a draft only while no junior has any work saved in it. Only a draft can be deleted. Its senior can copy an exercise at any stage to a new draft, which has their reading and no answers.
 - The title and the brief can be edited until the close.
-- Editing a draft's wells keeps the senior's ties between the layers that are left. An edit that would make those cross is refused, with the ties named. Removing a layer drops its tie, and pasting a well's layers drops them all. The form lists those ties before it's saved.
+- Editing a draft's wells keeps the senior's ties between the layers that are left. An edit that would make those cross is refused, with the ties named. Removing a layer drops its tie, and pasting a well's layers drops them all. The form lists those ties before it's saved. Layers are renumbered, but a code such as A7 in the brief or the reasoning stays as it was typed.
 - After a refusal, a person can choose to replace the ties that were in the way. That happens whole or not at all.
 - Each tie is saved as it's made. On a slow line, ties, unties and the hand-in are saved in the order that they were pressed. Handing in tells the senior that a junior is done, and changing a tie takes that back.
 - A double click or a double tap on the layer that completes a tie counts once.

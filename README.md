@@ -18,7 +18,7 @@ It needs Node 22.15 or later. `stet test` runs the tests, and `stet prove` the p
 **Ties**
 - Someone who may answer has a tie saved exactly when it joins two layers of the wells as they saw them, and wouldn't give a layer a second tie or cross another. No other tie changes, apart from any that they asked to replace. Untying removes just the one. A change of ties keeps the reasoning and takes back the hand-in.
 - A refused tie changes nothing, and the server's refusal of a clash names every tie in its way. That it blames no other is only tested.
-- Editing a draft's wells keeps each of the senior's ties on the same two layers, and drops one only if it has lost a layer. The warning that lists those, and the words that refuse an edit which would cross them, are only tested.
+- Editing a draft's wells keeps each of the senior's ties on the same two layers, and drops one only if it has lost a layer. A layer is known by its id. That the form keeps each id, the warning that lists the dropped ties, and the words that refuse an edit which would cross them, are only tested.
 
 **Who may do what**
 - No mutation changes another person's answer, or any answer after the close. Only juniors answer, and only while the exercise is open, apart from its senior's own reading.
@@ -28,7 +28,8 @@ It needs Node 22.15 or later. `stet test` runs the tests, and `stet prove` the p
 **Secrets**
 - Only one function can look inside a saved answer, apart from a check that sends nothing. It opens one just for its owner, for the exercise's senior, or once the exercise has closed.
 - Until then, another person's ties, reasoning and hand-in, and whether they've begun, make no difference to anyone else's reply or refusal. Nor does another senior's draft, or whether it exists. That covers the list of exercises, any exercise, its editor and its results, and each mutation that acts on an existing exercise.
-- Those proofs are each about one call, and src/secrecy.stet names the calls, so a new export isn't covered until it's added there. That the other calls give nothing away is only tested. Nothing covers how long a reply takes, and open pages refresh after every save, so someone could tell that something was saved.
+- Those proofs are each about one call, and src/secrecy.stet names the calls, so a new export isn't covered until it's added there. That the other calls give nothing away is only tested. Nothing covers how long a reply takes, so someone might be able to tell that something was saved.
+- Each exercise keeps only its own secrets. A copy starts with the original's reading, which everyone can see once the original has closed.
 
 **Results**
 - An exercise's results have every junior's answer to it that has a tie or was handed in, once each, as it was saved and under its author's name. They have no other, and the senior's reading is sent apart from them.
@@ -48,6 +49,7 @@ The proofs take Stet's store and sign-in on trust, and say nothing of a call tha
 - The cross section, pasting from a spreadsheet, and what the screens show. Page tests read back the figures, lists and shapes.
 - Secrecy through the whole server. src/access.tests plays scenes with and without a junior's tie, reasoning and hand-in, a change to the reading, and a draft, and compares all that outsiders are sent.
 - Answering through the whole server, which src/model.tests compares with a plain model.
+- That the page saves presses in the order that they were made, on a slow line too.
 - Stale screens, calls that race, lost replies, crashes and restarts.
 
 ## The cross section
