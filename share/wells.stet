@@ -14,8 +14,8 @@ pub type WellName = Text
 pub type Description = Text where it.char_count() <= 240, "Keep the description to 240 characters."
 
 // A layer begins where the one above it ends, so it only records its base, and layers can't
-// overlap. Its id stays the same while other layers are added and removed. Give a new one an id that
-// neither well has, since the edit form matches layers by their ids alone.
+// overlap. Its id stays the same while other layers are added and removed. Give a new one an id
+// that neither well has, since the edit form matches layers by their ids alone.
 pub data Layer { key id: Int, base: Depth, rock: Rock, description: Description = "" }
 
 pub type Layers = List<Layer>

@@ -52,7 +52,8 @@ pub fn changed_wells_are_revised(before: State, after: State) -> Bool {
   after.exercises.all_changes(before.exercises, (_, was, now) => {
     (some(earlier), some(later)) = (was, now) else return true
     later.wells_revision > earlier.wells_revision
-      or (later.wells_revision == earlier.wells_revision and later.setup.wells == earlier.setup.wells)
+      or (later.wells_revision == earlier.wells_revision
+        and later.setup.wells == earlier.setup.wells)
   })
 }
 

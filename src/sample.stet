@@ -62,6 +62,9 @@ const reading = Answer {
 
 fn logged(name: WellName, rows: [(Depth, Rock, Description)], first_id: Int) -> Well {
   var layers = List<Layer>()
-  for at, (base, rock, description) in rows { layers.push(Layer { id: first_id + at, base, rock, description }) }
+  for at, (base, rock, description) in rows {
+    layers.push(Layer { id: first_id + at, base, rock, description })
+  }
+
   Well { name, layers }
 }
