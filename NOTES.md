@@ -1,13 +1,9 @@
 # Notes
 
 ## Open questions about the spec
-- **Who is "the senior" if a team has several?** We take it to be the one who set the exercise. Other seniors and admins see its wells while it's open, but nobody's ties, and they don't answer it.
-- **Does an answer that wasn't handed in count?** We count it if it has a tie, and mark it as not handed in, so that nobody's work is lost at the close.
-- **Who sees the results?** Everyone who is signed in, with the juniors' names, whether or not they took part. Anyone can create an account, so on a public address that includes strangers, and one junior could answer several times. share/joining.stet turns that off.
+- **Who sees the results?** Everyone who is signed in, with the juniors' names, whether or not they took part.
 - **Should a closed exercise be hidden while a copy of it is open?** It isn't, so the copy's juniors can read the senior's reading and everyone's ties in the original. The alternative is to let a senior hide a closed exercise, or to show its results only to those who took part.
 - **May an exercise close with no reading?** Its senior can untie everything once it's open. They're warned at the close, but an admin who closes it isn't, and juniors then read "Made 0 of the senior's 0 ties". The alternative is to refuse the last untie.
-- **Does reasoning alone count as an answer?** It doesn't unless it was handed in, so that junior is left out of the results and of the warning at the close. Counting it would say that they think no layer ties.
-- **Must names differ?** They needn't, and anyone can change theirs, so the results can list "Ann, Ann". The alternative is to refuse a name that's taken.
 
 ## Rules that must always hold
 Ties
@@ -30,7 +26,9 @@ Exercises
 - Closing is final. Nothing in a closed exercise changes, and it can't be reopened or deleted.
 
 ## Other rules that a user would notice
-- Whoever joins is a junior. An admin makes seniors.
+- Anyone may join, unless share/joining.stet turns that off. Whoever joins is a junior, and an admin makes seniors.
+- Names needn't differ, and anyone can change theirs.
+- "The senior" is the one who set the exercise. Other seniors and admins see its wells while it's open, but nobody's ties, and they don't answer it.
 - Depths are in meters, to a tenth, from 0 to 15,000. A well has 1 to 40 layers. A stretch with no samples is entered as a layer of "No returns".
 - A paste is taken whole or refused. Blank rows are skipped, and so is a heading above the first layer, which is a row with no figure for a depth and no rock. A heading that says feet is refused.
 - Layers are called A1, A2… and B1, B2…, from the top of each well.
@@ -41,7 +39,7 @@ Exercises
 - After a refusal, a person can choose to replace the ties that were in the way. That happens whole or not at all.
 - Each tie is saved as it's made. On a slow line, ties, unties and the hand-in are saved in the order that they were pressed. Handing in tells the senior that a junior is done, and changing a tie takes that back.
 - A double click or a double tap on the layer that completes a tie counts once.
-- An answer counts if it has a tie or was handed in. So a junior who thinks that nothing ties hands in an empty one.
+- An answer counts if it has a tie or was handed in, and reasoning alone doesn't. So a junior who thinks that nothing ties hands in an empty one. The results mark an answer that wasn't handed in.
 - The senior's reading is never counted among the juniors' answers.
 - "The team's picture" is the ties that more than half of the counted juniors made.
 - A senior who is demoted still runs the exercises that they set. A junior who is promoted can't change their answers any more, but those still count.
