@@ -160,7 +160,7 @@ pub spec fn may(db: State, user: User, id: Str, action: Action) -> Bool {
   match action {
     :read => set_it or stage != :draft
     :answer => (set_it and stage != :closed) or (is_junior and stage == :open)
-    :review => set_it or stage == :closed
+    :review => set_it or (stage == :closed and (not is_junior or db.is_counted(id, user.id)))
     :duplicate => set_it and not is_junior
     :change => set_it and stage != :closed
     :delete | :open => set_it and stage == :draft

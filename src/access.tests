@@ -115,6 +115,28 @@ test "nobody else can tell what the senior's reading is" with scenarios {
   })
 }
 
+// Bo has saved only reasoning in it, and Cy has answered only another exercise, which has closed
+// too.
+test "after the close, a junior who didn't answer can't tell what anyone has tied" with scenarios {
+  set_time_limit(5m)
+  is_reading = each(true, false)
+  two_worlds.run(play, worlds => {
+    (sam, ann, bo, cy) = (senior("sam"), joined("ann"), joined("bo"), joined("cy"))
+    (id, another) = (opened(sam), opened(sam))
+    _ = bo.send(Server.answers.explain(id, Edit.of("", "Still thinking")))
+    make_ties(cy, another, [tie(1, 1)])
+    owner = if is_reading { sam } else { ann }
+    _ = worlds.secretly(
+      owner: owner,
+      outsiders: [bo, cy],
+      () => owner.post_call(Server.answers.tie(id, 1, tie(3, 2), [tie(2, 3)])),
+    )
+
+    for closing in [id, another] { close_it(sam, closing) }
+    try_to_edit([bo, cy], id)
+  })
+}
+
 // two_worlds can't always make up an Edit, so the scenes send these calls themselves.
 fn try_to_edit(outsiders: [TestClient], id: Str) {
   for outsider in outsiders {

@@ -10,6 +10,7 @@ import ./answers
 import ./exercises
 import ./exercises { Standing }
 import ./results
+import ./roles { Role }
 import ./running
 import ./state { Exercise, Reasoning, State }
 
@@ -21,7 +22,8 @@ spec fn known_exercise(db: State, user: User, id: Str) -> Exercise? {
 
 spec fn may_know_answer(db: State, user: User, id: Str, person_id: Str) -> Bool {
   saved = known_exercise(db, user, id) else return false
-  person_id == user.id or saved.senior_id == user.id or saved.stage == :closed
+  is_let_in = user.role >= Role.senior.rank() or db.is_counted(id, user.id)
+  person_id == user.id or saved.senior_id == user.id or (saved.stage == :closed and is_let_in)
 }
 
 // The two may differ in any number of other people's drafts and hidden answers, and in whether
@@ -38,13 +40,23 @@ spec fn look_alike(a: State, b: State, user: User) -> Bool {
   identical(a.names, b.names) and same_exercises and same_answers
 }
 
-// These two keep `look_alike` from asking so much that the proofs below say nothing.
+// These three keep `look_alike` from asking so much that the proofs below say nothing.
 pub proof fn anothers_answer_is_hidden(a: State, b: State, user: User, id: Text, person_id: Text) {
   require identical(b, State { ..a, answers: b.answers })
   require b.answers.differs_only_at(a.answers, (id, person_id)), person_id != user.id
   require a.exercises.row(id) is some(saved)
     and saved.senior_id != user.id
     and saved.stage != :closed
+  claim look_alike(a, b, user)
+}
+
+// Whatever the stage, and whatever the junior has done in other exercises, such as a copy of it.
+pub proof fn a_newcomer_knows_no_answer(a: State, b: State, user: User, id: Text, person_id: Text) {
+  require identical(b, State { ..a, answers: b.answers })
+  require b.answers.differs_only_at(a.answers, (id, person_id)), person_id != user.id
+  require a.exercises.row(id) is some(saved) and saved.senior_id != user.id
+  require user.role == Role.junior.rank()
+  require a.saved_answer(id, user.id).ties.is_empty(), not a.saved_answer(id, user.id).is_handed_in
   claim look_alike(a, b, user)
 }
 
