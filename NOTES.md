@@ -1,8 +1,6 @@
 # Notes
 
 ## Open questions about the spec
-- **Who sees the results?** Everyone who is signed in, with the juniors' names, whether or not they took part.
-- **Should a closed exercise be hidden while a copy of it is open?** It isn't, so the copy's juniors can read the senior's reading and everyone's ties in the original. The alternative is to let a senior hide a closed exercise, or to show its results only to those who took part.
 - **May an exercise close with no reading?** Its senior can untie everything once it's open. They're warned at the close, but an admin who closes it isn't, and juniors then read "Made 0 of the senior's 0 ties". The alternative is to refuse the last untie.
 
 ## Rules that must always hold
@@ -15,6 +13,7 @@ Ties
 
 Who sees what
 - Until an exercise closes, nobody but its senior sees another person's ties or reasoning. That includes the senior's own reading.
+- After the close, its results are shown only to its senior, even if since demoted, to whoever is a senior or an admin when they ask, and to the juniors whose answers to it count. Any other junior is sent nothing of its reading or of anyone else's answer.
 - Only its senior sees a draft.
 - A visitor who isn't signed in sees no exercise.
 
@@ -40,6 +39,7 @@ Exercises
 - Each tie is saved as it's made. On a slow line, ties, unties and the hand-in are saved in the order that they were pressed. Handing in tells the senior that a junior is done, and changing a tie takes that back.
 - A double click or a double tap on the layer that completes a tie counts once.
 - An answer counts if it has a tie or was handed in, and reasoning alone doesn't. So a junior who thinks that nothing ties hands in an empty one. The results mark an answer that wasn't handed in.
+- A junior who may not see a closed exercise's results still sees it listed, with its brief, its wells and whatever they saved. Its card leads them to the wells. There, and at the results' addresses, they read "Only those who answered this exercise can see its results."
 - The senior's reading is never counted among the juniors' answers.
 - "The team's picture" is the ties that more than half of the counted juniors made.
 - A senior who is demoted still runs the exercises that they set. A junior who is promoted can't change their answers any more, but those still count.

@@ -4,7 +4,9 @@ A web app in which junior geothermal geologists tie the rock layers in one well 
 
 1. A senior types or pastes two wells' layers, ties them as they read them, and opens the exercise.
 2. Each junior makes their own ties, and sees the cross section that those imply. A clashing tie is refused, with its conflict named and marked.
-3. The senior closes it. Everyone then sees the answers overlaid, how many juniors made each tie, and each person's differences from the senior's reading and from the team's picture.
+3. The senior closes it. Seniors, admins and the juniors who answered then see the answers overlaid, how many juniors made each tie, and each person's differences from the senior's reading and from the team's picture.
+
+To run an exercise for another intake, copy it. Newcomers can't see the original's results. But a copy starts with the original's reading, so a junior who answered the original knows the copy's reading.
 
 ## Starting it
 
@@ -26,10 +28,10 @@ It needs Node 22.15 or later. `stet test` runs the tests, and `stet prove` the p
 - From an up-to-date screen, its senior can withdraw an open exercise exactly when nobody else has anything saved in it. No other mutation makes one that has such work a draft.
 
 **Secrets**
-- Only one function can look inside a saved answer, apart from a check that sends nothing. It opens one just for its owner, for the exercise's senior, or once the exercise has closed.
-- Until then, another person's ties, reasoning and hand-in, and whether they've begun, make no difference to anyone else's reply or refusal. Nor does another senior's draft, or whether it exists. That covers the list of exercises, any exercise, its editor and its results, and each mutation that acts on an existing exercise.
+- Only one function can look inside a saved answer, apart from a check that sends nothing. It opens one just for its owner and the exercise's senior, and once the exercise has closed, for other seniors, admins and the juniors whose own answers to it count.
+- For anyone else, another person's ties, reasoning and hand-in, and whether they've begun, make no difference to a reply or a refusal. Nor does another senior's draft, or whether it exists. That covers the list of exercises, any exercise, its editor and its results, and each mutation that acts on an existing exercise.
 - Those proofs are each about one call, and src/secrecy.stet names the calls, so a new export isn't covered until it's added there. That the other calls give nothing away is only tested. Nothing covers how long a reply takes, so someone might be able to tell that something was saved.
-- Each exercise keeps only its own secrets. A copy starts with the original's reading, which everyone can see once the original has closed.
+- Each exercise keeps only its own secrets. Whoever may see the original's results can read a copy's reading there.
 
 **Results**
 - An exercise's results have every junior's answer to it that has a tie or was handed in, once each, as it was saved and under its author's name. They have no other, and the senior's reading is sent apart from them.
@@ -47,7 +49,7 @@ The proofs take Stet's store and sign-in on trust, and say nothing of a call tha
 - That visitors see no exercise, that opening needs a reading, and what a copy of an exercise holds.
 - The senior's line of who has handed in, the overlay's totals, and "made 2 of the senior's 3 ties".
 - The cross section, pasting from a spreadsheet, and what the screens show. Page tests read back the figures, lists and shapes.
-- Secrecy through the whole server. src/access.tests plays scenes with and without a junior's tie, reasoning and hand-in, a change to the reading, and a draft, and compares all that outsiders are sent.
+- Secrecy through the whole server. src/access.tests plays scenes with and without a junior's tie, reasoning and hand-in, a change to the reading, and a draft, and compares all that outsiders are sent. After the close, it does so for juniors who didn't answer.
 - Answering through the whole server, which src/model.tests compares with a plain model.
 - That the page saves presses in the order that they were made, on a slow line too.
 - Stale screens, calls that race, lost replies, crashes and restarts.

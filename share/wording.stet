@@ -1,3 +1,6 @@
+// The server refuses with this, and the page says it in place of a link to the results.
+pub const results_withheld = "Only those who answered this exercise can see its results."
+
 // Joins words as a sentence would, as in "Ann, Bo and Cy".
 pub fn listed(words: [Text]) -> Text {
   claim every word in words { result.contains(word) }

@@ -4,21 +4,23 @@ import calls
 import server/backend { User }
 import server/private_rows { Private }
 import ../share/setup { Stage }
+import ../share/wording
 import ./roles
 import ./roles { Role }
 import ./state { Answer, Exercise, State }
 
 pub type Action = read | answer | review | duplicate | change | delete | open | withdraw | close
 
-// What someone is to one exercise. An onlooker is a senior who didn't set it.
-type Part = its_senior | junior | onlooker | admin
+// What someone is to one exercise. An entrant is a junior whose answer to it counts, and an
+// onlooker is a senior who didn't set it.
+type Part = its_senior | entrant | junior | onlooker | admin
 
 pub fn is_its_senior(user: User, saved: Exercise) -> Bool { saved.senior_id == user.id }
 
-fn part_of(user: User, saved: Exercise) -> Part {
+fn part_of(user: User, saved: Exercise, own: Answer) -> Part {
   if is_its_senior(user, saved) { return :its_senior }
   match roles.with_rank(user.role) {
-    :junior => :junior
+    :junior => if own.counts() { :entrant } else { :junior }
     :senior => :onlooker
     :admin => :admin
   }
@@ -28,9 +30,10 @@ fn part_of(user: User, saved: Exercise) -> Part {
 table refusal(action: Action, part: Part, stage: Stage) -> Str? {
   :read            | _                                   | _       => none
   :answer          | _                                   | :closed => "This exercise has closed, so answers can't be changed."
-  :answer          | :its_senior or :junior              | _       => none
+  :answer          | :its_senior or :entrant or :junior  | _       => none
   :answer          | _                                   | _       => "Only juniors answer this exercise."
   :review          | :its_senior                         | _       => none
+  :review          | :junior                             | :closed => wording.results_withheld
   :review          | _                                   | :closed => none
   :review          | _                                   | _       => "The answers stay hidden until the exercise closes."
   :duplicate       | :its_senior                         | _       => none
@@ -47,12 +50,12 @@ table refusal(action: Action, part: Part, stage: Stage) -> Str? {
 }
 
 // Someone who has been demoted still runs their exercises, but sets no more.
-fn refusal_for(user: User, saved: Exercise, action: Action) -> Str? {
+fn refusal_for(user: User, saved: Exercise, own: Answer, action: Action) -> Str? {
   if action is :duplicate and user.role < Role.senior.rank() {
     return "Only a senior can set an exercise."
   }
 
-  refusal(action, part_of(user, saved), saved.stage)
+  refusal(action, part_of(user, saved, own), saved.stage)
 }
 
 // To everyone else, a draft doesn't exist.
@@ -61,8 +64,8 @@ fn may_see(user: User, saved: Exercise) -> Bool {
 }
 
 // The page offers just these.
-pub fn allowed(user: User, saved: Exercise) -> List<Action> {
-  Action.all.filter(action => refusal_for(user, saved, action) is none)
+pub fn allowed(user: User, saved: Exercise, own: Answer) -> List<Action> {
+  Action.all.filter(action => refusal_for(user, saved, own, action) is none)
 }
 
 // Returns the exercise if the user may do `action` to it. Otherwise the page shows why they may
@@ -74,7 +77,8 @@ pub fn exercise(db: State, user: User, id: Str, action: Action) -> Exercise {
   missing = "There's no such exercise, or its senior has withdrawn it."
   saved = db.exercises.get(id) else fail calls.not_found(missing)
   if not may_see(user, saved) { fail calls.not_found(missing) }
-  if refusal_for(user, saved, action) is some(reason) { fail calls.forbidden(reason) }
+  own = own_answer(db, user, id)
+  if refusal_for(user, saved, own, action) is some(reason) { fail calls.forbidden(reason) }
 
   saved
 }
@@ -93,24 +97,36 @@ pub fn exercises(db: State, user: User) -> List<(Text, Exercise)> {
 
 // This is the only way into a saved answer, as a claim in main.stet shows. It returns none if the
 // user may not see it.
-pub fn read_answer(user: User, saved: Exercise, stored: Private<Answer>) -> Answer? {
-  // Nobody but the senior sees another person's ties until the exercise closes.
+pub fn read_answer(
+  db: State,
+  user: User,
+  id: Str,
+  saved: Exercise,
+  stored: Private<Answer>,
+) -> Answer? {
+  proved require identical(db.exercises.row(id), some(saved))
+
+  // Nobody but the senior sees another person's ties until the exercise closes. After that, a
+  // junior sees them only if their own answer counts.
+  spec is_let_in = user.role >= Role.senior.rank() or db.is_counted(id, user.id)
   claim (result is not none)
-    == (stored.owner == user.id or saved.senior_id == user.id or saved.stage == :closed)
+    == (stored.owner == user.id or saved.senior_id == user.id or (saved.stage == :closed and is_let_in))
 
-  if stored.owner != user.id and not may_see_all_answers(user, saved) { return none }
+  if stored.owner != user.id and not is_its_senior(user, saved) {
+    // `own_answer` would call this function again.
+    own_row = db.answers.get((id, user.id))
+    own = if own_row is some(row) { row.read(private_rows.read_as(row.owner)) } else { none }
+    if refusal_for(user, saved, own else Answer {}, :review) is not none { return none }
+  }
+
   stored.read(private_rows.read_as(stored.owner))
-}
-
-fn may_see_all_answers(user: User, saved: Exercise) -> Bool {
-  is_its_senior(user, saved) or saved.stage == :closed
 }
 
 // It's blank if they haven't begun, or if the user may not see it.
 pub fn answer_by(db: State, user: User, id: Str, person_id: Str) -> Answer {
   saved = db.exercises.get(id) else return Answer {}
   stored = db.answers.get((id, person_id)) else return Answer {}
-  read_answer(user, saved, stored) else Answer {}
+  read_answer(db, user, id, saved, stored) else Answer {}
 }
 
 pub fn own_answer(db: State, user: User, id: Str) -> Answer {
@@ -136,7 +152,7 @@ pub fn juniors_answers(db: State, user: User, id: Str) -> List<(Text, Answer)> {
 
   // A hidden answer reads as a blank one, which doesn't count.
   readable = rows.map((((_, person_id), stored)) => {
-    (person_id, read_answer(user, saved, stored) else Answer {})
+    (person_id, read_answer(db, user, id, saved, stored) else Answer {})
   })
 
   counted =

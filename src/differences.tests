@@ -1,7 +1,6 @@
 // Reads back each person's differences, and compares them with lists that were made by hand.
 import test_tabs { css }
 import server/scenarios
-import ./account { joined }
 import ./board { outline }
 import ./main { play }
 import ./overlay { closed_exercise }
@@ -60,7 +59,7 @@ test "an exercise that nobody answered says so" {
     sam = senior("sam")
     id = opened(sam)
     close_it(sam, id)
-    tab = joined("ann").open_tab("/exercises/{id}/differences")
+    tab = senior("sue").open_tab("/exercises/{id}/differences")
     expect tab.is_visible("No junior has answered.")
     tab.visit("/exercises/{id}/differences/nobody")
     expect tab.is_visible("That person has no answer to this exercise.")

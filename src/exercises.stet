@@ -41,7 +41,7 @@ pub fn summary(db: State, user: User, id: Str, saved: Exercise) -> Summary {
     standing: Standing(id, saved),
     senior: account.name_of(db, saved.senior_id),
     is_mine: access.is_its_senior(user, saved),
-    allowed: access.allowed(user, saved),
+    allowed: access.allowed(user, saved, own),
     my_answer: OwnAnswer { ties, reasoning, is_handed_in, counts: own.counts() },
     progress: progress(db, user, id, saved),
   }

@@ -1,5 +1,5 @@
-// Everyone's answers to an exercise. Its senior can watch them come in, and the rest see them once
-// it has closed.
+// Everyone's answers to an exercise. Its senior can watch them come in. Once it has closed, other
+// seniors, admins and the juniors who answered see them too.
 import unicode
 import server/backend { User }
 import ../share/ties { Ties }

@@ -13,15 +13,15 @@ fn names_seen_by(person: TestClient, id: Str) -> List<Text> {
   person.send(Server.results.of(id)).answers.map(answer => answer.name)
 }
 
-test "only its senior sees the answers before the close, and everyone does after" {
+test "only its senior sees the answers before the close, and those who answered do after" {
   play(() => {
     (sam, ann) = (senior("sam"), joined("ann"))
     id = opened(sam)
     make_ties(ann, id, [tie(1, 2)])
     ann.send(Server.answers.set_handed_in(id, true))
-    others = [ann, joined("bo"), senior("sue"), signed_in("admin")]
+    (others, bo) = ([ann, senior("sue"), signed_in("admin")], joined("bo"))
     expect names_seen_by(sam, id) == ["ann"]
-    for other in others {
+    for other in others[..] + [copy bo] {
       expect names_seen_by(other, id) fails e
         and e.message == "The answers stay hidden until the exercise closes."
     }
@@ -35,6 +35,8 @@ test "only its senior sees the answers before the close, and everyone does after
       expect seen.reading.ties == [tie(1, 1), tie(2, 3), tie(4, 4)]
     }
 
+    expect names_seen_by(bo, id) fails e
+      and e.message == "Only those who answered this exercise can see its results."
     expect names_seen_by(anonymous(), id) fails e and e.kind is :signed_out
   })
 }

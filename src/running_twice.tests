@@ -120,3 +120,23 @@ test "each intake sees just its own results, but a senior sees both" {
     expect sees_results(sam, first.id) and sees_results(sam, copy_id)
   })
 }
+
+test "before the close, each person is told truly who will see their answer" {
+  play(() => {
+    sam = senior("sam")
+    address = "/exercises/{opened_sample(sam)}"
+    expect joined("j1").open_tab(address).texts(css("form small")) == [
+      "Only sam can see this and your ties until the exercise closes. Then, if you have a tie or have handed in, so can seniors, admins and the other juniors who answered.",
+    ]
+
+    office = sam.open_tab(address)
+    expect office.texts(css("form small")) == [
+      "When the exercise closes, the juniors who answered will see this and your ties, as will seniors and admins.",
+    ]
+    office.click("Close the exercise")
+    expect office.has_text(
+      css("dialog"),
+      "The juniors who answered will see all the answers, as will seniors and admins.",
+    )
+  })
+}

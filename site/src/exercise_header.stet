@@ -135,8 +135,8 @@ view StageButtons(exercise: Summary) {
 }
 
 fn closing_detail(exercise: Summary) -> Text {
-  var detail: Text =
-    "Everyone will see all the answers, and nobody can change one. This can't be undone."
+  var detail = "The juniors who answered will see all the answers, as will seniors and admins."
+  detail += " Nobody can change one, and this can't be undone."
   at_work = exercise.progress?.at_work else 0
   if at_work > 0 {
     detail += " {at_work.with_noun("junior hasn't", "juniors haven't")} handed in."

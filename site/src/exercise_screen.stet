@@ -1,6 +1,7 @@
 // An exercise's wells, with the user's own ties.
 import ../../share/ties { Ties }
 import ../../share/wells { Wells }
+import ../../share/wording
 import ../../src/exercises { Summary }
 import ./board { Board, Outcome }
 import ./exercise_header { ExerciseHeader }
@@ -42,7 +43,11 @@ view Guidance(exercise: Summary) {
     :closed => <p class="alert">
       <span>
         "This exercise has closed, so its ties are final. "
-        <a href="/exercises/{exercise.id}/overlay">"See how the team read it"</a>
+        if exercise.allowed.has(:review) {
+          <a href="/exercises/{exercise.id}/overlay">"See how the team read it"</a>
+        } else {
+          <span>{wording.results_withheld}</span>
+        }
       </span>
     </p>
   }

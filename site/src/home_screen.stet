@@ -65,7 +65,7 @@ view ExerciseCard(exercise: Summary) {
   <li class="card">
     <Thumbnail wells={@wells} ties={exercise.my_answer.ties} label="Your cross section"/>
     <h3>
-      if exercise.standing.stage is :closed {
+      if exercise.standing.stage is :closed and exercise.allowed.has(:review) {
         <a class="covering" href="/exercises/{exercise.id}/overlay">{exercise.setup.title}</a>
       } else {
         <a class="covering" href="/exercises/{exercise.id}">{exercise.setup.title}</a>

@@ -34,9 +34,9 @@ pub view ReasoningForm(exercise: Summary) {
       ></textarea>
       <small>
         if exercise.is_mine {
-          "The juniors will see this, and your ties, when the exercise closes."
+          "When the exercise closes, the juniors who answered will see this and your ties, as will seniors and admins."
         } else {
-          "Only {exercise.senior} can see this and your ties until the exercise closes. Then the whole team can."
+          "Only {exercise.senior} can see this and your ties until the exercise closes. Then, if you have a tie or have handed in, so can seniors, admins and the other juniors who answered."
         }
       </small>
     </label>
