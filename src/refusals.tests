@@ -1,13 +1,17 @@
 // Clashing ties that were pressed while the line was down are all refused when it comes back.
+import random
 import test_tabs { BrowserTab, css }
 import server/scenarios { TestClient, wait }
-import ../share/ties { Tie, tie }
-import ./account { joined }
+import ../share/ties
+import ../share/ties { Tie, Ties, tie }
+import ../share/wells { Wells }
+import ./account { joined, signed_in }
 import ./answers { make_ties, ties_of }
 import ./board { pick }
 import ./main { play }
-import ./running { senior }
+import ./running { close_it, senior }
 import ./sample { opened_sample }
+import ./exercises
 
 with scenarios, test_tabs
 
@@ -49,5 +53,117 @@ test "a waiting refusal names the tie that has replaced the one in its way" {
     tab.click("Replace A3–B3 with A3–B5")
     expect refusal_in(tab) == "A4 can't be tied to B3. It would cross A3–B5, and ties never cross."
     expect tab.is_visible("Replace A3–B5 with A4–B3")
+  })
+}
+
+// ## Any presses, and any way of dismissing their refusals
+
+type Dismissal = keep | escape | replace | pick_a_layer | untie
+
+// A plain model of the saved ties. Two can stand together if they're the same, or one is deeper in
+// both wells.
+fn blocking(made: [Tie], wanted: Tie) -> List<Tie> {
+  made.filter(it => it != wanted and (it.left - wanted.left) * (it.right - wanted.right) <= 0)
+}
+
+fn forced_in(made: [Tie], wanted: Tie) -> Ties {
+  kept = made.filter(it => it != wanted and not blocking(made, wanted).has(it))
+  (kept + [wanted]).sorted_by(it => it.left)
+}
+
+// ties.tests checks the words of `ties.refusal`.
+fn expect_shown(tab: BrowserTab, wells: Wells, made: Ties, wanted: Tie) {
+  (code, blockers) = (wanted.code(), blocking(made, wanted))
+  (words, offers): (Text, List<Text>) = match blockers {
+    [] if made.has(wanted) => ("{code} was refused, but has been tied since.", [])
+    [] => ("{code} was refused, but nothing is in its way any more.", ["Tie {code}"])
+    [only] => (ties.refusal(wells, made, wanted), ["Replace {only.code()} with {code}"])
+    else => (ties.refusal(wells, made, wanted), ["Replace those {blockers.size} with {code}"])
+  }
+
+  expect refusal_in(tab) == words
+  expect tab.texts(css(".prompt button")) == offers + ["Keep my ties"]
+  expect tab.count(css(".tie.clashing")) == blockers.size
+}
+
+fn dismiss(tab: BrowserTab, how: Dismissal, edit made: Ties, wanted: Tie) {
+  match how {
+    :escape => tab.press("escape")
+    :pick_a_layer => pick(tab, ["A9"])
+    :replace if not made.has(wanted) => {
+      tab.click(css(".prompt button:not(.ghost)"))
+      made = forced_in(made, wanted)
+    }
+    :untie if not made.is_empty() => {
+      tab.click("Untie {made[0].code()}")
+      made = made.filter(it => it != made[0])
+    }
+    else => tab.click("Keep my ties")
+  }
+}
+
+// Stet tries only a few inputs of a slow test, and small ones, so this draws its own long runs.
+test "each refused tie is shown in its turn, with just what's in its way by then" {
+  set_time_limit(2m)
+  seed = each(0..16)
+  play(() => {
+    var made: Ties = [tie(2, 3), tie(4, 4)], refused = List<Tie>(), rng = random.new(u64(seed))
+    (ann, id, tab) = junior_with(made)
+    in_an_outage(tab, () => {
+      for _ in 0..10 {
+        if rng.below(8) == 0 {
+          tab.click("Untie A2–B3")
+          made = made.filter(it => it != tie(2, 3))
+          continue
+        }
+
+        wanted = tie(1 + rng.below(4), 1 + rng.below(4))
+        pick(tab, ["A{wanted.left + 1}", "B{wanted.right + 1}"])
+        if blocking(made, wanted).is_empty() {
+          made = forced_in(made, wanted)
+        } else {
+          refused.push(wanted)
+        }
+      }
+    })
+
+    wells = ann.send(Server.exercises.one(id)).setup.wells
+    for wanted in refused {
+      expect_shown(tab, wells, made, wanted)
+      dismiss(tab, Dismissal.all[rng.below(Dismissal.all.size)], edit made, wanted)
+    }
+
+    expect refusal_in(tab) == "" and ties_of(ann, id) == made
+  })
+}
+
+test "a double click or a held key doesn't dismiss a refusal unseen" {
+  press = each("Keep my ties", "Replace A3–B3 with A3–B5", "escape")
+  play(() => {
+    (_, _, tab) = junior_with([tie(3, 3), tie(7, 9)])
+    in_an_outage(tab, () => pick(tab, ["A3", "B5", "A7", "B7"]))
+    if press == "escape" {
+      tab.key_down(press)
+      tab.key_repeat(press)
+      tab.key_up(press)
+    } else {
+      tab.double_click(press)
+    }
+
+    expect refusal_in(tab).starts_with("A7 can't be tied to B7.")
+  })
+}
+
+test "refusals that are still waiting at the close are shown without the board" {
+  play(() => {
+    (_, id, tab) = junior_with([tie(3, 3), tie(7, 9)])
+    in_an_outage(tab, () => pick(tab, ["A3", "B5", "A7", "B7"]))
+    close_it(signed_in("admin"), id)
+    wait(5s)
+    expect tab.count(css("button.layer")) == 0
+    expect tab.texts(css("main [role=alert]")).map(it => Text(it.cut('(').0)) == [
+      "A3 can't be tied to B5. A3 is already tied to B3 ",
+      "A7 can't be tied to B7. A7 is already tied to B9 ",
+    ]
   })
 }
