@@ -8,6 +8,7 @@ Ties
 - A layer has at most one tie in an answer, and ties never cross.
 - A tie joins a layer of one well to a layer of the other.
 - A clashing tie is refused, the refusal names every tie that's in its way, and the answer stays as it was.
+- A junior who stays on the screen is shown every clashing tie that was refused, with its conflict named.
 - Nobody changes another person's answer, not even the senior.
 - Only juniors answer an exercise, and only while it's open. Its senior can work on their own reading until it closes.
 
@@ -36,6 +37,8 @@ Exercises
 - The title and the brief can be edited until the close.
 - Editing a draft's wells keeps the senior's ties between the layers that are left. An edit that would make those cross is refused, with the ties named. Removing a layer drops its tie, and pasting a well's layers drops them all. The form lists those ties before it's saved. Layers are renumbered, but a code such as A7 in the brief or the reasoning stays as it was typed.
 - After a refusal, a person can choose to replace the ties that were in the way. That happens whole or not at all.
+- Refusals show one at a time, in the order that the ties were pressed. "Keep my ties", replacing, Escape, picking a layer and untying each dismiss just the one that's showing. Any that are left at the close are listed together.
+- A refusal names what's in its way as the ties now stand. If nothing is, it says so and offers to make the tie, or says that it has been tied since.
 - Each tie is saved as it's made. On a slow line, ties, unties and the hand-in are saved in the order that they were pressed. Handing in tells the senior that a junior is done, and changing a tie takes that back.
 - A double click or a double tap on the layer that completes a tie counts once.
 - An answer counts if it has a tie or was handed in, and reasoning alone doesn't. So a junior who thinks that nothing ties hands in an empty one. The results mark an answer that wasn't handed in.

@@ -19,7 +19,7 @@ It needs Node 22.15 or later. `stet test` runs the tests, and `stet prove` the p
 ## What's proved
 **Ties**
 - Someone who may answer has a tie saved exactly when it joins two layers of the wells as they saw them, and wouldn't give a layer a second tie or cross another. No other tie changes, apart from any that they asked to replace. Untying removes just the one. A change of ties keeps the reasoning and takes back the hand-in.
-- A refused tie changes nothing, and the server's refusal of a clash names every tie in its way. That it blames no other is only tested.
+- A refused tie changes nothing, and the server's refusal of a clash names every tie in its way. So do the words that the page makes for it, from the ties that it's given. That they blame no other is only tested.
 - Editing a draft's wells keeps each of the senior's ties on the same two layers, and drops one only if it has lost a layer. A layer is known by its id. That the form keeps each id, the warning that lists the dropped ties, and the words that refuse an edit which would cross them, are only tested.
 
 **Who may do what**
@@ -51,7 +51,7 @@ The proofs take Stet's store and sign-in on trust, and say nothing of a call tha
 - The cross section, pasting from a spreadsheet, and what the screens show. Page tests read back the figures, lists and shapes.
 - Secrecy through the whole server. src/access.tests plays scenes with and without a junior's tie, reasoning and hand-in, a change to the reading, and a draft, and compares all that outsiders are sent. After the close, it does so for juniors who didn't answer.
 - Answering through the whole server, which src/model.tests compares with a plain model.
-- That the page saves presses in the order that they were made, on a slow line too.
+- That the page saves presses in the order that they were made, on a slow line too, and shows each refused tie in its turn.
 - Stale screens, calls that race, lost replies, crashes and restarts.
 
 ## The cross section

@@ -56,6 +56,23 @@ test "a waiting refusal names the tie that has replaced the one in its way" {
   })
 }
 
+test "a refusal with nothing left in its way says so, and offers the tie unless it's been made" {
+  play(() => {
+    (ann, id, tab) = junior_with([tie(3, 3), tie(7, 9)])
+    in_an_outage(tab, () => {
+      pick(tab, ["A3", "B5", "A7", "B7", "A7", "B7"])
+      tab.click("Untie A3–B3")
+    })
+
+    expect refusal_in(tab) == "A3–B5 was refused, but nothing is in its way any more."
+    tab.click("Tie A3–B5")
+    tab.click("Replace A7–B9 with A7–B7")
+    expect refusal_in(tab) == "A7–B7 was refused, but has been tied since."
+    expect tab.texts(css(".prompt button")) == ["Keep my ties"]
+    expect ties_of(ann, id) == [tie(3, 5), tie(7, 7)]
+  })
+}
+
 // ## Any presses, and any way of dismissing their refusals
 
 type Dismissal = keep | escape | replace | pick_a_layer | untie

@@ -9,19 +9,20 @@ import ./figure { CrossSection, Figure, Lines, TieLine }
 import ./logs { LayerText, Logs }
 import ./section
 
-data Refused { wanted: Tie, message: Text }
-
-pub view Board(exercise: Summary) {
+// `refused` has the clashing ties whose refusals are still to be dismissed, in the order that they
+// were pressed. The first is the one that shows.
+pub view Board(exercise: Summary, edit refused: List<Tie>) {
   var picked: Place? = none
   var hovered: Place? = none
-  var refused: Refused? = none
+  var dismissed_count = 0
   live made = exercise.my_answer.ties
   live wells = exercise.setup.wells
   live revision = exercise.standing.wells_revision
-  live blockers = @refused.map(it => ties.in_the_way(@made, it.wanted)) else []
+  live showing = @refused.first()
+  live blockers = @showing.map(wanted => ties.in_the_way(@made, wanted)) else []
 
   // The tie that was refused, or else the one that a click would ask for.
-  live proposed = @refused?.wanted else joining(@picked, @hovered)
+  live proposed = @showing else joining(@picked, @hovered)
 
   // The tab sends its mutations in order. A tie that waited in a queue here would lose its place to
   // a later untie or hand-in.
@@ -30,7 +31,7 @@ pub view Board(exercise: Summary) {
 
     await Server.answers.tie(exercise.id, @revision, wanted, replacing) catch error {
       if error.code != ties.clash_code { fail error }
-      @refused = Refused { wanted, message: error.message }
+      @refused.push(wanted)
     }
   }
 
@@ -44,7 +45,13 @@ pub view Board(exercise: Summary) {
     Server.answers.untie(exercise.id, @revision, unwanted)
   }
 
-  fn clear() { (@picked, @refused) = (none, none) }
+  // Drops the picked layer, and dismisses the refusal that's showing.
+  fn clear() {
+    @picked = none
+    if @refused.is_empty() { return }
+    _ = @refused.remove(0)
+    @dismissed_count += 1
+  }
 
   fn pick(place: Place) {
     previous = copy @picked
@@ -56,7 +63,7 @@ pub view Board(exercise: Summary) {
     }
   }
 
-  <div class="board" tabindex="-1" on.keydown.escape={clear()}>
+  <div class="board" tabindex="-1" on.keydown.escape={if not event.repeat { clear() }}>
     <Logs wells={@wells}>
       view row(place) {
         <button
@@ -88,13 +95,14 @@ pub view Board(exercise: Summary) {
       </Figure>
     </Logs>
 
-    <div class="prompt" class.refused={@refused is not none}>
-      if @refused is some(refusal) {
+    // Each refusal has buttons of its own, so that a double click can't dismiss the next one too.
+    <div class="prompt" class.refused={@showing is not none} key={@dismissed_count}>
+      if @showing is some(wanted) {
         <Icon name={icons.triangle_alert}/>
-        <p role="alert">{refusal.message}</p>
-        <button on.click={replace_blockers(refusal.wanted)}>
-          {replacing_label(@blockers, refusal.wanted)}
-        </button>
+        <p role="alert">{refusal_text(@wells, @made, wanted)}</p>
+        if not @made.has(wanted) {
+          <button on.click={replace_blockers(wanted)}>{replacing_label(@blockers, wanted)}</button>
+        }
         <button class="ghost" on.click={clear()}>"Keep my ties"</button>
       } else if @picked is some(place) {
         <Icon name={icons.link}/>
@@ -124,6 +132,20 @@ fn joining(a: Place?, b: Place?) -> Tie? {
     (:right, :left) => Tie { left: second.position, right: first.position }
     else => none
   }
+}
+
+// The server's own words would go out of date as the ties change.
+pub fn refusal_text(wells: Wells, made: Ties, wanted: Tie) -> Text {
+  claim every tie in made {
+    if ties.breaks_rule(tie, wanted) { result.contains(ties.mention(tie, wanted)) }
+  }
+
+  if made.has(wanted) { return "{wanted.code()} was refused, but has been tied since." }
+  if ties.in_the_way(made, wanted).is_empty() {
+    return "{wanted.code()} was refused, but nothing is in its way any more."
+  }
+
+  ties.refusal(wells, made, wanted)
 }
 
 fn replacing_label(blockers: [Tie], wanted: Tie) -> Text {

@@ -1,9 +1,9 @@
 // An exercise's wells, with the user's own ties.
-import ../../share/ties { Ties }
+import ../../share/ties { Tie, Ties }
 import ../../share/wells { Wells }
 import ../../share/wording
 import ../../src/exercises { Summary }
-import ./board { Board, Outcome }
+import ./board { Board, Outcome, refusal_text }
 import ./exercise_header { ExerciseHeader }
 import ./figure { CrossSection, Figure }
 import ./layout { Shell }
@@ -18,17 +18,30 @@ view ExerciseScreen(id: Text) at "/exercises/{id}" in Shell {
     <ExerciseHeader exercise={@exercise} current={:own}/>
     if not @exercise.setup.brief.is_blank() { <p class="prose">{@exercise.setup.brief}</p> }
     <Guidance exercise={@exercise}/>
+    <OwnTies exercise={@exercise} key={@exercise.standing.wells_revision}/>
     if @exercise.allowed.has(:answer) {
-      <Board exercise={@exercise} key={@exercise.standing.wells_revision}/>
       <ReasoningForm exercise={@exercise}/>
-    } else {
-      <FixedBoard wells={@exercise.setup.wells} made={@answer.ties}/>
-      if not @answer.reasoning.is_blank() {
-        <h2>"Your reasoning"</h2>
-        <p class="prose">{@answer.reasoning}</p>
-      }
+    } else if not @answer.reasoning.is_blank() {
+      <h2>"Your reasoning"</h2>
+      <p class="prose">{@answer.reasoning}</p>
     }
   </main>
+}
+
+view OwnTies(exercise: Summary) {
+  // This outlasts the board, so that the close doesn't take away a refusal before it's read.
+  var refused: List<Tie> = []
+  live wells = exercise.setup.wells
+  live made = exercise.my_answer.ties
+
+  if exercise.allowed.has(:answer) {
+    <Board exercise={exercise} refused={edit @refused}/>
+  } else {
+    for i, wanted in @refused key i {
+      <p class="alert warning" role="alert">{refusal_text(@wells, @made, wanted)}</p>
+    }
+    <FixedBoard wells={@wells} made={@made}/>
+  }
 }
 
 view Guidance(exercise: Summary) {
