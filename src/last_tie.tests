@@ -1,0 +1,49 @@
+// An open exercise keeps a tie in its senior's reading.
+import test_tabs { BrowserTab, css }
+import server/scenarios
+import ../share/ties { tie }
+import ./account { joined }
+import ./answers { make_ties, ties_of }
+import ./board { pick }
+import ./main { play }
+import ./running { senior }
+import ./sample { opened_sample }
+
+with scenarios, test_tabs
+
+pub const needs_a_tie =
+  "An open exercise needs a tie in your reading. Make another before you untie this one."
+
+fn untie_all_but_a9_b10(tab: BrowserTab) {
+  for code in ["A1–B1", "A2–B2", "A3–B3", "A5–B6", "A6–B8", "A7–B9"] { tab.click("Untie {code}") }
+}
+
+test "the senior can't untie the last tie of an open exercise, but can replace it" {
+  play(() => {
+    sam = senior("sam")
+    id = opened_sample(sam)
+    tab = sam.open_tab("/exercises/{id}")
+    untie_all_but_a9_b10(tab)
+    tab.click("Untie A9–B10")
+    expect ties_of(sam, id) == [tie(9, 10)] and tab.texts(css(".tie-label")) == ["A9–B10"]
+    expect tab.is_visible(needs_a_tie)
+
+    pick(tab, ["A8", "B10"])
+    expect tab.has_text(css(".prompt"), "B10 is already tied to A9")
+    tab.click("Replace A9–B10 with A8–B10")
+    expect ties_of(sam, id) == [tie(8, 10)] and not tab.is_visible(needs_a_tie)
+  })
+}
+
+test "a draft's reading and a junior's answer can be emptied" {
+  play(() => {
+    (sam, ann) = (senior("sam"), joined("ann"))
+    (draft, id) = (sam.send(Server.sample.load()), opened_sample(sam))
+    office = sam.open_tab("/exercises/{draft}")
+    untie_all_but_a9_b10(office)
+    office.click("Untie A9–B10")
+    make_ties(ann, id, [tie(3, 3)])
+    ann.open_tab("/exercises/{id}").click("Untie A3–B3")
+    expect ties_of(sam, draft).is_empty() and ties_of(ann, id).is_empty()
+  })
+}
