@@ -1,5 +1,6 @@
 // What each change to the saved data has to obey. Each function says whether going from `before` to
 // `after` keeps one rule, and `State.rules` applies them all.
+import server/private_rows
 import server/saved_state { Tx }
 import ./roles { Role }
 import ./state { Exercise, State }
@@ -63,6 +64,28 @@ pub fn withdrawn_only_if_unanswered(before: State, after: State) -> Bool {
     if was?.stage != :open or now?.stage != :draft { return true }
     before.answers.all().under(id).keys().all(((_, person_id)) => was?.senior_id == person_id)
   })
+}
+
+// Earlier releases let an open exercise's reading be emptied. Those exercises still have to load and
+// close, so this rule and the next are about changes, and aren't invariants.
+pub fn opened_with_a_reading(before: State, after: State) -> Bool {
+  after.exercises.all_changes(before.exercises, (id, was, now) => {
+    opened = now else return true
+    was?.stage == :open or opened.stage != :open or has_a_tie(after, id, opened.senior_id)
+  })
+}
+
+pub fn open_readings_keep_a_tie(before: State, after: State) -> Bool {
+  after.answers.all_changes(before.answers, ((id, person_id), _, _) => {
+    if has_a_tie(after, id, person_id) or not has_a_tie(before, id, person_id) { return true }
+    exercise = before.exercises.get(id) else return true
+    exercise.stage != :open or exercise.senior_id != person_id
+  })
+}
+
+fn has_a_tie(db: State, id: Str, person_id: Str) -> Bool {
+  stored = db.answers.get((id, person_id)) else return false
+  stored.read(private_rows.read_as(stored.owner)) is some(answer) and not answer.ties.is_empty()
 }
 
 // ## Answers

@@ -112,6 +112,18 @@ pub State is saved_state.Stored {
     )
     proved require kept_work
 
+    kept_opening = tx.keeps_rule(
+      "an exercise isn't opened without a tie in its reading",
+      rules.opened_with_a_reading(before, after),
+    )
+    proved require kept_opening
+
+    kept_reading = tx.keeps_rule(
+      "an open exercise's reading never loses its last tie",
+      rules.open_readings_keep_a_tie(before, after),
+    )
+    proved require kept_reading
+
     kept_owners = tx.keeps_rule(
       "nobody changes another person's answer",
       rules.answers_are_own(before, after, tx),

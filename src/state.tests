@@ -111,6 +111,22 @@ test "an exercise isn't withdrawn once a junior has begun" {
   expect is_allowed("sam", db => move_to(edit db, "unanswered", :draft))
 }
 
+test "an exercise isn't opened without a tie in its reading" {
+  expect not is_allowed("sam", db => move_to(edit db, "draft", :open))
+  has_a_tie = each(true, false)
+  expect has_a_tie == is_allowed("sam", db => {
+    put_answer(edit db, "draft", "sam", if has_a_tie { [tie(1, 1)] } else { [] })
+    move_to(edit db, "draft", :open)
+  })
+}
+
+test "an open exercise's reading never loses its last tie" {
+  expect not is_allowed("sam", db => put_answer(edit db, "unanswered", "sam", []))
+  expect not is_allowed("sam", db => db.answers.remove(("unanswered", "sam")))
+  expect is_allowed("sam", db => put_answer(edit db, "unanswered", "sam", [tie(2, 2)]))
+  expect is_allowed("ann", db => db.answers.remove(("open", "ann")))
+}
+
 test "every tie joins two layers that exist" {
   expect not is_allowed("bo", db => put_answer(edit db, "open", "bo", [each(tie(5, 1), tie(1, 5))]))
   expect not is_allowed("sam", db => {
