@@ -110,7 +110,9 @@ pub fn read_answer(
   // junior sees them only if their own answer counts.
   spec is_let_in = user.role >= Role.senior.rank() or db.is_counted(id, user.id)
   claim (result is not none)
-    == (stored.owner == user.id or saved.senior_id == user.id or (saved.stage == :closed and is_let_in))
+    == (stored.owner == user.id
+      or saved.senior_id == user.id
+      or (saved.stage == :closed and is_let_in))
 
   if stored.owner != user.id and not is_its_senior(user, saved) {
     // `own_answer` would call this function again.

@@ -140,7 +140,10 @@ pub fn refusal_text(wells: Wells, made: Ties, wanted: Tie) -> Text {
     if ties.breaks_rule(tie, wanted) { result.contains(ties.mention(tie, wanted)) }
   }
 
-  if made.has(wanted) { return "{wanted.code()} was refused, but has been tied since." }
+  if made.has(wanted) {
+    return "{wanted.code()} was refused, but has been tied since."
+  }
+
   if ties.in_the_way(made, wanted).is_empty() {
     return "{wanted.code()} was refused, but nothing is in its way any more."
   }
