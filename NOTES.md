@@ -1,7 +1,7 @@
 # Notes
 
 ## Open questions about the spec
-- **May an exercise close with no reading?** Its senior can untie everything once it's open. They're warned at the close, but an admin who closes it isn't, and juniors then read "Made 0 of the senior's 0 ties". The alternative is to refuse the last untie.
+None.
 
 ## Rules that must always hold
 Ties
@@ -23,6 +23,7 @@ Exercises
 - Only its senior edits, opens or deletes it. An admin can also close it, in case its senior has left.
 - A well's layers follow one another downward, with no overlap, and each has some thickness.
 - The wells can't change while juniors are answering.
+- While an exercise is open, its reading never loses its last tie.
 - Closing is final. Nothing in a closed exercise changes, and it can't be reopened or deleted.
 
 ## Other rules that a user would notice
@@ -32,7 +33,8 @@ Exercises
 - Depths are in meters, to a tenth, from 0 to 15,000. A well has 1 to 40 layers. A stretch with no samples is entered as a layer of "No returns".
 - A paste is taken whole or refused. Blank rows are skipped, and so is a heading above the first layer, which is a row with no figure for a depth and no rock. A heading that says feet is refused.
 - Layers are called A1, A2… and B1, B2…, from the top of each well.
-- An exercise can't be opened until the senior's reading has a tie.
+- An exercise can't be opened until the senior's reading has a tie. Untying its last tie is then refused, with "An open exercise needs a tie in your reading. Make another before you untie this one." That tie can still be replaced, and a draft's reading or a junior's answer can be emptied.
+- An exercise that an earlier release saved with an empty reading still loads, and can be closed if it's open.
 - An open exercise can go back to being a draft only while no junior has any work saved in it. Only a draft can be deleted. Its senior can copy an exercise at any stage to a new draft, which has their reading and no answers.
 - The title and the brief can be edited until the close.
 - Editing a draft's wells keeps the senior's ties between the layers that are left. An edit that would make those cross is refused, with the ties named. Removing a layer drops its tie, and pasting a well's layers drops them all. The form lists those ties before it's saved. Layers are renumbered, but a code such as A7 in the brief or the reasoning stays as it was typed.

@@ -18,17 +18,18 @@ It needs Node 22.15 or later. `stet test` runs the tests, and `stet prove` the p
 
 ## What's proved
 **Ties**
-- Someone who may answer has a tie saved exactly when it joins two layers of the wells as they saw them, and wouldn't give a layer a second tie or cross another. No other tie changes, apart from any that they asked to replace. Untying removes just the one. A change of ties keeps the reasoning and takes back the hand-in.
+- Someone who may answer has a tie saved exactly when it joins two layers of the wells as they saw them, and wouldn't give a layer a second tie or cross another. No other tie changes, apart from any that they asked to replace. Untying removes just the one, and is refused to them only for the last tie of an open exercise's reading. A change of ties keeps the reasoning and takes back the hand-in.
 - A refused tie changes nothing, and the server's refusal of a clash names every tie in its way. So do the words that the page makes for it, from the ties that it's given. That they blame no other is only tested.
 - Editing a draft's wells keeps each of the senior's ties on the same two layers, and drops one only if it has lost a layer. A layer is known by its id. That the form keeps each id, the warning that lists the dropped ties, and the words that refuse an edit which would cross them, are only tested.
 
 **Who may do what**
 - No mutation changes another person's answer, or any answer after the close. Only juniors answer, and only while the exercise is open, apart from its senior's own reading.
 - Only a senior or an admin sets an exercise. Only its senior changes it, except that an admin can close it. Its wells don't change while it's open, and it never changes once it's closed.
+- No mutation opens an exercise whose reading has no tie, or takes the last tie from an open one's reading. One that an earlier release saved with an empty reading isn't covered.
 - From an up-to-date screen, its senior can withdraw an open exercise exactly when nobody else has anything saved in it. No other mutation makes one that has such work a draft.
 
 **Secrets**
-- Only one function can look inside a saved answer, apart from a check that sends nothing. It opens one just for its owner and the exercise's senior, and once the exercise has closed, for other seniors, admins and the juniors whose own answers to it count.
+- Only one function can look inside a saved answer, apart from the checks on each save, which send nothing. It opens one just for its owner and the exercise's senior, and once the exercise has closed, for other seniors, admins and the juniors whose own answers to it count.
 - For anyone else, another person's ties, reasoning and hand-in, and whether they've begun, make no difference to a reply or a refusal. Nor does another senior's draft, or whether it exists. That covers the list of exercises, any exercise, its editor and its results, and each mutation that acts on an existing exercise.
 - Those proofs are each about one call, and src/secrecy.stet names the calls, so a new export isn't covered until it's added there. That the other calls give nothing away is only tested. Nothing covers how long a reply takes, so someone might be able to tell that something was saved.
 - Each exercise keeps only its own secrets. Whoever may see the original's results can read a copy's reading there.
@@ -46,7 +47,7 @@ The proofs take Stet's store and sign-in on trust, and say nothing of a call tha
 - Whenever ties or wells are read from a call, that the ties don't clash and each layer ends deeper than it begins. Those two tests are proved to be right.
 
 ## What's only tested
-- That visitors see no exercise, that opening needs a reading, and what a copy of an exercise holds.
+- That visitors see no exercise, and what a copy of an exercise holds.
 - The senior's line of who has handed in, the overlay's totals, and "made 2 of the senior's 3 ties".
 - The cross section, pasting from a spreadsheet, and what the screens show. Page tests read back the figures, lists and shapes.
 - Secrecy through the whole server. src/access.tests plays scenes with and without a junior's tie, reasoning and hand-in, a change to the reading, and a draft, and compares all that outsiders are sent. After the close, it does so for juniors who didn't answer.

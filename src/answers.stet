@@ -56,8 +56,12 @@ export mutation tie(
 
 export mutation untie(user: User, edit db: State, id: Text, wells_revision: Int, unwanted: Tie) {
   spec was = (old db).saved_answer(id, user.id)
+  spec is_open_reading =
+    (old db).exercises.row(id) is some(it) and it.stage == :open and it.senior_id == user.id
+  spec is_last = was.ties.has(unwanted) and was.ties.size == 1
 
-  claim succeeds == may_tie(old db, user, id, wells_revision)
+  claim succeeds
+    == (may_tie(old db, user, id, wells_revision) and not (is_open_reading and is_last))
   claim if (old db).is_valid() and succeeds {
     now = db.saved_answer(id, user.id)
     keeps_the_rest(was, now)
@@ -66,8 +70,14 @@ export mutation untie(user: User, edit db: State, id: Text, wells_revision: Int,
 
   claim if fails { identical(db, old db) } else { changes_one_answer(old db, db, id, user.id) }
 
-  _ = exercise_as_seen(db, user, id, wells_revision)
+  exercise = exercise_as_seen(db, user, id, wells_revision)
   saved = access.own_answer(db, user, id)
+  if exercise.stage is :open and access.is_its_senior(user, exercise) and saved.ties == [unwanted] {
+    fail calls.invalid(
+      "An open exercise needs a tie in your reading. Make another before you untie this one."
+    )
+  }
+
   save(edit db, user, id, saved.with_ties(ties.without(saved.ties, [unwanted])))
 }
 

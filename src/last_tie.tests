@@ -1,4 +1,5 @@
 // An open exercise keeps a tie in its senior's reading.
+import tasks
 import test_tabs { BrowserTab, css }
 import server/scenarios
 import ../share/ties { tie }
@@ -6,7 +7,7 @@ import ./account { joined }
 import ./answers { make_ties, ties_of }
 import ./board { pick }
 import ./main { play }
-import ./running { senior }
+import ./running { opened, senior }
 import ./sample { opened_sample }
 
 with scenarios, test_tabs
@@ -45,5 +46,20 @@ test "a draft's reading and a junior's answer can be emptied" {
     make_ties(ann, id, [tie(3, 3)])
     ann.open_tab("/exercises/{id}").click("Untie A3–B3")
     expect ties_of(sam, draft).is_empty() and ties_of(ann, id).is_empty()
+  })
+}
+
+test "when all of the reading's ties are untied at once, exactly one is left" {
+  play(() => {
+    sam = senior("sam")
+    id = opened(sam)
+    reading = ties_of(sam, id)
+    replies = simulate(only: [], () => {
+      tasks.map_index(reading.size, i => sam.post_call(Server.answers.untie(id, 1, reading[i])))
+    })
+
+    expect replies.count(reply => reply.status() == 200) == reading.size - 1
+    expect replies.count(reply => reply.contains(needs_a_tie)) == 1
+    expect ties_of(sam, id).size == 1
   })
 }

@@ -19,7 +19,11 @@ import ./secrecy  // so that a release proves it
 import ./state { database }
 
 // Only access.read_answer can look inside a saved answer, apart from the rules, which send nothing.
-claim never uses private_rows.read_as except [access.read_answer, state.State.rules, state.State.invariants]
+claim never uses private_rows.read_as except [
+  access.read_answer,
+  state.State.rules,
+  state.State.invariants,
+]
 
 fn main() {
   system.private_file_modes()  // so that this machine's other users can't read what it saves

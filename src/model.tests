@@ -6,6 +6,7 @@ import ../share/ties { Tie }
 import ./account { joined }
 import ./answers
 import ./exercises { Progress }
+import ./last_tie { needs_a_tie }
 import ./main { play }
 import ./results { JuniorsAnswer }
 import ./running { as_seen, opened, senior }
@@ -30,7 +31,7 @@ fn Work.blocking(self, wanted: Tie) -> List<Tie> {
   @ties.filter(tie => tie != wanted and (tie.left - wanted.left) * (tie.right - wanted.right) <= 0)
 }
 
-fn act(person: TestClient, id: Str, edit work: Work, deed: Deed) {
+fn act(person: TestClient, id: Str, edit work: Work, deed: Deed, is_reading: Bool) {
   match deed {
     :tie(left, right) | :replace(left, right) => {
       wanted = Tie { left, right }
@@ -46,8 +47,15 @@ fn act(person: TestClient, id: Str, edit work: Work, deed: Deed) {
     }
     :untie(left) => {
       unwanted = work.ties.first_where(tie => tie.left == left) else Tie { left, right: 0 }
+      kept = work.ties.filter(tie => tie != unwanted)
+      if is_reading and kept.is_empty() {
+        expect person.send(Server.answers.untie(id, 1, unwanted)) fails e
+          and e.message == needs_a_tie
+        return
+      }
+
       person.send(Server.answers.untie(id, 1, unwanted))
-      work.set_ties(work.ties.filter(tie => tie != unwanted))
+      work.set_ties(kept)
     }
     :explain(has_words) => {
       words: Text = if has_words { "The tuff is the marker." } else { "" }
@@ -66,7 +74,7 @@ fn withdraw_and_reopen(sam: TestClient, id: Str, works: [Work]) {
   withdrawing = Server.running.withdraw(as_seen(sam, id))
   if works[..2].any(work => work != Work {}) {
     expect sam.send(withdrawing) fails e and e.message.starts_with("A junior has already begun")
-  } else if not works[2].ties.is_empty() {
+  } else {
     sam.send(withdrawing)
     sam.send(Server.running.open(as_seen(sam, id)))
   }
@@ -107,7 +115,13 @@ test "the server agrees with a plain model of two open exercises" (steps: Steps)
     for step in steps {
       match step {
         :answer(person, which, deed) => {
-          act(people[Int(person)], ids[Int(which)], edit model[Int(which)][Int(person)], deed)
+          act(
+            people[Int(person)],
+            ids[Int(which)],
+            edit model[Int(which)][Int(person)],
+            deed,
+            person is :sam,
+          )
         }
         :withdraw_and_reopen(which) =>
           withdraw_and_reopen(people[2], ids[Int(which)], model[Int(which)])

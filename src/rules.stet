@@ -66,8 +66,8 @@ pub fn withdrawn_only_if_unanswered(before: State, after: State) -> Bool {
   })
 }
 
-// Earlier releases let an open exercise's reading be emptied. Those exercises still have to load and
-// close, so this rule and the next are about changes, and aren't invariants.
+// Earlier releases let an open exercise's reading be emptied. Those exercises still have to load
+// and close, so this rule and the next are about changes, and aren't invariants.
 pub fn opened_with_a_reading(before: State, after: State) -> Bool {
   after.exercises.all_changes(before.exercises, (id, was, now) => {
     opened = now else return true

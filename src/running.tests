@@ -1,10 +1,16 @@
+import server/backend { fake_user }
+import server/private_rows { Private }
+import server/saved_state
 import server/scenarios { TestClient }
+import ../share/setup { Stage }
 import ../share/ties { tie }
 import ../share/wells { Layer, Side, two_wells, well }
 import ./account { joined, signed_in }
 import ./answers { make_ties, ties_of }
 import ./main { play }
 import ./people { invited }
+import ./results
+import ./state { Answer }
 
 pub fn senior(name: Str) -> TestClient { invited(name, :senior).0 }
 
@@ -138,15 +144,11 @@ test "an exercise can be withdrawn only while no junior has work in it" with sce
   })
 }
 
-test "reasoning or a hand-in is work too, whether or not the senior has a reading" with scenarios {
-  (has_reading, has_handed_in) = (each(true, false), each(true, false))
+test "reasoning or a hand-in is work too" with scenarios {
+  has_handed_in = each(true, false)
   play(() => {
     (sam, ann) = (senior("sam"), joined("ann"))
     id = opened(sam)
-    if not has_reading {
-      for made in ties_of(sam, id) { sam.send(Server.answers.untie(id, 1, made)) }
-    }
-
     if has_handed_in {
       ann.send(Server.answers.set_handed_in(id, true))
     } else {
@@ -193,4 +195,46 @@ test "the reading follows its layers when the wells are edited" with scenarios {
     expect sam.send(Server.answers.untie(id, 1, tie(1, 3))) fails e
       and e.message.starts_with("The wells have been edited")
   })
+}
+
+// ## Exercises that an earlier release saved with an empty reading
+
+// Each one's id is its stage's name. Ann has saved `anns` in both.
+fn with_no_readings(anns: Answer) -> State {
+  var db = State {}
+  for stage in [Stage.open, Stage.closed] {
+    db.exercises.insert(stage.name, Exercise {
+      senior_id: "sam",
+      setup: north_to_south(),
+      stage,
+      since: Moment.epoch(),
+    })
+
+    db.answers.insert((stage.name, "ann"), Private("ann", anns))
+  }
+
+  db
+}
+
+fn standing_in(db: State, id: Str) -> Seen<Standing> {
+  Seen.of(exercises.one(fake_user("sam"), db, id).standing)
+}
+
+test "an exercise with no reading can be read, and closed if it's open" {
+  before = with_no_readings(Answer { ties: [tie(1, 1)] })
+  var db = copy before, tx = saved_state.fake_tx("sam", Moment.epoch())
+  close(fake_user("sam"), edit db, edit tx, standing_in(before, "open"))
+  saved_state.run_rules(before, db, edit tx)
+  expect tx.broken_rule is none
+  seen = results.of(fake_user("ann"), db, each("open", "closed"))
+  expect seen.reading.ties.is_empty() and seen.answers.size == 1
+}
+
+test "an exercise with no reading isn't withdrawn once a junior has begun" {
+  var db =
+    with_no_readings(each(Answer { is_handed_in: true }, Answer { reasoning: "Still thinking" }))
+  var tx = saved_state.fake_tx("sam", Moment.epoch())
+  seen = standing_in(db, "open")
+  expect withdraw(fake_user("sam"), edit db, edit tx, seen) fails calls.CallError(e)
+    and e.message.starts_with("A junior has already begun")
 }
