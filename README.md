@@ -18,7 +18,7 @@ It needs Node 22.15 or later. `stet test` runs the tests, and `stet prove` the p
 
 ## What's proved
 **Ties**
-- Someone who may answer has a tie saved exactly when it joins two layers of the wells as they saw them, and wouldn't give a layer a second tie or cross another. No other tie changes, apart from any that they asked to replace. Untying removes just the one, and is refused to them only for the last tie of an open exercise's reading. A change of ties keeps the reasoning and takes back the hand-in.
+- Someone who may answer has a tie saved exactly when it joins two layers of the wells as they saw them, and wouldn't give a layer a second tie or cross another. No other tie changes, apart from any that they asked to replace. Untying removes just the one. If the wells are as they saw them, it's refused only for the last tie of an open exercise's reading. A change of ties keeps the reasoning and takes back the hand-in.
 - A refused tie changes nothing, and the server's refusal of a clash names every tie in its way. So do the words that the page makes for it, from the ties that it's given. That they blame no other is only tested.
 - Editing a draft's wells keeps each of the senior's ties on the same two layers, and drops one only if it has lost a layer. A layer is known by its id. That the form keeps each id, the warning that lists the dropped ties, and the words that refuse an edit which would cross them, are only tested.
 
@@ -32,7 +32,7 @@ It needs Node 22.15 or later. `stet test` runs the tests, and `stet prove` the p
 - Only one function can look inside a saved answer, apart from the checks on each save, which send nothing. It opens one just for its owner and the exercise's senior, and once the exercise has closed, for other seniors, admins and the juniors whose own answers to it count.
 - For anyone else, another person's ties, reasoning and hand-in, and whether they've begun, make no difference to a reply or a refusal. Nor does another senior's draft, or whether it exists. That covers the list of exercises, any exercise, its editor and its results, and each mutation that acts on an existing exercise.
 - Those proofs are each about one call, and src/secrecy.stet names the calls, so a new export isn't covered until it's added there. That the other calls give nothing away is only tested. Nothing covers how long a reply takes, so someone might be able to tell that something was saved.
-- Each exercise keeps only its own secrets. Whoever may see the original's results can read a copy's reading there.
+- Each exercise keeps only its own secrets. An original and its copies start with the same reading, so whoever may see the results of one can tell what the others' is.
 
 **Results**
 - An exercise's results have every junior's answer to it that has a tie or was handed in, once each, as it was saved and under its author's name. They have no other, and the senior's reading is sent apart from them.
