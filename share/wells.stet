@@ -87,7 +87,17 @@ pub data Place { side: Side, position: Int }
 
 pub fn Place.code(self) -> Text { @side.code(@position) }
 
-pub data Wells { left: Well, right: Well }
+pub type Elevation = Meters where -500 <= it <= 6_000, "Enter an elevation from −500 to 6,000 m."
+
+pub type Distance = Meters where 1 <= it <= 50_000, "Enter a distance from 1 to 50,000 m."
+
+// Each wellhead's elevation, and how far apart they are. It's blank if the wells weren't surveyed.
+// Its parts are optional, and not the whole, so that a form and a call are refused in the same words.
+pub data Survey { left: Elevation? = none, right: Elevation? = none, distance: Distance? = none }
+  where (left is none) == (distance is none) and (right is none) == (distance is none),
+    "Give both elevations and the distance, or none of them."
+
+pub data Wells { left: Well, right: Well, survey: Survey = Survey {} }
 
 pub fn Wells.on(self, side: Side) -> read Well {
   match side {

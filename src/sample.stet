@@ -5,7 +5,7 @@ import server/private_rows { Private }
 import ../share/rocks { Rock }
 import ../share/setup { Setup }
 import ../share/ties { Tie }
-import ../share/wells { Depth, Description, Layer, Well, WellName, Wells }
+import ../share/wells { Depth, Description, Layer, Survey, Well, WellName, Wells }
 import ./state { Answer, Exercise, State }
 
 // Adds it as a draft, with a reading, and returns its id.
@@ -19,7 +19,11 @@ export mutation load(_: Staff, edit db: State, edit tx: Tx) -> Text {
 const kettle_flat = Setup {
   title: "Kettle Flat: across the rhyolite dome",
   brief: "KF-7 was drilled 850 m east of KF-3, toward the middle of the basin. Match the layers by what the rock was before it was altered.",
-  wells: Wells { left: logged("KF-3", west, 0), right: logged("KF-7", east, west.size) },
+  wells: Wells {
+    left: logged("KF-3", west, 0),
+    right: logged("KF-7", east, west.size),
+    survey: Survey { left: 420, right: 385, distance: 850 },
+  },
 }
 
 const west: List<(Depth, Rock, Description)> = [

@@ -14,7 +14,7 @@ fn fill_layer(tab: BrowserTab, code: Str, base: Str, rock: Str) {
   tab.type("Rock of {code}", rock)
 }
 
-fn new_form(sam: TestClient) -> BrowserTab {
+pub fn new_form(sam: TestClient) -> BrowserTab {
   tab = sam.open_tab("/")
   tab.click("New exercise")
   tab.type("Title", "Across the stream")

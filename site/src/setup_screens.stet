@@ -9,7 +9,7 @@ import ../../src/account
 import ../../src/exercises { Summary }
 import ../../src/running
 import ./layout { Field, Shell }
-import ./well_fields { blank_layer, WellFields }
+import ./well_fields { blank_layer, SurveyFields, WellFields }
 
 view NewExercise() at "/new" in Shell {
   live is_senior = await Server.account.is_senior()
@@ -118,6 +118,7 @@ view SetupFields(edit setup: Draft<Setup>, are_wells_fixed: Bool) {
   if are_wells_fixed {
     <p class="alert">"The wells can't change while the exercise is open."</p>
   }
+  <SurveyFields survey={edit @setup.wells.survey} disabled={are_wells_fixed}/>
   <WellFields side={:left} well={edit @setup.wells.left} disabled={are_wells_fixed}/>
   <WellFields side={:right} well={edit @setup.wells.right} disabled={are_wells_fixed}/>
 }

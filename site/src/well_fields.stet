@@ -1,8 +1,8 @@
-// The fields for one well, with a row for each layer.
+// The fields for the survey, and for one well, with a row for each layer.
 import editing { Draft }
 import icons { Icon }
 import ../../share/rocks { Rock }
-import ../../share/wells { Depth, Layer, max_layers, number_text, Side, Well }
+import ../../share/wells { Depth, Layer, max_layers, number_text, Side, Survey, Well }
 import ./layout { Field }
 import ./paste_dialog { PasteDialog }
 
@@ -14,6 +14,21 @@ pub fn blank_layer(id: Int) -> Draft<Layer> {
 
 // A saved tie follows its layer by this, so an id is never used again.
 fn new_layer_id() -> Int { Random.below(1 << 50) }
+
+pub view SurveyFields(edit survey: Draft<Survey>, disabled: Bool) {
+  <fieldset class="well card" disabled={disabled}>
+    <legend>"Survey"</legend>
+    <small class="muted">
+      "Optional. With it, the wells are hung by elevation, and each bed gets an offset and a dip."
+    </small>
+    <div class="row">
+      // These two have no `inputmode`, since a phone's number pad may have no minus sign.
+      <Field label="Elevation of wellhead A (m)" value={edit @survey.left}/>
+      <Field label="Elevation of wellhead B (m)" value={edit @survey.right}/>
+      <Field label="Distance between the wells (m)" inputmode="decimal" value={edit @survey.distance}/>
+    </div>
+  </fieldset>
+}
 
 pub view WellFields(side: Side, edit well: Draft<Well>, disabled: Bool) {
   var is_pasting = false
