@@ -69,6 +69,11 @@ pub fn number_text(meters: Meters) -> Text {
   if meters.units % 10 == 0 { "{meters.units / 10}" } else { "{meters}" }
 }
 
+// The same for a number that may be negative, such as an elevation, with a true minus sign.
+pub fn signed_text(meters: Meters) -> Text {
+  if meters < 0 { "−{number_text(-meters)}" } else { number_text(meters) }
+}
+
 pub table Side | letter: Str {
   left         | "A"
   right        | "B"
@@ -92,7 +97,8 @@ pub type Elevation = Meters where -500 <= it <= 6_000, "Enter an elevation from 
 pub type Distance = Meters where 1 <= it <= 50_000, "Enter a distance from 1 to 50,000 m."
 
 // Each wellhead's elevation, and how far apart they are. It's blank if the wells weren't surveyed.
-// Its parts are optional, and not the whole, so that a form and a call are refused in the same words.
+// Its parts are optional, and not the whole, so that a form and a call are refused in the same
+// words.
 pub data Survey { left: Elevation? = none, right: Elevation? = none, distance: Distance? = none }
   where (left is none) == (distance is none) and (right is none) == (distance is none),
     "Give both elevations and the distance, or none of them."

@@ -40,3 +40,4 @@ test "a layer begins where the one above it ends" {
 
 expect not has_distinct_ids(ending_at([10, 20]))
 expect two_wells().describe(:right, 2) == "B3 (tuff, 140–300 m)"
+expect [signed_text(-0.5), signed_text(0), signed_text(-65)] == ["−0.5", "0", "−65"]

@@ -6,12 +6,13 @@ import ../../share/wells { Place, Wells }
 import ../../src/answers
 import ../../src/exercises { Summary }
 import ./figure { CrossSection, Figure, Lines, TieLine }
+import ./hanging { Hung }
 import ./logs { LayerText, Logs }
 import ./section
 
 // `refused` has the clashing ties whose refusals are still to be dismissed, in the order that they
 // were pressed. The first is the one that shows.
-pub view Board(exercise: Summary, edit refused: List<Tie>) {
+pub view Board(exercise: Summary, hung: Hung, edit refused: List<Tie>) {
   var picked: Place? = none
   var hovered: Place? = none
   var dismissed_count = 0
@@ -64,7 +65,7 @@ pub view Board(exercise: Summary, edit refused: List<Tie>) {
   }
 
   <div class="board" tabindex="-1" on.keydown.escape={if not event.repeat { clear() }}>
-    <Logs wells={@wells}>
+    <Logs hung={hung}>
       view row(place) {
         <button
           class="plain layer"
@@ -80,18 +81,18 @@ pub view Board(exercise: Summary, edit refused: List<Tie>) {
           <LayerText wells={@wells} place={place}><Outcome made={@made} place={place}/></LayerText>
         </button>
       }
-      <Figure wells={@wells} label="Your cross section" marked={@picked} on.pick={pick(value)}>
-        <CrossSection wells={@wells} ties={@made}/>
+      <Figure hung={hung} label="Your cross section" marked={@picked} on.pick={pick(value)}>
+        <CrossSection hung={hung} ties={@made}/>
         <Lines>
           for tie in @made key tie.code() {
-            <TieLine wells={@wells} tie={tie} class="tie" class.clashing={@blockers.has(tie)}/>
+            <TieLine hung={hung} tie={tie} class="tie" class.clashing={@blockers.has(tie)}/>
           }
           if @proposed is some(tie) {
             is_clashing = not ties.in_the_way(@made, tie).is_empty()
-            <TieLine wells={@wells} tie={tie} class="proposed" class.clashing={is_clashing}/>
+            <TieLine hung={hung} tie={tie} class="proposed" class.clashing={is_clashing}/>
           }
         </Lines>
-        <UntieButtons wells={@wells} made={@made} on.untie={untie(value)}/>
+        <UntieButtons hung={hung} made={@made} on.untie={untie(value)}/>
       </Figure>
     </Logs>
 
@@ -174,8 +175,8 @@ pub view Outcome(made: Ties, place: Place) {
   }
 }
 
-view UntieButtons(wells: Wells, made: Ties, on.untie: Tie) {
-  for label in section.labels(wells, made) key label.tie.code() {
+view UntieButtons(hung: Hung, made: Ties, on.untie: Tie) {
+  for label in section.labels(hung, made) key label.tie.code() {
     <button
       class="plain tie-label"
       aria-label="Untie {label.tie.code()}"

@@ -2,12 +2,12 @@
 import avatar { Avatar }
 import widgets/tabs
 import ../../share/ties { Ties }
-import ../../share/wells { Wells }
 import ../../src/results { JuniorsAnswer, Results }
 import ./comparing
 import ./difference_list { agreement, DifferenceList, Yardstick }
 import ./exercise_header { ExerciseHeader }
-import ./figure { CrossSection, DepthAxis, Figure, Lines, Thumbnail, TieLine }
+import ./figure { Axis, CrossSection, Figure, Lines, Thumbnail, TieLine }
+import ./hanging { Hung }
 import ./layout { Shell }
 import ./section
 
@@ -95,6 +95,7 @@ view OnePerson(
 
 view Comparison(results: Results, answer: JuniorsAnswer, yardstick: Yardstick) {
   live wells = results.exercise.setup.wells
+  live hung = Hung(@wells)
   live other: Ties = match yardstick {
     :senior => results.reading.ties
     :team => comparing.team_picture(results.answers.map(it => it.ties))
@@ -103,14 +104,14 @@ view Comparison(results: Results, answer: JuniorsAnswer, yardstick: Yardstick) {
   <div class="comparison">
     <MarkedSection
       title="{answer.name}'s answer"
-      wells={@wells}
+      hung={@hung}
       own={answer.ties}
       other={@other}
       tone="departs"
     />
     <MarkedSection
       title={yardstick.label}
-      wells={@wells}
+      hung={@hung}
       own={@other}
       other={answer.ties}
       tone="agreed"
@@ -127,27 +128,27 @@ view Comparison(results: Results, answer: JuniorsAnswer, yardstick: Yardstick) {
 }
 
 // A cross section that marks each tie which the other one lacks.
-view MarkedSection(title: Str, wells: Wells, own: Ties, other: Ties, tone: Literal) {
+view MarkedSection(title: Str, hung: Hung, own: Ties, other: Ties, tone: Literal) {
   live departures = own.filter(tie => not other.has(tie))
 
   <figure>
     <figcaption>{title}</figcaption>
-    <div class="scale"><DepthAxis wells={wells}/></div>
-    <Figure wells={wells} label={title}>
-      <CrossSection wells={wells} ties={own}/>
+    <div class="scale"><Axis hung={hung}/></div>
+    <Figure hung={hung} label={title}>
+      <CrossSection hung={hung} ties={own}/>
       <Lines>
         for tie in @departures key tie.code() {
-          <TieLine wells={wells} tie={tie} class={tone} stroke-width="3"/>
+          <TieLine hung={hung} tie={tie} class={tone} stroke-width="3"/>
         }
       </Lines>
-      for label in section.labels(wells, @departures) key label.tie.code() {
+      for label in section.labels(hung, @departures) key label.tie.code() {
         <span class="tie-label {tone}" style.left="{label.x}%" style.top="{label.y}%">
           {label.tie.code()}
         </span>
       }
     </Figure>
     <small class="muted">
-      "{wells.left.name} to {wells.right.name}, in meters. Lines mark the ties that differ."
+      "{hung.wells.left.name} to {hung.wells.right.name}. {hung.caption()}. Lines mark the ties that differ."
     </small>
   </figure>
 }

@@ -1,11 +1,11 @@
 // An exercise's wells, with the user's own ties.
 import ../../share/ties { Tie, Ties }
-import ../../share/wells { Wells }
 import ../../share/wording
 import ../../src/exercises { Summary }
 import ./board { Board, Outcome, refusal_text }
 import ./exercise_header { ExerciseHeader }
 import ./figure { CrossSection, Figure }
+import ./hanging { Hung }
 import ./layout { Shell }
 import ./logs { LayerText, Logs }
 import ./reasoning_form { ReasoningForm }
@@ -33,14 +33,15 @@ view OwnTies(exercise: Summary) {
   var refused: List<Tie> = []
   live wells = exercise.setup.wells
   live made = exercise.my_answer.ties
+  live hung = Hung(@wells)
 
   if exercise.allowed.has(:answer) {
-    <Board exercise={exercise} refused={edit @refused}/>
+    <Board exercise={exercise} hung={@hung} refused={edit @refused}/>
   } else {
     for i, wanted in @refused key i {
       <p class="alert warning" role="alert">{refusal_text(@wells, @made, wanted)}</p>
     }
-    <FixedBoard wells={@wells} made={@made}/>
+    <FixedBoard hung={@hung} made={@made}/>
   }
 }
 
@@ -66,17 +67,17 @@ view Guidance(exercise: Summary) {
   }
 }
 
-view FixedBoard(wells: Wells, made: Ties) {
-  <Logs wells={wells}>
+view FixedBoard(hung: Hung, made: Ties) {
+  <Logs hung={hung}>
     view row(place) {
       <div class="layer">
-        <LayerText wells={wells} place={place}>
+        <LayerText wells={hung.wells} place={place}>
           if not made.is_empty() { <Outcome made={made} place={place}/> }
         </LayerText>
       </div>
     }
-    <Figure wells={wells} label="Your cross section">
-      <CrossSection wells={wells} ties={made}/>
+    <Figure hung={hung} label="Your cross section">
+      <CrossSection hung={hung} ties={made}/>
     </Figure>
   </Logs>
 }

@@ -1,7 +1,8 @@
 // Draws two wells to scale, and whatever goes between them. Everything is placed by percentages, so
 // a figure takes the size of its box and its patterns aren't stretched.
 import ../../share/ties { Tie, Ties }
-import ../../share/wells { Meters, Place, Side, Wells }
+import ../../share/wells { Place, Side, Wells }
+import ./hanging { Hung }
 import ./section
 import ./section { Piece }
 
@@ -9,19 +10,19 @@ import ./section { Piece }
 const least_labeled = 2.2
 
 // A figure is always light, like a printed log, so that the rocks keep their colors.
-pub view Figure(wells: Wells, label: Str, marked: Place? = none, on.pick: Place, children: view()) {
+pub view Figure(hung: Hung, label: Str, marked: Place? = none, on.pick: Place, children: view()) {
   <div class="figure light" role="group" aria-label={label}>
-    <Borehole wells={wells} side={:left} marked={marked} on.pick={on.pick(value)}/>
+    <Borehole hung={hung} side={:left} marked={marked} on.pick={on.pick(value)}/>
     <div class="between">children()</div>
-    <Borehole wells={wells} side={:right} marked={marked} on.pick={on.pick(value)}/>
+    <Borehole hung={hung} side={:right} marked={marked} on.pick={on.pick(value)}/>
   </div>
 }
 
 // A click on a layer is only a shortcut. Its row in the log is the button, for keys and readers.
-view Borehole(wells: Wells, side: Side, marked: Place?, on.pick: Place) {
+view Borehole(hung: Hung, side: Side, marked: Place?, on.pick: Place) {
   <div class="borehole" aria-hidden="true">
-    for position, layer in wells.on(side).layers key position {
-      span = section.layer_span(wells, side, position)
+    for position, layer in hung.wells.on(side).layers key position {
+      span = section.layer_span(hung, side, position)
       <div
         class="rock rock-{layer.rock.name}"
         role="presentation"
@@ -37,10 +38,10 @@ view Borehole(wells: Wells, side: Side, marked: Place?, on.pick: Place) {
 }
 
 // The rock between the wells, as these ties imply it.
-pub view CrossSection(wells: Wells, ties: Ties) {
-  live pieces = section.pieces(wells, ties)
+pub view CrossSection(hung: Hung, ties: Ties) {
+  live pieces = section.pieces(hung, ties)
 
-  for piece in @pieces key piece.side.code(piece.position) { <Fill wells={wells} piece={piece}/> }
+  for piece in @pieces key piece.side.code(piece.position) { <Fill wells={hung.wells} piece={piece}/> }
   <Lines>
     for piece in @pieces key piece.side.code(piece.position) {
       (near, far) = (section.across(piece.side, 0.0), section.across(piece.side, piece.reach))
@@ -68,21 +69,21 @@ pub view Lines(children: view()) {
 }
 
 // Joins the middles of a tie's two layers. It goes inside `Lines`.
-pub view TieLine(wells: Wells, tie: Tie, ...line) {
+pub view TieLine(hung: Hung, tie: Tie, ...line) {
   <line
     data-tie={tie.code()}
     x1="0"
-    y1={section.layer_span(wells, :left, tie.left).center()}
+    y1={section.layer_span(hung, :left, tie.left).center()}
     x2="100"
-    y2={section.layer_span(wells, :right, tie.right).center()}
+    y2={section.layer_span(hung, :right, tie.right).center()}
     ...
   />
 }
 
 // The whole bed that a tie makes, drawn straight across. It goes inside `Lines`.
-pub view Band(wells: Wells, tie: Tie, ...polygon) {
-  live left = section.layer_span(wells, :left, tie.left)
-  live right = section.layer_span(wells, :right, tie.right)
+pub view Band(hung: Hung, tie: Tie, ...polygon) {
+  live left = section.layer_span(hung, :left, tie.left)
+  live right = section.layer_span(hung, :right, tie.right)
 
   <polygon
     class="band"
@@ -91,17 +92,19 @@ pub view Band(wells: Wells, tie: Tie, ...polygon) {
   />
 }
 
-pub view DepthAxis(wells: Wells) {
+pub view Axis(hung: Hung) {
   <div class="axis" aria-hidden="true">
-    for depth in section.ticks(wells) key depth {
-      <span style.top="{section.down(wells, Meters.units(depth * 10))}%">"{depth}"</span>
+    for height in hung.ticks() key height.units {
+      <span style.top="{section.down(hung, height)}%">{hung.axis_text(height)}</span>
     }
   </div>
 }
 
 // A small cross section, for a card.
 pub view Thumbnail(wells: Wells, ties: Ties, label: Str) {
+  live hung = Hung(wells)
+
   <div class="thumbnail">
-    <Figure wells={wells} label={label}><CrossSection wells={wells} ties={ties}/></Figure>
+    <Figure hung={@hung} label={label}><CrossSection hung={@hung} ties={ties}/></Figure>
   </div>
 }

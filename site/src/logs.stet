@@ -1,41 +1,42 @@
 // Both wells' logs, with a figure between them. Every layer gets a row of the same height, however
 // thin it is, and a leader joins that row to its true place in the well.
 import ../../share/wells { Place, Side, Wells }
-import ./figure { DepthAxis }
+import ./figure { Axis }
+import ./hanging { Hung }
 import ./section
 
-pub view Logs(wells: Wells, row: view(Place), children: view()) {
+pub view Logs(hung: Hung, row: view(Place), children: view()) {
   <div class="logs">
     for side in Side.all key side {
-      well = wells.on(side)
+      well = hung.wells.on(side)
       <h2 class="well-name {side.name}"><span class="code">{side.letter}</span>{well.name}</h2>
       <ol class="log {side.name}" aria-label="Layers in {well.name}">
         for position in 0..well.layers.size key position {
           <li>row(Place { side, position })</li>
         }
       </ol>
-      <Leaders wells={wells} side={side}/>
+      <Leaders hung={hung} side={side}/>
     }
-    <p class="scale-note">"Depths in meters"</p>
+    <p class="scale-note">{hung.caption()}</p>
     <div class="picture">children()</div>
   </div>
 }
 
-view Leaders(wells: Wells, side: Side) {
-  live layers = wells.on(side).layers
+view Leaders(hung: Hung, side: Side) {
+  live layers = hung.wells.on(side).layers
   live row_height = 100.0 / F64(@layers.size)
   live at_row = section.across(side, 0.0)
   live at_well = section.across(side, 100.0)
 
   <div class="leaders {side.name}">
     for position, layer in @layers key position {
-      (top, span) = (F64(position) * @row_height, section.layer_span(wells, side, position))
+      (top, span) = (F64(position) * @row_height, section.layer_span(hung, side, position))
       <div
         class="leader rock-{layer.rock.name}"
         style.clip-path="polygon({@at_row}% {top}%, {@at_well}% {span.top}%, {@at_well}% {span.base}%, {@at_row}% {top + @row_height}%)"
       ></div>
     }
-    <DepthAxis wells={wells}/>
+    <Axis hung={hung}/>
   </div>
 }
 

@@ -1,12 +1,13 @@
 // Every junior's ties in one picture, with how many made each.
 import widgets/tabs
 import ../../share/ties { Ties }
-import ../../share/wells { Place, Wells }
+import ../../share/wells { Place }
 import ../../src/results { Results }
 import ./comparing
 import ./comparing { Tally }
 import ./exercise_header { ExerciseHeader }
 import ./figure { Band, CrossSection, Figure, Lines, TieLine }
+import ./hanging { Hung }
 import ./layout { Shell }
 import ./logs { LayerText, Logs }
 import ./section
@@ -74,6 +75,7 @@ view Totals(answers: List<Ties>, reading: Ties, tallies: List<Tally>) {
 view Overlay(results: Results, answers: List<Ties>, tallies: List<Tally>, picture: Picture) {
   var picked: Place? = none
   live wells = results.exercise.setup.wells
+  live hung = Hung(@wells)
   live reading = results.reading.ties
   live mine = results.answers.first_where(answer => answer.is_mine)?.ties else []
 
@@ -93,7 +95,7 @@ view Overlay(results: Results, answers: List<Ties>, tallies: List<Tally>, pictur
   }
 
   <div class="board">
-    <Logs wells={@wells}>
+    <Logs hung={@hung}>
       view row(place) {
         untied = comparing.left_untied(answers, place)
         <button
@@ -107,10 +109,10 @@ view Overlay(results: Results, answers: List<Ties>, tallies: List<Tally>, pictur
           </LayerText>
         </button>
       }
-      <Figure wells={@wells} label={picture.label} marked={@picked} on.pick={pick(value)}>
-        if @single is some(ties) { <CrossSection wells={@wells} ties={ties}/> }
+      <Figure hung={@hung} label={picture.label} marked={@picked} on.pick={pick(value)}>
+        if @single is some(ties) { <CrossSection hung={@hung} ties={ties}/> }
         <CountedTies
-          wells={@wells}
+          hung={@hung}
           tallies={@drawn}
           total={answers.size}
           reading={@reading}
@@ -137,23 +139,23 @@ view Overlay(results: Results, answers: List<Ties>, tallies: List<Tally>, pictur
 }
 
 view CountedTies(
-  wells: Wells,
+  hung: Hung,
   tallies: List<Tally>,
   total: Int,
   reading: Ties,
   mine: Ties,
   has_bands: Bool,
 ) {
-  live labels = section.labels(wells, tallies.map(tally => tally.tie))
+  live labels = section.labels(hung, tallies.map(tally => tally.tie))
 
   <Lines>
     for tally in tallies key tally.tie.code() {
       share = F64(tally.juniors) / F64(max(total, 1))
       <g class={if reading.has(tally.tie) { "agreed" } else { "departs" }}>
         if has_bands {
-          <Band wells={wells} tie={tally.tie} fill-opacity={0.4 * share}/>
+          <Band hung={hung} tie={tally.tie} fill-opacity={0.4 * share}/>
         }
-        <TieLine wells={wells} tie={tally.tie} stroke-width={1.0 + 5.0 * share}/>
+        <TieLine hung={hung} tie={tally.tie} stroke-width={1.0 + 5.0 * share}/>
       </g>
     }
   </Lines>

@@ -1,13 +1,14 @@
 // Works out the cross section that a set of ties implies. Every measure is a percentage of the
-// picture: across from the left well to the right one, and down from the shallower top to the
-// deeper bottom.
+// picture: across from the left well to the right one, and down from the higher top to the lower
+// bottom.
 //
 // Tied layers run from each well to the middle, where they meet as one bed. An untied layer is a
 // wedge. If the other well has nothing untied between the same two beds, the wedge pinches out in
 // the middle, and those beds close over it. If it has, the answer doesn't say how the two sides
 // meet, so their wedges stop short and leave the space between them blank.
 import ../../share/ties { Tie, Ties }
-import ../../share/wells { Depth, Side, Wells }
+import ../../share/wells { Meters, Side }
+import ./hanging { Hung }
 
 const middle = 50.0
 const short_reach = 42.0
@@ -25,28 +26,27 @@ pub fn across(side: Side, distance: F64) -> F64 {
   if side is :left { distance } else { 100.0 - distance }
 }
 
-// How far down the picture a depth is. Both wells are on this one scale.
-pub fn down(wells: Wells, depth: Depth) -> F64 {
-  top = min(wells.left.top, wells.right.top)
-  bottom = max(wells.left.bottom(), wells.right.bottom())
-  100.0 * F64(depth.units - top.units) / F64(bottom.units - top.units)
+// How far down the picture a height is. Both wells are on this one scale.
+pub fn down(hung: Hung, height: Meters) -> F64 {
+  (top, bottom) = (hung.top(), hung.bottom())
+  100.0 * F64(top.units - height.units) / F64(top.units - bottom.units)
 }
 
-pub fn layer_span(wells: Wells, side: Side, position: Int) -> Span {
-  span_of(wells, side, Run { from: position, to: position + 1 })
+pub fn layer_span(hung: Hung, side: Side, position: Int) -> Span {
+  span_of(hung, side, Run { from: position, to: position + 1 })
 }
 
 // Gives one piece for each layer of both wells.
-pub fn pieces(wells: Wells, ties: Ties) -> List<Piece> {
+pub fn pieces(hung: Hung, ties: Ties) -> List<Piece> {
   var all = List<Piece>()
   for index in 0..=ties.size {
-    gap = gap_above(wells, ties, index)
-    for side in Side.all { all.append(wedges(wells, gap, side)) }
+    gap = gap_above(hung, ties, index)
+    for side in Side.all { all.append(wedges(hung, gap, side)) }
 
     tie = ties.get(index) else break
-    at_end = Span { top: gap.at_middle.base, base: gap_above(wells, ties, index + 1).at_middle.top }
+    at_end = Span { top: gap.at_middle.base, base: gap_above(hung, ties, index + 1).at_middle.top }
     for side in Side.all {
-      at_well = layer_span(wells, side, tie.on(side))
+      at_well = layer_span(hung, side, tie.on(side))
       all.push(Piece {
         side,
         position: tie.on(side),
@@ -64,9 +64,8 @@ pub fn pieces(wells: Wells, ties: Ties) -> List<Piece> {
 // Some neighboring layers of one well, up to but not including `to`. There may be none.
 data Run { from: Int, to: Int }
 
-fn span_of(wells: Wells, side: Side, run: Run) -> Span {
-  well = wells.on(side)
-  Span { top: down(wells, well.boundary(run.from)), base: down(wells, well.boundary(run.to)) }
+fn span_of(hung: Hung, side: Side, run: Run) -> Span {
+  Span { top: down(hung, hung.height(side, run.from)), base: down(hung, hung.height(side, run.to)) }
 }
 
 // The untied layers between one bed and the next, and the room that's left for them in the middle.
@@ -77,10 +76,9 @@ fn Gap.on(self, side: Side) -> Run {
 }
 
 // If `index` is past the last tie, this is the gap at the bottom.
-fn gap_above(wells: Wells, ties: [Tie], index: Int) -> Gap {
-  (left, right) =
-    (untied_above(wells, ties, index, :left), untied_above(wells, ties, index, :right))
-  (in_left, in_right) = (span_of(wells, :left, left), span_of(wells, :right, right))
+fn gap_above(hung: Hung, ties: [Tie], index: Int) -> Gap {
+  (left, right) = (untied_above(hung, ties, index, :left), untied_above(hung, ties, index, :right))
+  (in_left, in_right) = (span_of(hung, :left, left), span_of(hung, :right, right))
   straight = Span {
     top: (in_left.top + in_right.top) / 2.0,
     base: (in_left.base + in_right.base) / 2.0,
@@ -90,26 +88,26 @@ fn gap_above(wells: Wells, ties: [Tie], index: Int) -> Gap {
     return Gap { left, right, at_middle: straight }
   }
 
-  // The first bed rises to the top of the picture. The last one doesn't sink to the bottom, since
-  // nothing is known of the rock below the shallower well.
+  // The first bed rises to the line between the wells' tops. The last one doesn't sink to the line
+  // between their bottoms, since nothing is known of the rock below the well that ends in it.
   pinch = if 0 < index < ties.size { straight.center() } else { straight.top }
   Gap { left, right, at_middle: Span { top: pinch, base: pinch } }
 }
 
-fn untied_above(wells: Wells, ties: [Tie], index: Int, side: Side) -> Run {
+fn untied_above(hung: Hung, ties: [Tie], index: Int, side: Side) -> Run {
   Run {
     from: if index == 0 { 0 } else { ties[index - 1].on(side) + 1 },
-    to: if index == ties.size { wells.on(side).layers.size } else { ties[index].on(side) },
+    to: if index == ties.size { hung.wells.on(side).layers.size } else { ties[index].on(side) },
   }
 }
 
-fn wedges(wells: Wells, gap: Gap, side: Side) -> List<Piece> {
+fn wedges(hung: Hung, gap: Gap, side: Side) -> List<Piece> {
   (run, facing) = (gap.on(side), gap.on(side.other()))
-  whole = span_of(wells, side, run)
+  whole = span_of(hung, side, run)
   reach = if facing.from == facing.to { middle } else { short_reach }
   var all = List<Piece>()
   for position in run.from..run.to {
-    at_well = layer_span(wells, side, position)
+    at_well = layer_span(hung, side, position)
 
     // A wedge keeps its place in the gap, so that it can't run into its neighbors.
     place = (at_well.center() - whole.top) / whole.height()
@@ -127,11 +125,11 @@ pub data Label { tie: Tie, x: F64, y: F64 }
 
 // Puts each tie's label at the middle of its line, or slides it along until it's clear of the
 // earlier ones.
-pub fn labels(wells: Wells, ties: [Tie]) -> List<Label> {
+pub fn labels(hung: Hung, ties: [Tie]) -> List<Label> {
   var placed = List<Label>()
   for tie in ties {
-    from = layer_span(wells, :left, tie.left).center()
-    to = layer_span(wells, :right, tie.right).center()
+    from = layer_span(hung, :left, tie.left).center()
+    to = layer_span(hung, :right, tie.right).center()
     spots =
       [middle, 30.0, 70.0, 12.0, 88.0].map(x => Label { tie, x, y: from + (to - from) * x / 100.0 })
     best = spots.min_by(spot => placed.count(other => are_close(spot, other)))
@@ -143,14 +141,3 @@ pub fn labels(wells: Wells, ties: [Tie]) -> List<Label> {
 }
 
 fn are_close(a: Label, b: Label) -> Bool { (a.x - b.x).abs() < 17.0 and (a.y - b.y).abs() < 4.5 }
-
-// Round depths to label, in meters. There are at most nine.
-pub fn ticks(wells: Wells) -> List<Int> {
-  top = min(wells.left.top, wells.right.top).units
-  bottom = max(wells.left.bottom(), wells.right.bottom()).units
-  steps = [1, 2, 5, 10, 20, 50, 100, 200, 500, 1_000]
-  step = steps.first_where(meters => bottom - top <= 8 * 10 * meters) else 2_000
-  var depths = List<Int>()
-  for count in top.ceil_div(10 * step)..=bottom / (10 * step) { depths.push(count * step) }
-  depths
-}

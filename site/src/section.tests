@@ -1,8 +1,9 @@
 import ../../share/ties { accepted, Small, tie }
-import ../../share/wells { two_wells }
+import ../../share/wells { Elevation, Survey, two_wells, Wells }
 
 fn piece(ties: Ties, side: Side, number: Int) -> Piece {
-  found = pieces(two_wells(), ties).first_where(it => it.side == side and it.position == number - 1)
+  found =
+    pieces(Hung(two_wells()), ties).first_where(it => it.side == side and it.position == number - 1)
   copy (found else panic("each layer has a piece"))
 }
 
@@ -56,14 +57,41 @@ fn six_layers(top: Thickness, thicknesses: [Thickness]) -> wells.Well {
   wells.Well { name: "Any", top: wells.Meters.units(top * 10), layers }
 }
 
-test "whatever the ties, each layer is drawn once, tied ones meet, and no two overlap" (
+// Any two wells, and a way to hang them.
+data Drilled {
   tops: (Thickness, Thickness),
   left: List<Thickness>,
   right: List<Thickness>,
+  heads: (Elevation, Elevation)?,
+}
+
+fn Drilled.hung(self) -> Hung {
+  survey = @heads.map(((left, right)) => Survey { left, right, distance: 850 }) else Survey {}
+  Hung(Wells { left: six_layers(@tops.0, @left), right: six_layers(@tops.1, @right), survey })
+}
+
+test "however they're hung, both wells are drawn whole and on one scale" (drilled: Drilled) {
+  hung = drilled.hung()
+  var spans = List<Span>(), scales = List<F64>()
+  for side in Side.all {
+    well = hung.wells.on(side)
+    for position in 0..6 {
+      drawn = layer_span(hung, side, position)
+      spans.push(drawn)
+      scales.push(drawn.height() / F64(well.boundary(position + 1) - well.boundary(position)))
+    }
+  }
+
+  expect spans.map(it => it.top).min() == 0.0 and spans.map(it => it.base).max() == 100.0
+  expect scales.all(scale => scale > 0.0 and scale.is_near(scales[0], 1e-9))
+}
+
+test "whatever the ties, each layer is drawn once, tied ones meet, and no two overlap" (
+  drilled: Drilled,
   tries: List<(Small, Small)>,
 ) {
   made = accepted(tries)
-  all = pieces(Wells { left: six_layers(tops.0, left), right: six_layers(tops.1, right) }, made)
+  all = pieces(drilled.hung(), made)
   on = Side.all.map(side => all.filter(it => it.side == side))
   for drawn in on { expect drawn.map(it => it.position) == [0, 1, 2, 3, 4, 5] }
   for one in made { expect on[0][one.left].at_end == on[1][one.right].at_end }
@@ -76,11 +104,6 @@ test "whatever the ties, each layer is drawn once, tied ones meet, and no two ov
 }
 
 test "where two lines cross in the middle, the second label moves along its line" {
-  crossing = labels(two_wells(), [tie(2, 3), tie(3, 2)])
+  crossing = labels(Hung(two_wells()), [tie(2, 3), tie(3, 2)])
   expect crossing.map(label => (label.x, label.y)) == [(50.0, 37.0), (30.0, 38.2)]
 }
-
-expect ticks(two_wells()) == [0, 100, 200, 300, 400, 500]
-
-expect ticks(Wells { left: six_layers(130, []), right: six_layers(145, []) })
-  == [150, 200, 250, 300, 350, 400]

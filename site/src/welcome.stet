@@ -2,6 +2,7 @@
 import ../../share/ties { Tie, Ties }
 import ../../share/wells { Layer, Well, Wells }
 import ./figure { CrossSection, Figure }
+import ./hanging { Hung }
 import ./sign_in { SignInForm }
 
 pub view Welcome() {
@@ -12,8 +13,8 @@ pub view Welcome() {
         "Tie the rock layers in one well to those in the next, and see where your picture departs from the team's."
       </p>
       <div class="illustration" aria-hidden="true">
-        <Figure wells={illustration} label="A cross section">
-          <CrossSection wells={illustration} ties={illustrated_ties}/>
+        <Figure hung={Hung(illustration)} label="A cross section">
+          <CrossSection hung={Hung(illustration)} ties={illustrated_ties}/>
         </Figure>
       </div>
     </div>

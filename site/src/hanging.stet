@@ -1,0 +1,62 @@
+// Decides how high each well hangs in a picture. A height is in meters above the picture's datum.
+import ../../share/wells { Meters, number_text, Side, signed_text, Wells }
+
+// What's at height 0.
+pub type Datum = wellheads | sea_level
+
+// Each well slides as a whole, so its wellhead's height places all of it.
+pub data Hung { wells: Wells, datum: Datum, left_head: Meters, right_head: Meters }
+
+// Hangs the wells by elevation if they have a survey, and otherwise by depth.
+pub fn Hung.new(wells: Wells) -> Hung {
+  if (wells.survey.left, wells.survey.right) is (some(left_head), some(right_head)) {
+    Hung { wells, datum: :sea_level, left_head, right_head }
+  } else {
+    Hung { wells, datum: :wellheads, left_head: 0, right_head: 0 }
+  }
+}
+
+// The height of the boundary that has `count` layers above it.
+pub fn Hung.height(self, side: Side, count: Int) -> Meters {
+  head = if side is :left { @left_head } else { @right_head }
+  head - @wells.on(side).boundary(count)
+}
+
+// The picture runs from the higher well's top to the lower one's bottom.
+pub fn Hung.top(self) -> Meters { max(@height(:left, 0), @height(:right, 0)) }
+
+pub fn Hung.bottom(self) -> Meters {
+  min(@height(:left, @wells.left.layers.size), @height(:right, @wells.right.layers.size))
+}
+
+// Round heights to label, from the top down. There are at most nine.
+pub fn Hung.ticks(self) -> List<Meters> {
+  (top, bottom) = (@top().units, @bottom().units)
+  steps = [1, 2, 5, 10, 20, 50, 100, 200, 500, 1_000, 2_000]
+  step = steps.first_where(meters => top - bottom <= 8 * 10 * meters) else 5_000
+  var heights = List<Meters>()
+  for count in reverse bottom.ceil_div(10 * step)..=top.floor_div(10 * step) {
+    heights.push(Meters(count * step))
+  }
+
+  heights
+}
+
+// What the axis reads at a height.
+pub fn Hung.axis_text(self, height: Meters) -> Text {
+  match @datum {
+    :wellheads => number_text(-height)
+    :sea_level => signed_text(height)
+  }
+}
+
+// Says what the axis gives, and how far apart the wells are if that's known.
+pub fn Hung.caption(self) -> Text {
+  axis: Text = match @datum {
+    :wellheads => "Depths in meters"
+    :sea_level => "Elevations in meters"
+  }
+
+  distance = @wells.survey.distance else return axis
+  "{axis}. The wells are {number_text(distance)} m apart"
+}
