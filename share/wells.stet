@@ -112,6 +112,11 @@ pub fn Wells.on(self, side: Side) -> read Well {
   }
 }
 
+// Nothing makes the wells' names differ, so this adds the letter if they don't.
+pub fn Wells.name_of(self, side: Side) -> Text {
+  if @left.name == @right.name { "{@left.name} ({side.letter})" } else { @on(side).name }
+}
+
 // Names a layer in a sentence, as in "A2 (tuff, 120–182.5 m)".
 pub fn Wells.describe(self, side: Side, index: Int) -> Text {
   well = @on(side)

@@ -16,6 +16,16 @@ pub fn two_wells() -> Wells {
   }
 }
 
+// The tuff is level under sloping ground, and the andesite dips the other way.
+pub fn hill_and_vale() -> Wells {
+  var left = well("Hill", [
+    (250, :alluvium), (300, :tuff), (340, :mudstone), (420, :andesite), (500, :greywacke),
+  ])
+  left.layers[3].base = 420.5
+  right = well("Vale", [(100, :alluvium), (150, :tuff), (200, :andesite), (300, :greywacke)])
+  Wells { left, right, survey: Survey { left: 600, right: 450, distance: 400 } }
+}
+
 fn ending_at(bases: [Depth]) -> List<Layer> {
   bases.map(base => Layer { id: 0, base, rock: :tuff })
 }
