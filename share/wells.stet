@@ -112,6 +112,8 @@ pub fn Wells.on(self, side: Side) -> read Well {
   }
 }
 
+pub fn Wells.has_survey(self) -> Bool { @survey.distance is not none }
+
 // Nothing makes the wells' names differ, so this adds the letter if they don't.
 pub fn Wells.name_of(self, side: Side) -> Text {
   if @left.name == @right.name { "{@left.name} ({side.letter})" } else { @on(side).name }

@@ -6,7 +6,7 @@ import server/scenarios
 import ../share/rocks { Rock }
 import ../share/setup { Setup }
 import ../share/ties { tie }
-import ../share/wells { Layer, max_layers, Meters, Well, Wells }
+import ../share/wells { Layer, max_layers, Meters, Survey, Well, Wells }
 import ./account { joined }
 import ./answers { make_ties, ties_of }
 import ./main { play }
@@ -32,7 +32,8 @@ fn largest_well(filler: Str) -> Well {
 }
 
 pub fn largest(filler: Str) -> Setup {
-  wells = Wells { left: largest_well(filler), right: largest_well(filler) }
+  survey = Survey { left: 6_000, right: -500, distance: 50_000 }
+  wells = Wells { left: largest_well(filler), right: largest_well(filler), survey }
   Setup { title: filler.repeat(100), brief: filler.repeat(2_000), wells }
 }
 
@@ -55,6 +56,8 @@ test "the largest exercise can be saved, edited, answered and compared" with tes
     expect tab.count(css(".tie-label")) == 79 and tab.has_text(css("main"), "1–25 of 79")
     tab.click("Differences")
     expect tab.count(css(".differences li")) == 40
+    tab.click("ann")
+    expect tab.count(css(".beds tbody tr")) == 39 + 40
   })
 }
 

@@ -3,6 +3,7 @@ import avatar { Avatar }
 import widgets/tabs
 import ../../share/ties { Ties }
 import ../../src/results { JuniorsAnswer, Results }
+import ./bed_table { BedTable }
 import ./comparing
 import ./difference_list { agreement, DifferenceList, Yardstick }
 import ./exercise_header { ExerciseHeader }
@@ -125,6 +126,8 @@ view Comparison(results: Results, answer: JuniorsAnswer, yardstick: Yardstick) {
       }
     </div>
   </div>
+  <BedTable title="Beds in {answer.name}'s answer" wells={@wells} ties={answer.ties}/>
+  <BedTable title="Beds in {yardstick.label.lower_ascii()}" wells={@wells} ties={@other}/>
 }
 
 // A cross section that marks each tie which the other one lacks.

@@ -2,6 +2,7 @@
 import ../../share/ties { Tie, Ties }
 import ../../share/wording
 import ../../src/exercises { Summary }
+import ./bed_table { BedTable }
 import ./board { Board, Outcome, refusal_text }
 import ./exercise_header { ExerciseHeader }
 import ./figure { CrossSection, Figure }
@@ -42,6 +43,9 @@ view OwnTies(exercise: Summary) {
       <p class="alert warning" role="alert">{refusal_text(@wells, @made, wanted)}</p>
     }
     <FixedBoard hung={@hung} made={@made}/>
+  }
+  if exercise.allowed.has(:answer) or exercise.my_answer.counts {
+    <BedTable title="Your beds" wells={@wells} ties={@made}/>
   }
 }
 

@@ -3,6 +3,7 @@ import widgets/tabs
 import ../../share/ties { Ties }
 import ../../share/wells { Place }
 import ../../src/results { Results }
+import ./bed_table { BedTable }
 import ./comparing
 import ./comparing { Tally }
 import ./exercise_header { ExerciseHeader }
@@ -136,6 +137,9 @@ view Overlay(results: Results, answers: List<Ties>, tallies: List<Tally>, pictur
       }
     </p>
   </div>
+  if @single is some(ties) {
+    <BedTable title="Beds in {picture.label.lower_ascii()}" wells={@wells} ties={ties}/>
+  }
 }
 
 view CountedTies(

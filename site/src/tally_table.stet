@@ -3,9 +3,10 @@ import fields
 import extra/data_table
 import ../../share/wells { Side, Wells }
 import ../../src/results { Results }
+import ./beds
 import ./comparing { Tally }
 
-data Row { tie: Text, left: Text, right: Text, juniors: Int, by_senior: Bool, names: Text }
+data Row { tie: Text, left: Text, right: Text, dip: Text, juniors: Int, by_senior: Bool, names: Text }
 
 Row is fields.Fields
 
@@ -16,6 +17,7 @@ pub view TallyTable(results: Results, tallies: List<Tally>) {
     data_table.column("tie", "Tie", sortable: false),
     data_table.column("left", "In {@wells.left.name}", sortable: false),
     data_table.column("right", "In {@wells.right.name}", sortable: false),
+    data_table.column("dip", "Dip", sortable: false, hidden: not @wells.has_survey()),
     data_table.column("juniors", "Juniors"),
     data_table.column("by_senior", "Senior"),
     data_table.column("names", "Made by", sortable: false),
@@ -49,6 +51,7 @@ fn row_for(results: Results, tally: Tally) -> Row {
     tie: tie.code(),
     left: layer_text(wells, :left, tie.left),
     right: layer_text(wells, :right, tie.right),
+    dip: beds.measure(wells, tie).dip_text(wells),
     juniors: tally.juniors,
     by_senior: results.reading.ties.has(tie),
     names: if names.is_empty() { "No junior" } else { names.join(", ") },

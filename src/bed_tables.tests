@@ -1,0 +1,135 @@
+// Reads back each table of beds, and compares it with figures that were worked out by hand.
+import test_tabs { BrowserTab, css }
+import server/scenarios
+import ../share/setup { Setup }
+import ../share/ties { tie }
+import ../share/wells { hill_and_vale }
+import ./account { joined }
+import ./answers { make_ties }
+import ./board { pick }
+import ./main { play }
+import ./overlay { closed_exercise }
+import ./running { senior }
+import ./sample { closed_sample, opened_sample }
+
+with scenarios, test_tabs
+
+// Each row of the tables of beds on the screen, with bars between its cells.
+pub fn bed_rows(tab: BrowserTab) -> List<Text> {
+  width = tab.count(css(".beds th")) / tab.count(css(".beds"))
+  tab.texts(css(".beds tr:has(strong) td")).chunks(width).map(cells => cells.join(" | "))
+}
+
+fn headings(tab: BrowserTab) -> Text { tab.texts(css(".beds th")).join(" | ") }
+
+pub const samples_reading: List<Text> = [
+  "A1–B1 | not known | not known | not known | not known | at least 45 | at least 70 | not known",
+  "A2–B2 | 375 | 315 | 60 lower in KF-7 | 4.0° toward KF-7 | 125 | 140 | thickens 15",
+  "A3–B3 | 250 | 175 | 75 lower in KF-7 | 5.0° toward KF-7 | 95 | 120 | thickens 25",
+  "A5–B6 | 0 | −65 | 65 lower in KF-7 | 4.4° toward KF-7 | 85 | 110 | thickens 25",
+  "A6–B8 | −85 | −275 | 190 lower in KF-7 | 12.6° toward KF-7 | 25 | 30 | thickens 5",
+  "A7–B9 | −110 | −305 | 195 lower in KF-7 | 12.9° toward KF-7 | 230 | 270 | thickens 40",
+  "A9–B10 | −460 | −575 | 115 lower in KF-7 | 7.7° toward KF-7 | at least 120 | at least 140 | not known",
+]
+
+pub const a7_b7: Text =
+  "A7–B7 | −110 | −175 | 65 lower in KF-7 | 4.4° toward KF-7 | 230 | 100 | thins 130"
+
+test "the sample's reading has a row for each tie, from the top down" {
+  play(() => {
+    tab = senior("sam").open_tab("/")
+    tab.click("Add the sample")
+    expect headings(tab)
+      == "Tie | Top in KF-3 | Top in KF-7 | Offset | Dip | Thickness in KF-3 | Thickness in KF-7 | Change"
+    expect bed_rows(tab) == samples_reading
+  })
+}
+
+test "a junior's table follows their ties" {
+  play(() => {
+    tab = joined("ann").open_tab("/exercises/{opened_sample(senior("sam"))}")
+    expect tab.is_visible("No layers are tied.")
+    pick(tab, ["A7", "B7", "A3", "B3"])
+    expect bed_rows(tab) == [samples_reading[2], a7_b7]
+    tab.click("Untie A3–B3")
+    expect bed_rows(tab) == [a7_b7]
+  })
+}
+
+// Returns the senior's tab, on a draft whose reading is A2–B2 and A4–B3.
+pub fn hill_to_vale() -> BrowserTab {
+  sam = senior("sam")
+  id = sam.send(Server.running.create(Setup { title: "Hill to Vale", wells: hill_and_vale() }))
+  make_ties(sam, id, [tie(2, 2), tie(4, 3)])
+  sam.open_tab("/exercises/{id}")
+}
+
+pub fn lose_returns_in_a3(tab: BrowserTab) {
+  tab.click("Edit")
+  tab.type("Rock of A3", "No returns")
+  tab.click("Save")
+}
+
+test "a level bed is drawn level, and a table follows an edit of the logs" {
+  play(() => {
+    tab = hill_to_vale()
+    tuff = css("line[data-tie='A2–B2']")
+    expect (tab.attribute(tuff, "y1"), tab.attribute(tuff, "y2")) == (some("55"), some("55"))
+    expect bed_rows(tab) == [
+      "A2–B2 | 350 | 350 | level | level | 50 | 50 | same",
+      "A4–B3 | 260 | 300 | 40 lower in Hill | 5.7° toward Hill | 80.5 | 50 | thins 30.5",
+    ]
+
+    lose_returns_in_a3(tab)
+    expect bed_rows(tab) == [
+      "A2–B2 | 350 | 350 | level | level | at least 50 | 50 | not known",
+      "A4–B3 | not known | 300 | not known | not known | at least 80.5 | 50 | not known",
+    ]
+  })
+}
+
+test "the team's picture, the senior's reading and both sections of a comparison have tables" {
+  play(() => {
+    (ann, id) = closed_sample()
+    tab = ann.open_tab("/exercises/{id}")
+    expect bed_rows(tab) == [a7_b7]
+    tab.click("Overlay")
+    expect tab.count(css(".beds")) == 0
+    tab.click("The team's picture")
+    expect bed_rows(tab) == [a7_b7]
+    tab.click("The senior's reading")
+    expect bed_rows(tab) == samples_reading
+
+    tab.click("Differences")
+    tab.click("bo")
+    expect tab.texts(css(".beds h2")) == ["Beds in bo's answer", "Beds in the senior's reading"]
+    expect bed_rows(tab) == [a7_b7] + samples_reading
+    tab.click("The team's picture")
+    expect bed_rows(tab) == [a7_b7, a7_b7]
+  })
+}
+
+test "who made each tie gives its dip" {
+  play(() => {
+    (ann, id) = closed_sample()
+    tab = ann.open_tab("/exercises/{id}/overlay")
+    expect tab.texts(css("th"))[3] == "Dip"
+    (ties, dips) = (tab.texts(css("td:nth-child(1)")), tab.texts(css("td:nth-child(4)")))
+    expect [0, 5, 6].map(row => "{ties[row]} {dips[row]}")
+      == ["A1–B1 not known", "A7–B7 4.4° toward KF-7", "A7–B9 12.9° toward KF-7"]
+  })
+}
+
+test "without a survey, there are only thicknesses and their change" {
+  play(() => {
+    (bo, id) = closed_exercise()
+    tab = bo.open_tab("/exercises/{id}/overlay?picture=senior")
+    expect headings(tab) == "Tie | Thickness in North | Thickness in South | Change"
+    expect bed_rows(tab) == [
+      "A1–B1 | at least 100 | at least 60 | not known",
+      "A2–B3 | 100 | 160 | thickens 60",
+      "A4–B4 | at least 140 | at least 200 | not known",
+    ]
+    expect not tab.is_visible("Dip")
+  })
+}
