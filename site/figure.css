@@ -55,8 +55,14 @@
 }
 
 .right > .axis span { right: auto; left: 0 }
-.right > .axis span::before { margin: 0 2px 0 0 }
 .right > .axis span::after { content: none }
+
+/* This tick is a pointer, since a dash before an elevation would read as a minus sign. */
+.right > .axis span::before {
+  margin: 0 3px 0 0;
+  border-top-width: 6px;
+  clip-path: polygon(0 50%, 100% 0, 100% 100%);
+}
 
 .thumbnail { --borehole: 0.6rem; height: 9rem }
 .thumbnail span { display: none }
