@@ -43,6 +43,7 @@
   color: var(--muted-foreground);
   font-size: 0.68rem;
   font-variant-numeric: tabular-nums;
+  white-space: nowrap;
 }
 
 .axis span::after, .right > .axis span::before {

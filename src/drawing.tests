@@ -1,6 +1,7 @@
 // Reads back the drawing itself.
 import test_tabs { BrowserTab, css }
 import server/scenarios
+import ../share/ties { Tie }
 import ../share/wells { Survey }
 import ./main { play }
 import ./overlay { closed_exercise }
@@ -64,6 +65,14 @@ pub fn ends_of_wells(tab: BrowserTab, figure: Str = ".logs") -> List<Int> {
   }
 
   ends
+}
+
+// Reads the tops of a tie's two layers off the axis.
+pub fn tops_of(tab: BrowserTab, made: Tie, figure: Str = ".logs") -> List<Int> {
+  [("first", made.left), ("last", made.right)].map(((end, position)) => {
+    layer = "{figure} .borehole:{end}-child > div:nth-child({position + 1})"
+    on_axis(tab, figure, percent(tab, layer, "top"))
+  })
 }
 
 test "with a survey, every section and overlay hangs the wells by elevation" {

@@ -10,6 +10,11 @@ fn is_seen(well: Well, count: Int) -> Bool {
     and well.layers[count].rock != :no_returns
 }
 
+// The ties that a picture can be flattened on.
+pub fn markers(wells: Wells, ties: [Tie]) -> List<Tie> {
+  ties.filter(tie => is_seen(wells.left, tie.left) and is_seen(wells.right, tie.right))
+}
+
 pub type Thickness = exactly(Meters) | at_least(Meters)
 
 // A bed as one well met it. `top` is an elevation.

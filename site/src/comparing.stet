@@ -31,7 +31,7 @@ spec fn is_above(a: Tie, b: Tie) -> Bool {
 }
 
 // Lists each tie once, from the top down.
-fn distinct(all: [Tie]) -> List<Tie> {
+pub fn distinct(all: [Tie]) -> List<Tie> {
   claim every tie: Tie { result.has(tie) == all.has(tie) }
   claim every j in 0..result.size {
     every i in 0..j { is_above(result[i], result[j]) }

@@ -6,6 +6,7 @@ h3 { margin: 0 }
   grid-template-columns: repeat(auto-fit, minmax(min(100%, 20rem), 1fr));
   gap: 2rem;
   align-items: start;
+  margin-top: 1rem;
 }
 
 figure {

@@ -8,6 +8,7 @@ import ./comparing
 import ./difference_list { agreement, DifferenceList, Yardstick }
 import ./exercise_header { ExerciseHeader }
 import ./figure { Axis, CrossSection, Figure, Lines, Thumbnail, TieLine }
+import ./flattening { flattening, FlattenOn }
 import ./hanging { Hung }
 import ./layout { Shell }
 import ./section
@@ -96,23 +97,25 @@ view OnePerson(
 
 view Comparison(results: Results, answer: JuniorsAnswer, yardstick: Yardstick) {
   live wells = results.exercise.setup.wells
-  live hung = Hung(@wells)
   live other: Ties = match yardstick {
     :senior => results.reading.ties
     :team => comparing.team_picture(results.answers.map(it => it.ties))
   }
 
+  live flat = flattening(@wells, comparing.distinct(answer.ties + @other))
+
+  <FlattenOn flat={@flat}/>
   <div class="comparison">
     <MarkedSection
       title="{answer.name}'s answer"
-      hung={@hung}
+      hung={@flat.hung}
       own={answer.ties}
       other={@other}
       tone="departs"
     />
     <MarkedSection
       title={yardstick.label}
-      hung={@hung}
+      hung={@flat.hung}
       own={@other}
       other={answer.ties}
       tone="agreed"

@@ -6,6 +6,7 @@ import ./bed_table { BedTable }
 import ./board { Board, Outcome, refusal_text }
 import ./exercise_header { ExerciseHeader }
 import ./figure { CrossSection, Figure }
+import ./flattening { flattening, FlattenOn }
 import ./hanging { Hung }
 import ./layout { Shell }
 import ./logs { LayerText, Logs }
@@ -14,12 +15,14 @@ import ./reasoning_form { ReasoningForm }
 view ExerciseScreen(id: Text) at "/exercises/{id}" in Shell {
   live exercise = await Server.exercises.one(id)
   live answer = @exercise.my_answer
+  live flat = flattening(@exercise.setup.wells, @answer.ties)
 
   <main class="flow">
     <ExerciseHeader exercise={@exercise} current={:own}/>
     if not @exercise.setup.brief.is_blank() { <p class="prose">{@exercise.setup.brief}</p> }
     <Guidance exercise={@exercise}/>
-    <OwnTies exercise={@exercise} key={@exercise.standing.wells_revision}/>
+    if has_own_section(@exercise) { <FlattenOn flat={@flat}/> }
+    <OwnTies exercise={@exercise} hung={@flat.hung} key={@exercise.standing.wells_revision}/>
     if @exercise.allowed.has(:answer) {
       <ReasoningForm exercise={@exercise}/>
     } else if not @answer.reasoning.is_blank() {
@@ -29,22 +32,26 @@ view ExerciseScreen(id: Text) at "/exercises/{id}" in Shell {
   </main>
 }
 
-view OwnTies(exercise: Summary) {
+// Anyone else sees just the wells.
+fn has_own_section(exercise: Summary) -> Bool {
+  exercise.allowed.has(:answer) or exercise.my_answer.counts
+}
+
+view OwnTies(exercise: Summary, hung: Hung) {
   // This outlasts the board, so that the close doesn't take away a refusal before it's read.
   var refused: List<Tie> = []
   live wells = exercise.setup.wells
   live made = exercise.my_answer.ties
-  live hung = Hung(@wells)
 
   if exercise.allowed.has(:answer) {
-    <Board exercise={exercise} hung={@hung} refused={edit @refused}/>
+    <Board exercise={exercise} hung={hung} refused={edit @refused}/>
   } else {
     for i, wanted in @refused key i {
       <p class="alert warning" role="alert">{refusal_text(@wells, @made, wanted)}</p>
     }
-    <FixedBoard hung={@hung} made={@made}/>
+    <FixedBoard hung={hung} made={@made}/>
   }
-  if exercise.allowed.has(:answer) or exercise.my_answer.counts {
+  if has_own_section(exercise) {
     <BedTable title="Your beds" wells={@wells} ties={@made}/>
   }
 }

@@ -1,8 +1,9 @@
 // Decides how high each well hangs in a picture. A height is in meters above the picture's datum.
+import ../../share/ties { Tie }
 import ../../share/wells { Meters, number_text, Side, signed_text, Wells }
 
 // What's at height 0.
-pub type Datum = wellheads | sea_level
+pub type Datum = wellheads | sea_level | top_of(Tie)
 
 // Each well slides as a whole, so its wellhead's height places all of it.
 pub data Hung { wells: Wells, datum: Datum, left_head: Meters, right_head: Meters }
@@ -13,6 +14,16 @@ pub fn Hung.new(wells: Wells) -> Hung {
     Hung { wells, datum: :sea_level, left_head, right_head }
   } else {
     Hung { wells, datum: :wellheads, left_head: 0, right_head: 0 }
+  }
+}
+
+// Slides the wells until the tops of a tie's layers are level.
+pub fn Hung.flattened(wells: Wells, marker: Tie) -> Hung {
+  Hung {
+    wells,
+    datum: :top_of(marker),
+    left_head: wells.left.boundary(marker.left),
+    right_head: wells.right.boundary(marker.right),
   }
 }
 
@@ -46,7 +57,8 @@ pub fn Hung.ticks(self) -> List<Meters> {
 pub fn Hung.axis_text(self, height: Meters) -> Text {
   match @datum {
     :wellheads => number_text(-height)
-    :sea_level => signed_text(height)
+    :top_of(_) if height > 0 => "+{number_text(height)}"
+    :sea_level | :top_of(_) => signed_text(height)
   }
 }
 
@@ -55,6 +67,7 @@ pub fn Hung.caption(self) -> Text {
   axis: Text = match @datum {
     :wellheads => "Depths in meters"
     :sea_level => "Elevations in meters"
+    :top_of(marker) => "Flattened on {marker.code()}, in meters above (+) and below (−) its top"
   }
 
   distance = @wells.survey.distance else return axis

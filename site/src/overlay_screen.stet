@@ -8,6 +8,7 @@ import ./comparing
 import ./comparing { Tally }
 import ./exercise_header { ExerciseHeader }
 import ./figure { Band, CrossSection, Figure, Lines, TieLine }
+import ./flattening { flattening, FlattenOn }
 import ./hanging { Hung }
 import ./layout { Shell }
 import ./logs { LayerText, Logs }
@@ -27,6 +28,7 @@ view OverlayScreen(
   live results = await Server.results.of(id)
   live answers = @results.answers.map(answer => answer.ties)
   live tallies = comparing.tallies(@answers, @results.reading.ties)
+  live flat = flattening(@results.exercise.setup.wells, @tallies.map(tally => tally.tie))
 
   <main class="flow">
     <ExerciseHeader exercise={@results.exercise} current={:overlay}/>
@@ -41,8 +43,9 @@ view OverlayScreen(
     >
       view label(choice) { {choice.label} }
     </tabs.Tabs>
+    <FlattenOn flat={@flat}/>
     <tabs.Panel id="picture">
-      <Overlay results={@results} answers={@answers} tallies={@tallies} picture={@picture}/>
+      <Overlay results={@results} answers={@answers} tallies={@tallies} picture={@picture} hung={@flat.hung}/>
     </tabs.Panel>
     if not @results.reading.reasoning.is_blank() {
       <section>
@@ -73,10 +76,9 @@ view Totals(answers: List<Ties>, reading: Ties, tallies: List<Tally>) {
   </dl>
 }
 
-view Overlay(results: Results, answers: List<Ties>, tallies: List<Tally>, picture: Picture) {
+view Overlay(results: Results, answers: List<Ties>, tallies: List<Tally>, picture: Picture, hung: Hung) {
   var picked: Place? = none
   live wells = results.exercise.setup.wells
-  live hung = Hung(@wells)
   live reading = results.reading.ties
   live mine = results.answers.first_where(answer => answer.is_mine)?.ties else []
 
@@ -96,7 +98,7 @@ view Overlay(results: Results, answers: List<Ties>, tallies: List<Tally>, pictur
   }
 
   <div class="board">
-    <Logs hung={@hung}>
+    <Logs hung={hung}>
       view row(place) {
         untied = comparing.left_untied(answers, place)
         <button
@@ -110,10 +112,10 @@ view Overlay(results: Results, answers: List<Ties>, tallies: List<Tally>, pictur
           </LayerText>
         </button>
       }
-      <Figure hung={@hung} label={picture.label} marked={@picked} on.pick={pick(value)}>
-        if @single is some(ties) { <CrossSection hung={@hung} ties={ties}/> }
+      <Figure hung={hung} label={picture.label} marked={@picked} on.pick={pick(value)}>
+        if @single is some(ties) { <CrossSection hung={hung} ties={ties}/> }
         <CountedTies
-          hung={@hung}
+          hung={hung}
           tallies={@drawn}
           total={answers.size}
           reading={@reading}

@@ -63,11 +63,13 @@ data Drilled {
   left: List<Thickness>,
   right: List<Thickness>,
   heads: (Elevation, Elevation)?,
+  marker: (Small, Small)?,
 }
 
 fn Drilled.hung(self) -> Hung {
   survey = @heads.map(((left, right)) => Survey { left, right, distance: 850 }) else Survey {}
-  Hung(Wells { left: six_layers(@tops.0, @left), right: six_layers(@tops.1, @right), survey })
+  both = Wells { left: six_layers(@tops.0, @left), right: six_layers(@tops.1, @right), survey }
+  @marker.map(((a, b)) => Hung.flattened(both, tie(a, b))) else Hung(both)
 }
 
 test "however they're hung, both wells are drawn whole and on one scale" (drilled: Drilled) {

@@ -1,0 +1,162 @@
+// Flattening a picture on a tie.
+import test_tabs { BrowserTab, css }
+import server/scenarios { stored_rows, wait }
+import ../share/ties { tie }
+import ../share/wells { Survey }
+import ./account { joined, signed_in }
+import ./answers { make_ties }
+import ./bed_tables { a7_b7, bed_rows, hill_to_vale, lose_returns_in_a3, samples_reading }
+import ./board { pick }
+import ./drawing { ends_of_wells, tops_of }
+import ./main { play }
+import ./running { as_seen, close_it, senior }
+import ./sample { closed_sample, opened_sample }
+import ./survey { set_survey }
+
+with scenarios, test_tabs
+
+const by_elevation = [420, -580, 385, -715]
+
+fn offered(tab: BrowserTab) -> List<Text> {
+  tab.texts(css("main option")).filter(text => text != "Nothing")
+}
+
+test "a junior flattens on their own tie, and goes on tying, until they untie it" {
+  play(() => {
+    (ann, id) = (joined("ann"), opened_sample(senior("sam")))
+    make_ties(ann, id, [tie(1, 1), tie(3, 3), tie(7, 7)])
+    ann.send(Server.answers.set_handed_in(id, true))
+    tab = ann.open_tab("/exercises/{id}")
+    (saved, rows) = (stored_rows(), bed_rows(tab))
+    expect offered(tab) == ["A3–B3", "A7–B7"]
+
+    tab.type("Flatten on", "A3–B3")
+    expect ends_of_wells(tab) == [170, -830, 210, -890]
+    expect tab.texts(css(".leaders.left .axis span"))
+      == ["+200", "0", "−200", "−400", "−600", "−800"]
+    expect tab.is_visible(
+      "Flattened on A3–B3, in meters above (+) and below (−) its top. The wells are 850 m apart"
+    )
+    expect bed_rows(tab) == rows and rows[2] == a7_b7
+    expect tab.is_visible("Handed in") and stored_rows() == saved
+
+    pick(tab, ["A5", "B6"])
+    expect bed_rows(tab) == [rows[0], rows[1], samples_reading[3], a7_b7]
+    expect ends_of_wells(tab) == [170, -830, 210, -890] and tab.value("Flatten on") == "A3–B3"
+
+    tab.click("Untie A3–B3")
+    expect ends_of_wells(tab) == by_elevation
+    pick(tab, ["A3", "B3"])
+    expect ends_of_wells(tab) == by_elevation and tab.value("Flatten on") == ""
+  })
+}
+
+test "a tie with an unseen top isn't offered" {
+  play(() => {
+    tab = hill_to_vale()
+    expect offered(tab) == ["A2–B2", "A4–B3"]
+    lose_returns_in_a3(tab)
+    expect offered(tab) == ["A2–B2"]
+  })
+}
+
+test "the overlay offers every counted tie, and keeps the choice until it's turned off" {
+  play(() => {
+    (ann, id) = closed_sample()
+    tab = ann.open_tab("/exercises/{id}/overlay")
+    tab.type("Flatten on", "A7–B7")
+    for picture in ["The senior's reading", "The team's picture", "All answers"] {
+      tab.click(picture)
+      expect offered(tab) == ["A2–B2", "A3–B3", "A5–B6", "A6–B8", "A7–B7", "A7–B9", "A9–B10"]
+      expect tops_of(tab, tie(7, 9)) == [0, -130]
+    }
+
+    tab.type("Flatten on", "Nothing")
+    expect ends_of_wells(tab) == by_elevation
+  })
+}
+
+test "a comparison offers both sections' ties, and slides both alike" {
+  play(() => {
+    (sam, ann) = (senior("sam"), joined("ann"))
+    id = opened_sample(sam)
+    make_ties(ann, id, [tie(3, 3), tie(7, 7)])
+    close_it(sam, id)
+    tab = ann.open_tab("/exercises/{id}/differences")
+    tab.click("ann")
+    figures = ["figure:nth-child(1)", "figure:nth-child(2)"]
+    expect offered(tab) == ["A2–B2", "A3–B3", "A5–B6", "A6–B8", "A7–B7", "A7–B9", "A9–B10"]
+    tab.type("Flatten on", "A7–B9")
+    for figure in figures {
+      expect tops_of(tab, tie(7, 9), figure) == [0, 0]
+      expect tab.has_text(css(figure), "Flattened on A7–B9")
+    }
+
+    // Neither Ann nor the team has that tie, so it ends. One of her own lasts.
+    tab.click("The team's picture")
+    expect offered(tab) == ["A3–B3", "A7–B7"]
+    for figure in figures { expect ends_of_wells(tab, figure) == by_elevation }
+    tab.type("Flatten on", "A7–B7")
+    tab.click("The senior's reading")
+    for figure in figures { expect tops_of(tab, tie(7, 7), figure) == [0, 0] }
+  })
+}
+
+test "a sample with no survey hangs by depth and can be flattened, and its copy can be surveyed" {
+  play(() => {
+    sam = senior("sam")
+    id = sam.send(Server.sample.load())
+    set_survey(sam, id, Survey {})
+    sam.send(Server.running.open(as_seen(sam, id)))
+    close_it(sam, id)
+    tab = sam.open_tab("/exercises/{id}")
+    expect ends_of_wells(tab) == [0, 1_000, 0, 1_100] and tab.is_visible("Depths in meters")
+    expect bed_rows(tab)[5] == "A7–B9 | 230 | 270 | thickens 40"
+    tab.type("Flatten on", "A7–B9")
+    expect ends_of_wells(tab) == [530, -470, 690, -410]
+
+    copied = sam.send(Server.running.duplicate(id))
+    set_survey(sam, copied, Survey { left: 420, right: 385, distance: 850 })
+    tab.visit("/exercises/{copied}")
+    expect ends_of_wells(tab) == by_elevation
+  })
+}
+
+test "flattening stays with its layers when another tab renumbers them" {
+  play(() => {
+    sam = senior("sam")
+    id = sam.send(Server.sample.load())
+    (tab, editor) = (sam.open_tab("/exercises/{id}"), sam.open_tab("/exercises/{id}"))
+    tab.type("Flatten on", "A9–B10")
+    for (removed, marker) in [("A8", "A8–B10"), ("B10", "")] {
+      editor.click("Edit")
+      editor.click("Remove {removed}")
+      editor.click("Save")
+      wait(2s)
+      expect tab.value("Flatten on") == marker
+    }
+
+    expect ends_of_wells(tab) == [420, -580, 385, -575]
+  })
+}
+
+test "tables and flattening show nobody another person's tie before they may see it" {
+  play(() => {
+    (sam, ann, bo) = (senior("sam"), joined("ann"), joined("bo"))
+    id = opened_sample(sam)
+    make_ties(ann, id, [tie(7, 7)])
+    make_ties(bo, id, [tie(4, 4)])
+    own = ann.open_tab("/exercises/{id}")
+    expect offered(own) == ["A7–B7"] and bed_rows(own) == [a7_b7]
+
+    outsiders = [joined("cy"), senior("sue"), signed_in("admin")]
+    tabs = outsiders.map(it => it.open_tab("/exercises/{id}"))
+    for tab in tabs {
+      expect offered(tab).is_empty() and not tab.has_text(css("main"), "–B")
+    }
+
+    close_it(sam, id)
+    tabs[0].reload()
+    expect offered(tabs[0]).is_empty() and not tabs[0].has_text(css("main"), "–B")
+  })
+}
