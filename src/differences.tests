@@ -5,6 +5,7 @@ import ./board { outline }
 import ./main { play }
 import ./overlay { closed_exercise }
 import ./running { close_it, opened, senior }
+import ./sample { closed_sample }
 
 with scenarios, test_tabs
 
@@ -21,9 +22,9 @@ test "each junior's differences from the senior's reading are listed, with one's
       "Made 2 of the senior's 3 ties, and 1 other",
     ]
     expect tab.texts(css(".card:nth-child(1) li")) == [
-      "A2 (tuff, 100–200 m) Tied to B2. The senior ties it to B3.",
-      "A3 (limestone, 200–260 m) Tied to B3. The senior leaves it untied.",
-      "A4 (andesite, 260–400 m) Left untied. The senior ties it to B4.",
+      "A2 (tuff, 100–200 m) Tied to B2 (basalt, 60–140 m). The senior ties it to B3 (tuff, 140–300 m).",
+      "A3 (limestone, 200–260 m) Tied to B3 (tuff, 140–300 m). The senior leaves it untied.",
+      "A4 (andesite, 260–400 m) Left untied. The senior ties it to B4 (andesite, 300–500 m).",
     ]
     expect tab.has_text(css(".card:nth-child(2)"), "No differences from the senior's reading.")
     expect tab.count(css(".card:nth-child(3) li")) == 1
@@ -48,9 +49,19 @@ test "one answer is drawn beside the senior's reading, or the team's picture" {
     // Most of the team made Bo's A2–B2 too.
     tab.click("The team's picture")
     expect tab.texts(css(".differences span")) == [
-      "Tied to B3. The team's picture leaves it untied.",
-      "Left untied. The team's picture ties it to B4.",
+      "Tied to B3 (tuff, 140–300 m). The team's picture leaves it untied.",
+      "Left untied. The team's picture ties it to B4 (andesite, 300–500 m).",
     ]
+  })
+}
+
+test "a difference tells two layers of the same rock apart by their depths" {
+  play(() => {
+    (ann, id) = closed_sample()
+    tab = ann.open_tab("/exercises/{id}/differences")
+    tab.click("ann")
+    expect tab.texts(css(".differences li"))[5]
+      == "A7 (ignimbrite, 530–760 m) Tied to B7 (ignimbrite, 560–660 m). The senior ties it to B9 (ignimbrite, 690–960 m)."
   })
 }
 

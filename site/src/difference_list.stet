@@ -1,6 +1,6 @@
 // Says in words where an answer departs from another picture.
 import ../../share/ties { Ties }
-import ../../share/wells { Side, Wells }
+import ../../share/wells { Wells }
 import ./comparing
 import ./comparing { Difference }
 
@@ -21,17 +21,17 @@ pub view DifferenceList(wells: Wells, own: Ties, other: Ties, yardstick: Yardsti
         <li>
           <strong>{wells.describe(:left, difference.left)}</strong>
           " "
-          <span>{in_words(difference, yardstick)}</span>
+          <span>{in_words(wells, difference, yardstick)}</span>
         </li>
       }
     </ul>
   }
 }
 
-fn in_words(difference: Difference, yardstick: Yardstick) -> Text {
-  own = difference.own.map(tie => "Tied to {Side.right.code(tie.right)}") else "Left untied"
+fn in_words(wells: Wells, difference: Difference, yardstick: Yardstick) -> Text {
+  own = difference.own.map(tie => "Tied to {wells.describe(:right, tie.right)}") else "Left untied"
   other =
-    difference.other.map(tie => "ties it to {Side.right.code(tie.right)}") else "leaves it untied"
+    difference.other.map(tie => "ties it to {wells.describe(:right, tie.right)}") else "leaves it untied"
   "{own}. {yardstick.subject} {other}."
 }
 
