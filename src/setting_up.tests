@@ -80,17 +80,30 @@ test "before saving, the senior is told just which ties an edit will drop" {
     sam = senior("sam")
     tab = sam.open_tab("/exercises/{drafted(sam)}/edit")
     warning = css("form .alert")
+    tuffs = "A2–B3, which joined the tuff at 100–200 m and the tuff at 140–300 m."
     tab.click("Remove A3")  // It's untied.
     expect tab.count(warning) == 0
     tab.click("Remove B3")
     expect tab.texts(warning) == [
-      "Saving will drop 1 tie from your reading, because of the layers that you've removed: A2–B3.",
+      "Saving will drop 1 tie from your reading, because of the layers that you've removed: {tuffs}",
     ]
 
     tab.click("Remove A1")
-    expect tab.has_text(warning, "drop 2 ties") and tab.has_text(warning, ": A1–B1 and A2–B3.")
+    expect tab.has_text(warning, "drop 2 ties")
+    expect tab.texts(css("form .alert li"))
+      == ["A1–B1, which joined the alluvium at 0–100 m and the alluvium at 0–60 m.", tuffs]
     tab.click("Save")
     expect tab.texts(css(".tie-label")) == ["A2–B3"]  // This was A4–B4.
+  })
+}
+
+test "a dropped tie is told by its rocks and depths, though its code has passed to another layer" {
+  play(() => {
+    sam = senior("sam")
+    tab = sam.open_tab("/exercises/{sam.send(Server.sample.load())}/edit")
+    tab.click("Remove A1")
+    expect tab.texts(css("form .alert li"))
+      == ["A1–B1, which joined the alluvium at 0–45 m and the alluvium at 0–70 m."]
   })
 }
 
@@ -101,7 +114,8 @@ test "pasting over a well drops every tie, and says so first" {
     tab.click("Paste layers into well B")
     tab.type("Cells", "0\t60\tAlluvium")
     tab.click("Use these layers")
-    expect tab.has_text(css("form .alert"), ": A1–B1, A2–B3 and A4–B4.")
+    expect tab.texts(css("form .alert li")).map(it => Text(it.cut(',').0))
+      == ["A1–B1", "A2–B3", "A4–B4"]
     tab.click("Save")
     expect tab.is_visible("0 ties, 5 layers untied")
   })

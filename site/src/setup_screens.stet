@@ -4,7 +4,6 @@ import editing { Draft }
 import router
 import ../../share/setup { Setup }
 import ../../share/wells { Layer, Well }
-import ../../share/wording
 import ../../src/account
 import ../../src/exercises { Summary }
 import ../../src/running
@@ -85,7 +84,8 @@ view EditExercise(id: Text) at "/exercises/{id}/edit" in Shell {
   </main>
 }
 
-// A tie goes with either of its layers, so the senior is told before they save.
+// A tie goes with either of its layers, so the senior is told before they save. The form has
+// renumbered its layers by then, so a tie's code isn't enough to tell which they were.
 view DroppedTies(exercise: Summary, edited: Draft<Setup>) {
   live wells = exercise.setup.wells
   live dropped = exercise.my_answer.ties.filter(tie => {
@@ -94,11 +94,25 @@ view DroppedTies(exercise: Summary, edited: Draft<Setup>) {
   })
 
   if not @dropped.is_empty() {
-    codes = wording.listed(@dropped.map(tie => tie.code()))
-    <p class="alert warning" role="status">
-      "Saving will drop {@dropped.size.with_noun("tie", "ties")} from your reading, because of the layers that you've removed: {codes}."
-    </p>
+    <div class="alert warning" role="status">
+      <div>
+        <p>
+          "Saving will drop {@dropped.size.with_noun("tie", "ties")} from your reading, because of the layers that you've removed:"
+        </p>
+        <ul>
+          for tie in @dropped key tie.code() {
+            (left, right) = (rock_at(@wells.left, tie.left), rock_at(@wells.right, tie.right))
+            <li>"{tie.code()}, which joined {left} and {right}."</li>
+          }
+        </ul>
+      </div>
+    </div>
   }
+}
+
+// As in "the tuff at 120–182.5 m".
+fn rock_at(well: Well, position: Int) -> Text {
+  "the {well.layers[position].rock.label.lower_ascii()} at {well.interval(position)}"
 }
 
 fn is_gone(layer: Layer, well: Draft<Well>) -> Bool {
