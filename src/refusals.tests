@@ -184,3 +184,59 @@ test "refusals that are still waiting at the close are shown without the board" 
     ]
   })
 }
+
+// ## The bar and the row that was pressed
+
+fn row_of(code: Str) -> Text { css("button.layer[aria-label^='{code} ']") }
+
+// Scrolls until just the top of a layer's row shows above the bar, and points there.
+fn point_above_the_bar(tab: BrowserTab, code: Str) {
+  row = row_of(code)
+  below_the_bar = tab.bounding_box(row).y - tab.bounding_box(css(".prompt")).y
+  tab.scroll_by(css(".prompt"), 0.0, below_the_bar + 10.0)
+  tab.point_at(row, 20.0, 5.0)
+  expect tab.bounding_box(row).overlaps(tab.bounding_box(css(".prompt")))
+}
+
+fn expect_both_readable(tab: BrowserTab, code: Str, window_height: Int) {
+  (row, bar) = (tab.bounding_box(row_of(code)), tab.bounding_box(css(".prompt.refused")))
+  expect row.y >= 0.0 and row.y + row.height <= bar.y
+  expect bar.y + bar.height <= F64(window_height)
+}
+
+// On a phone, a refusal's bar is much taller than the one before it.
+test "a refusal doesn't hide the row of the layer that was just pressed" {
+  (width, height) = each((1280, 800), (390, 800))
+  is_double_click = each(false, true)
+  play(() => {
+    (_, _, tab) = junior_with([tie(7, 7)])
+    tab.resize(width, height)
+    pick(tab, ["A6"])
+    point_above_the_bar(tab, "B8")
+    if is_double_click { tab.double_click(row_of("B8")) } else { tab.click(row_of("B8")) }
+    expect refusal_in(tab) == "A6 can't be tied to B8. It would cross A7–B7, and ties never cross."
+    expect_both_readable(tab, "B8", height)
+  })
+}
+
+test "nor does a waiting refusal, when a press brings it up" {
+  play(() => {
+    (_, _, tab) = junior_with([tie(3, 3)])
+    tab.resize(1280, 800)
+    in_an_outage(tab, () => pick(tab, ["A3", "B2", "A3", "B4"]))
+    point_above_the_bar(tab, "B9")
+    tab.click(row_of("B9"))
+    expect refusal_in(tab).starts_with("A3 can't be tied to B4.")
+    expect_both_readable(tab, "B9", 800)
+  })
+}
+
+test "a refusal that's clear of the row leaves the page where it is" {
+  play(() => {
+    (_, _, tab) = junior_with([tie(3, 3)])
+    tab.resize(1280, 800)
+    before = tab.bounding_box(row_of("B2"))
+    pick(tab, ["A3", "B2"])
+    expect refusal_in(tab) != "" and tab.bounding_box(row_of("B2")) == before
+  })
+}

@@ -1,5 +1,6 @@
 // Where someone ties layers. They pick a layer in each well, and the server decides.
 import icons { Icon }
+import page
 import ../../share/ties
 import ../../share/ties { Tie, Ties }
 import ../../share/wells { Place, Wells }
@@ -15,6 +16,7 @@ import ./section
 pub view Board(exercise: Summary, hung: Hung, edit refused: List<Tie>) {
   var picked: Place? = none
   var hovered: Place? = none
+  var last_pressed: Place? = none
   var dismissed_count = 0
   live made = exercise.my_answer.ties
   live wells = exercise.setup.wells
@@ -34,6 +36,15 @@ pub view Board(exercise: Summary, hung: Hung, edit refused: List<Tie>) {
       if error.code != ties.clash_code { fail error }
       @refused.push(wanted)
     }
+  }
+
+  // A refusal's words, and so its height, change with the ties that are in its way.
+  task keep_pressed_row_clear {
+    run while @showing is not none
+    restart on @dismissed_count, @blockers
+
+    await next_draw()
+    if @last_pressed is some(place) { scroll_clear_of_prompt(place) }
   }
 
   fn replace_blockers(wanted: Tie) {
@@ -56,6 +67,7 @@ pub view Board(exercise: Summary, hung: Hung, edit refused: List<Tie>) {
 
   fn pick(place: Place) {
     previous = copy @picked
+    @last_pressed = place
     clear()
     if joining(previous, place) is some(wanted) {
       make(wanted, [])
@@ -68,6 +80,7 @@ pub view Board(exercise: Summary, hung: Hung, edit refused: List<Tie>) {
     <Logs hung={hung}>
       view row(place) {
         <button
+          id="row-{place.code()}"
           class="plain layer"
           class.in-the-way={@blockers.any(tie => tie.on(place.side) == place.position)}
           aria-label={@wells.describe(place.side, place.position)}
@@ -123,6 +136,17 @@ pub view Board(exercise: Summary, hung: Hung, edit refused: List<Tie>) {
       }
     </div>
   </div>
+}
+
+// The prompt floats over the foot of the window, so this lifts a row that it would hide. A row
+// that's out of the window is left there, since the person is looking at something else.
+fn scroll_clear_of_prompt(place: Place) {
+  row = page.rect("#row-{place.code()}") else return
+  prompt = page.rect(".prompt") else return
+  whole = page.rect("html") else return
+  hidden = row.y + row.height - prompt.y
+  if hidden <= 0.0 or row.y >= F64(Window.size().1) { return }
+  Window.scroll("html", (-whole.x).to_int_clamped(), (hidden - whole.y).ceil().to_int_clamped())
 }
 
 // The tie between two places, if they're in different wells.
