@@ -42,6 +42,17 @@ export mutation change(user: User, edit db: State, id: Text, setup: Edit<Setup>)
     }
   }
 
+  // So a change to the survey alone costs no tie.
+  claim if (old db).is_valid()
+      and succeeds
+      and (old db).exercises.row(id)?.setup.wells is some(was) {
+    if result.wells.left == was.left and result.wells.right == was.right {
+      every tie in (old db).saved_answer(id, user.id).ties {
+        if tie.fits(was) { db.saved_answer(id, user.id).ties.has(tie) }
+      }
+    }
+  }
+
   claim if succeeds { db.exercises.row(id)?.setup == result }
 
   var saved = access.exercise(db, user, id, :change)

@@ -12,6 +12,13 @@ fn is_seen(well: Well, count: Int) -> Bool {
 
 // The ties that a picture can be flattened on.
 pub fn markers(wells: Wells, ties: [Tie]) -> List<Tie> {
+  claim every tie: Tie {
+    result.has(tie)
+      == (ties.has(tie)
+        and has_seen_top(wells.left, tie.left)
+        and has_seen_top(wells.right, tie.right))
+  }
+
   ties.filter(tie => is_seen(wells.left, tie.left) and is_seen(wells.right, tie.right))
 }
 
@@ -27,6 +34,23 @@ pub type Slope = level | dips(toward: Side, offset: Meters, distance: Distance)
 pub data Bed { left: Intercept, right: Intercept, slope: Slope?, thickening: Meters? }
 
 pub fn measure(wells: Wells, tie: Tie) -> Bed {
+  claim result.left.is_true_to(wells.left, wells.survey.left, tie.left)
+  claim result.right.is_true_to(wells.right, wells.survey.right, tie.right)
+
+  claim match (result.left.top, result.right.top, result.slope) {
+    (some(a), some(b), some(:level)) => a == b
+    (some(a), some(b), some(:dips(toward, offset, distance))) => offset > 0
+      and wells.survey.distance == distance
+      and (if toward is :left { a == b - offset } else { b == a - offset })
+    (some(_), some(_), none) => false
+    else => result.slope is none
+  }
+
+  claim match (result.left.thickness, result.right.thickness) {
+    (:exactly(a), :exactly(b)) => result.thickening is some(change) and a + change == b
+    else => result.thickening is none
+  }
+
   left = intercept(wells.left, wells.survey.left, tie.left)
   right = intercept(wells.right, wells.survey.right, tie.right)
   Bed {
@@ -93,4 +117,59 @@ pub fn Bed.change_text(self) -> Text {
   meters = @thickening else return not_known
   if meters == 0 { return "same" }
   if meters > 0 { "thickens {number_text(meters)}" } else { "thins {number_text(-meters)}" }
+}
+
+// ## What's proved
+
+// Which contacts are seen, layer by layer as NOTES.md gives it. These share nothing with `is_seen`.
+spec fn has_seen_top(well: Well, position: Int) -> Bool {
+  has_returns(well, position) and has_returns(well, position - 1)
+}
+
+spec fn has_seen_base(well: Well, position: Int) -> Bool {
+  has_returns(well, position) and has_returns(well, position + 1)
+}
+
+spec fn has_returns(well: Well, position: Int) -> Bool {
+  0 <= position < well.layers.size and well.layers[position].rock != :no_returns
+}
+
+spec fn Intercept.is_true_to(self, well: Well, wellhead: Meters?, position: Int) -> Bool {
+  if not 0 <= position < well.layers.size { return false }
+  from = if position == 0 { well.top } else { well.layers[position - 1].base }
+  to = well.layers[position].base
+  is_whole = has_seen_top(well, position) and has_seen_base(well, position)
+
+  has_true_top = match @top {
+    some(top) => has_seen_top(well, position) and wellhead is some(head) and top + from == head
+    none => not has_seen_top(well, position) or wellhead is none
+  }
+
+  has_true_top and match @thickness {
+    :exactly(meters) => is_whole and from + meters == to
+    :at_least(meters) => not is_whole and from + meters == to
+  }
+}
+
+// The harm would be a figure that looks firm, and only tells where a log began, ended or lost its
+// returns. So move any of those contacts, and nothing changes but an "at least".
+pub proof fn unseen_contacts_make_no_difference(a: Wells, b: Wells, tie: Tie) {
+  require a.survey == b.survey, tie.fits(a)
+  require agree_where_seen(a.left, b.left), agree_where_seen(a.right, b.right)
+  claim if measure(a, tie) returns in_a and measure(b, tie) returns in_b {
+    in_a.slope == in_b.slope
+      and in_a.thickening == in_b.thickening
+      and in_a.left.firm_figures() == in_b.left.firm_figures()
+      and in_a.right.firm_figures() == in_b.right.firm_figures()
+  }
+}
+
+spec fn agree_where_seen(a: Well, b: Well) -> Bool {
+  a.layers.size == b.layers.size and every i, layer in a.layers {
+    layer.rock == b.layers[i].rock and if has_seen_base(a, i) { layer.base == b.layers[i].base }
+  }
+}
+
+spec fn Intercept.firm_figures(self) -> (Meters?, Meters?) {
+  (@top, if @thickness is :exactly(meters) { meters } else { none })
 }

@@ -30,8 +30,8 @@ pub view DifferenceList(wells: Wells, own: Ties, other: Ties, yardstick: Yardsti
 
 fn in_words(wells: Wells, difference: Difference, yardstick: Yardstick) -> Text {
   own = difference.own.map(tie => "Tied to {wells.describe(:right, tie.right)}") else "Left untied"
-  other =
-    difference.other.map(tie => "ties it to {wells.describe(:right, tie.right)}") else "leaves it untied"
+  other = difference.other.map(tie => "ties it to {wells.describe(:right, tie.right)}")
+    else "leaves it untied"
   "{own}. {yardstick.subject} {other}."
 }
 

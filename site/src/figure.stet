@@ -41,7 +41,9 @@ view Borehole(hung: Hung, side: Side, marked: Place?, on.pick: Place) {
 pub view CrossSection(hung: Hung, ties: Ties) {
   live pieces = section.pieces(hung, ties)
 
-  for piece in @pieces key piece.side.code(piece.position) { <Fill wells={hung.wells} piece={piece}/> }
+  for piece in @pieces key piece.side.code(piece.position) {
+    <Fill wells={hung.wells} piece={piece}/>
+  }
   <Lines>
     for piece in @pieces key piece.side.code(piece.position) {
       (near, far) = (section.across(piece.side, 0.0), section.across(piece.side, piece.reach))

@@ -1,6 +1,6 @@
 // Decides how high each well hangs in a picture. A height is in meters above the picture's datum.
-import ../../share/ties { Tie }
-import ../../share/wells { Meters, number_text, Side, signed_text, Wells }
+import ../../share/ties { Position, Tie }
+import ../../share/wells { Meters, number_text, Side, signed_text, Well, Wells }
 
 // What's at height 0.
 pub type Datum = wellheads | sea_level | top_of(Tie)
@@ -10,6 +10,11 @@ pub data Hung { wells: Wells, datum: Datum, left_head: Meters, right_head: Meter
 
 // Hangs the wells by elevation if they have a survey, and otherwise by depth.
 pub fn Hung.new(wells: Wells) -> Hung {
+  claim identical(result.wells, wells)
+  claim result.datum == if wells.survey.distance is none { :wellheads } else { :sea_level }
+  claim result.left_head == (wells.survey.left else 0)
+    and result.right_head == (wells.survey.right else 0)
+
   if (wells.survey.left, wells.survey.right) is (some(left_head), some(right_head)) {
     Hung { wells, datum: :sea_level, left_head, right_head }
   } else {
@@ -19,6 +24,9 @@ pub fn Hung.new(wells: Wells) -> Hung {
 
 // Slides the wells until the tops of a tie's layers are level.
 pub fn Hung.flattened(wells: Wells, marker: Tie) -> Hung {
+  claim identical(result.wells, wells) and result.datum == :top_of(marker)
+  claim result.height(:left, marker.left) == 0 and result.height(:right, marker.right) == 0
+
   Hung {
     wells,
     datum: :top_of(marker),
@@ -72,4 +80,45 @@ pub fn Hung.caption(self) -> Text {
 
   distance = @wells.survey.distance else return axis
   "{axis}. The wells are {number_text(distance)} m apart"
+}
+
+// ## What's proved
+// These hold wherever the two wellheads are put, and so however the wells are hung.
+
+pub proof fn every_layer_keeps_its_thickness(hung: Hung, side: Side, position: Position) {
+  require position < hung.wells.on(side).layers.size
+  claim if hung.height(side, position) returns top
+      and hung.height(side, position + 1) returns base {
+    well = hung.wells.on(side)
+    top - base == well.boundary(position + 1) - well.boundary(position)
+  }
+}
+
+pub proof fn no_two_layers_of_a_well_overlap(hung: Hung, side: Side, upper: Size, lower: Size) {
+  require upper < lower <= hung.wells.on(side).layers.size
+  claim if hung.height(side, upper) returns above and hung.height(side, lower) returns below {
+    above > below
+  }
+
+  later_is_deeper(hung.wells.on(side), upper, lower)
+}
+
+pub proof fn both_wells_are_in_the_picture(hung: Hung, side: Side, count: Size) {
+  require count <= hung.wells.on(side).layers.size
+  claim if hung.height(side, count) returns height
+      and hung.top() returns top
+      and hung.bottom() returns bottom {
+    bottom <= height <= top and bottom < top
+  }
+
+  well = hung.wells.on(side)
+  if count > 0 { later_is_deeper(well, 0, count) }
+  if count < well.layers.size { later_is_deeper(well, count, well.layers.size) }
+}
+
+proof fn later_is_deeper(well: Well, upper: Size, lower: Size) {
+  require upper < lower <= well.layers.size
+  claim well.boundary(upper) < well.boundary(lower)
+
+  if upper < lower - 1 { later_is_deeper(well, upper, lower - 1) }
 }

@@ -45,7 +45,13 @@ view OverlayScreen(
     </tabs.Tabs>
     <FlattenOn flat={@flat}/>
     <tabs.Panel id="picture">
-      <Overlay results={@results} answers={@answers} tallies={@tallies} picture={@picture} hung={@flat.hung}/>
+      <Overlay
+        results={@results}
+        answers={@answers}
+        tallies={@tallies}
+        picture={@picture}
+        hung={@flat.hung}
+      />
     </tabs.Panel>
     if not @results.reading.reasoning.is_blank() {
       <section>
@@ -76,7 +82,13 @@ view Totals(answers: List<Ties>, reading: Ties, tallies: List<Tally>) {
   </dl>
 }
 
-view Overlay(results: Results, answers: List<Ties>, tallies: List<Tally>, picture: Picture, hung: Hung) {
+view Overlay(
+  results: Results,
+  answers: List<Ties>,
+  tallies: List<Tally>,
+  picture: Picture,
+  hung: Hung,
+) {
   var picked: Place? = none
   live wells = results.exercise.setup.wells
   live reading = results.reading.ties

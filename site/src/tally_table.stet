@@ -6,7 +6,15 @@ import ../../src/results { Results }
 import ./beds
 import ./comparing { Tally }
 
-data Row { tie: Text, left: Text, right: Text, dip: Text, juniors: Int, by_senior: Bool, names: Text }
+data Row {
+  tie: Text,
+  left: Text,
+  right: Text,
+  dip: Text,
+  juniors: Int,
+  by_senior: Bool,
+  names: Text,
+}
 
 Row is fields.Fields
 

@@ -25,7 +25,11 @@ pub view SurveyFields(edit survey: Draft<Survey>, disabled: Bool) {
       // These two have no `inputmode`, since a phone's number pad may have no minus sign.
       <Field label="Elevation of wellhead A (m)" value={edit @survey.left}/>
       <Field label="Elevation of wellhead B (m)" value={edit @survey.right}/>
-      <Field label="Distance between the wells (m)" inputmode="decimal" value={edit @survey.distance}/>
+      <Field
+        label="Distance between the wells (m)"
+        inputmode="decimal"
+        value={edit @survey.distance}
+      />
     </div>
   </fieldset>
 }
