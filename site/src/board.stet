@@ -144,8 +144,8 @@ fn scroll_clear_of_prompt(place: Place) {
   row = page.rect("#row-{place.code()}") else return
   prompt = page.rect(".prompt") else return
   whole = page.rect("html") else return
+  if not row.overlaps(prompt) { return }
   hidden = row.y + row.height - prompt.y
-  if hidden <= 0.0 or row.y >= F64(Window.size().1) { return }
   Window.scroll("html", (-whole.x).to_int_clamped(), (hidden - whole.y).ceil().to_int_clamped())
 }
 
