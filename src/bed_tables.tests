@@ -133,3 +133,18 @@ test "without a survey, there are only thicknesses and their change" {
     expect not tab.is_visible("Dip")
   })
 }
+
+test "a table fits the window, with the longest names that wells can have" {
+  width = each(1280, 390)
+  play(() => {
+    sam = senior("sam")
+    var wells = hill_and_vale()
+    (wells.left.name, wells.right.name) = ("W".repeat(30), "M".repeat(30))
+    id = sam.send(Server.running.create(Setup { title: "Long names", wells }))
+    make_ties(sam, id, [tie(4, 3)])
+    tab = sam.open_tab("/exercises/{id}")
+    tab.resize(width, 800)
+    change = tab.bounding_box(css(".beds td:last-child"))
+    expect change.x + change.width <= F64(width) and not tab.overflows_horizontally(css("main"))
+  })
+}

@@ -45,8 +45,8 @@ fn columns_for(wells: Wells) -> List<data_table.Column> {
     columns.extend([
       data_table.column("left_top", "Top in {left}", sortable: false, numeric: true),
       data_table.column("right_top", "Top in {right}", sortable: false, numeric: true),
-      data_table.column("offset", "Offset", sortable: false),
-      data_table.column("dip", "Dip", sortable: false),
+      data_table.column("offset", "Offset", sortable: false, cell_class: "wrap"),
+      data_table.column("dip", "Dip", sortable: false, cell_class: "wrap"),
     ])
   }
 
