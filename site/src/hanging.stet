@@ -14,6 +14,8 @@ pub fn Hung.new(wells: Wells) -> Hung {
   claim result.datum == if wells.survey.distance is none { :wellheads } else { :sea_level }
   claim result.left_head == (wells.survey.left else 0)
     and result.right_head == (wells.survey.right else 0)
+  claim result.height(:left, 0) + wells.left.top == result.left_head
+    and result.height(:right, 0) + wells.right.top == result.right_head
 
   if (wells.survey.left, wells.survey.right) is (some(left_head), some(right_head)) {
     Hung { wells, datum: :sea_level, left_head, right_head }
