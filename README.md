@@ -2,8 +2,8 @@
 
 A web app in which junior geothermal geologists tie the rock layers in one well to those in the next, and see where their picture departs from the team's.
 
-1. A senior types or pastes two wells' layers, ties them as they read them, and opens the exercise.
-2. Each junior makes their own ties, and sees the cross section that those imply. A clashing tie is refused, with its conflict named and marked.
+1. A senior types or pastes two wells' layers, may add a survey of their elevations and the distance between them, ties them as they read them, and opens the exercise.
+2. Each junior makes their own ties, and sees the cross section that those imply, with a table that measures each bed. They can flatten the section on a tie. A clashing tie is refused, with its conflict named and marked.
 3. The senior closes it. Seniors, admins and the juniors who answered then see the answers overlaid, how many juniors made each tie, and each person's differences from the senior's reading and from the team's picture.
 
 To run an exercise for another intake, copy it. Newcomers can't see the original's results. But a copy starts with the original's reading, so a junior who answered the original knows the copy's reading.
@@ -14,17 +14,17 @@ To run an exercise for another intake, copy it. Newcomers can't see the original
 
 Open http://127.0.0.1:8081, sign in, and press "Add the sample". Anyone else who creates an account is a junior, and `stet run` prints the code that it would mail them. An admin can do all that a senior can, and makes seniors on the People screen. Admins can demote or disable each other. To let in only those who are invited, change share/joining.stet.
 
-It needs Node 22.15 or later. `stet test` runs the tests, and `stet prove` the proofs. NOTES.md has the rules. To read the code, begin with share/ties.stet, src/state.stet and src/access.stet.
+It needs Node 22.15 or later. `stet test` runs the tests, and `stet prove` the proofs. NOTES.md has the rules. To read the code, begin with share/ties.stet, src/state.stet and src/access.stet, and for the measurements, site/src/beds.stet.
 
 ## What's proved
 **Ties**
 - Someone who may answer has a tie saved exactly when it joins two layers of the wells as they saw them, and wouldn't give a layer a second tie or cross another. No other tie changes, apart from any that they asked to replace. Untying removes just the one. If the wells are as they saw them, it's refused only for the last tie of an open exercise's reading. A change of ties keeps the reasoning and takes back the hand-in.
 - A refused tie changes nothing, and the server's refusal of a clash names every tie in its way. So do the words that the page makes for it, from the ties that it's given. That they blame no other is only tested.
-- Editing a draft's wells keeps each of the senior's ties on the same two layers, and drops one only if it has lost a layer. A layer is known by its id. That the form keeps each id, the warning that lists the dropped ties, and the words that refuse an edit which would cross them, are only tested.
+- Editing a draft's wells keeps each of the senior's ties on the same two layers, and drops one only if it has lost a layer, so changing just the survey drops none. A layer is known by its id. That the form keeps each id, the warning that lists the dropped ties, and the words that refuse an edit which would cross them, are only tested.
 
 **Who may do what**
 - No mutation changes another person's answer, or any answer after the close. Only juniors answer, and only while the exercise is open, apart from its senior's own reading.
-- Only a senior or an admin sets an exercise. Only its senior changes it, except that an admin can close it. Its wells don't change while it's open, and it never changes once it's closed.
+- Only a senior or an admin sets an exercise. Only its senior changes it, except that an admin can close it. Its wells and their survey don't change while it's open, and it never changes once it's closed.
 - No mutation opens an exercise whose reading has no tie, or takes the last tie from an open one's reading. One that an earlier release saved with an empty reading isn't covered.
 - From an up-to-date screen, its senior can withdraw an open exercise exactly when nobody else has anything saved in it. No other mutation makes one that has such work a draft.
 
@@ -40,23 +40,39 @@ It needs Node 22.15 or later. `stet test` runs the tests, and `stet prove` the p
 - A list of differences has just the ties that are in one answer and not the other. It names each left-hand layer at most once, and says truly what both answers did with it.
 - Passing the results to those functions, and putting their figures on the screen, are only tested.
 
+**Beds, and how the wells hang**
+- A bed's top is its wellhead's elevation less its depth, its offset is the difference between its tops and points to the lower one, and its thicknesses and their change are those in the logs. Each is given exactly when the contacts that it needs are seen, and for a top or an offset, when there's a survey. A thickness is otherwise "at least".
+- Moving any unseen contact changes none of those, apart from an "at least".
+- Of the ties that a screen passes in, just those whose tops are both seen are offered for flattening, and flattening on one puts both of its tops at zero. Otherwise each well hangs from its wellhead's elevation, or from zero without a survey.
+- However they're hung, in meters, every layer keeps its thickness, a well's layers stay in order, and both wells lie between the picture's top and its bottom.
+- The dip's angle, putting those figures into words, turning meters into a drawing, and which ties each screen passes in, are only tested.
+
 The proofs take Stet's store and sign-in on trust, and say nothing of a call that panics. Some start from each answer being saved under its owner's id, which every mutation is proved to keep, and which is checked of the rows that another release saved.
 
 ## What's checked as it runs
 - On every save, that each saved tie joins two layers that exist.
 - Whenever ties or wells are read from a call, that the ties don't clash and each layer ends deeper than it begins. Those two tests are proved to be right.
+- Whenever a survey is read from a call, that it's whole or blank, and within its limits.
 
 ## What's only tested
 - That visitors see no exercise, and what a copy of an exercise holds.
 - The senior's line of who has handed in, the overlay's totals, and "made 2 of the senior's 3 ties".
 - The cross section, pasting from a spreadsheet, and what the screens show. Page tests read back the figures, lists and shapes.
+- That no two layers overlap between the wells, on generated wells that are hung in each way.
+- That tables and flattening show nobody a hidden tie. They make no call of their own, and use only what the screen was already sent.
 - Secrecy through the whole server. src/access.tests plays scenes with and without a junior's tie, reasoning and hand-in, a change to the reading, and a draft, and compares all that outsiders are sent. After the close, it does so for juniors who didn't answer.
 - Answering through the whole server, which src/model.tests compares with a plain model.
-- That the page saves presses in the order that they were made, on a slow line too, and shows each refused tie in its turn.
+- That the page saves presses in the order that they were made, on a slow line too, and shows each refused tie in its turn, clear of the row that was just pressed.
 - Stale screens, calls that race, lost replies, crashes and restarts.
 
 ## The cross section
-Both wells hang from the same zero, so a difference in their ground levels isn't shown, and the distance between them isn't to scale. Tied layers meet as one bed. An untied layer pinches out halfway, and the beds around it close over it. If both wells have untied layers between the same two beds, the space between their wedges is left blank, since the answer doesn't say how they meet.
+With a survey, the wells hang by elevation. Without one, both hang from the same zero, so a difference in their ground levels isn't shown. Flattening slides them until one tie's tops are level. Tied layers meet as one bed. An untied layer pinches out halfway, and the beds around it close over it. If both wells have untied layers between the same two beds, the space between their wedges is left blank, since the answer doesn't say how they meet.
+
+The picture and the table of beds have these limits:
+- The wells are taken as vertical.
+- A dip is only the dip along the line between the wells.
+- A fault's throw shows as dip.
+- The picture's width isn't to scale, so read a dip from the table and not from the drawing.
 
 ## Stet's parts
 It uses the look, extra/data_table, icons, avatar, and the dialog, menus, tabs, toasts, tooltips and relative_time widgets. It leaves these:
@@ -64,6 +80,7 @@ It uses the look, extra/data_table, icons, avatar, and the dialog, menus, tabs, 
 - extra/sortable, since the layers' depths decide their order.
 - extra/zoomable and extra/panes. The figure has to stay lined up with the logs, in which even the thinnest layer has a full row.
 - extra/undo, since each tie is saved at once, and can be untied with a click.
+- The menus and combobox widgets, for choosing a tie to flatten on. The choices are short codes with no markup, which the browser's own select suits.
 - The tabs widget for moving between an exercise's screens, which have addresses and so use links.
 
 ## Putting it online
