@@ -3,7 +3,9 @@ import json
 import server/access_test { Customer }
 import server/scenarios { TestClient, anonymous }
 import server/two_worlds
+import ../share/setup { Setup }
 import ../share/ties { tie }
+import ../share/wells { hill_and_vale }
 import ./account { joined, signed_in }
 import ./answers { make_ties }
 import ./main { play }
@@ -160,6 +162,7 @@ fn set_up_users(name: Str) -> Customer {
     (invited("clerk-{name}", :senior), invited("left-{name}", :senior))
   make_ties(user, opened(clerk), [tie(1, 1)])
   _ = drafted(clerk)
+  _ = clerk.send(Server.running.create(Setup { title: "Surveyed", wells: hill_and_vale() }))
   close_it(clerk, opened(clerk))
   withdrawn = opened(clerk)
   clerk.send(Server.running.withdraw(as_seen(clerk, withdrawn)))
