@@ -9,6 +9,7 @@ Ties
 - A tie joins a layer of one well to a layer of the other.
 - A clashing tie is refused, the refusal names every tie that's in its way, and the answer stays as it was.
 - A junior who stays on the screen is shown every clashing tie that was refused, with its conflict named.
+- Untying downward happens whole or not at all, and never removes a tie that it didn't name.
 - Nobody changes another person's answer, not even the senior.
 - Only juniors answer an exercise, and only while it's open. Its senior can work on their own reading until it closes.
 
@@ -40,7 +41,7 @@ Pictures and measurements
 - Elevations are from −500 to 6,000 m, and the distance from 1 to 50,000 m, to a tenth. Giving only some is refused, with "Give both elevations and the distance, or none of them." Changing the survey keeps every tie, pasting layers keeps the survey, and a copy has it. An exercise that an earlier release saved has none.
 - A paste is taken whole or refused. Blank rows are skipped, and so is a heading above the first layer, which is a row with no figure for a depth and no rock. A heading that says feet is refused.
 - Layers are called A1, A2… and B1, B2…, from the top of each well.
-- An exercise can't be opened until the senior's reading has a tie. Untying its last tie is then refused, with "An open exercise needs a tie in your reading. Make another before you untie this one." That tie can still be replaced, and a draft's reading or a junior's answer can be emptied.
+- An exercise can't be opened until the senior's reading has a tie. Untying its last tie is then refused, with "An open exercise needs a tie in your reading. Make another before you untie this one." Untying downward is refused whole, in the same words, if it would leave none. The last tie can still be replaced, and a draft's reading or a junior's answer can be emptied.
 - An exercise that an earlier release saved with an empty reading still loads, and can be closed if it's open.
 - An open exercise can go back to being a draft only while no junior has any work saved in it. Only a draft can be deleted. Its senior can copy an exercise at any stage to a new draft, which has their reading and no answers.
 - The title and the brief can be edited until the close.
@@ -49,6 +50,8 @@ Pictures and measurements
 - Refusals show one at a time, in the order that the ties were pressed. "Keep my ties", replacing, Escape, picking a layer and untying each dismiss just the one that's showing. Any that are left at the close are listed together.
 - A refusal names what's in its way as the ties now stand. If nothing is, it says so and offers to make the tie, or says that it has been tied since.
 - A refusal doesn't hide the row of the layer that was pressed last. The page scrolls if it would.
+- Picking a tied layer offers "Untie it", and if there are ties below that one, also "Untie it and the 3 below", with their number. That drops the pick and asks first, naming each tie from the top down. Cancelling changes nothing, and confirming removes them in one change.
+- The ties that go are those that the question named. One that has been made since stays, unless it joins the same two layers as a named one. One that has gone is passed over, and if all have, a hand-in stands. If the wells are edited or the exercise closes meanwhile, nothing is untied, and the question goes when the screen learns of it.
 - Each tie is saved as it's made. On a slow line, ties, unties and the hand-in are saved in the order that they were pressed. Handing in tells the senior that a junior is done, and changing a tie takes that back.
 - A double click or a double tap on the layer that completes a tie counts once.
 - An answer counts if it has a tie or was handed in, and reasoning alone doesn't. So a junior who thinks that nothing ties hands in an empty one. The results mark an answer that wasn't handed in.
@@ -61,5 +64,6 @@ Pictures and measurements
 - The offset and the dip both name the well in which the top is lower, with its letter if the wells share a name. The dip's tangent is offset over distance, and it's given to the nearest tenth of a degree. Both read "level" only if there's no offset at all, so a slight one dips 0.0°. With a survey, "Who made each tie" gives each tie's dip too.
 - The top of a well's first layer, the base of its last, and any contact that borders "No returns" are unseen. An unseen top's elevation is "not known", and so are that bed's offset and dip. A thickness with an unseen top or base is "at least …", and that bed's change is "not known".
 - A person can flatten on a tie whose tops are both seen, with or without a survey. Their own section offers their own ties, the overlay those in "Who made each tie", and a comparison those of both its sections, which slide alike. The axis then gives meters above (+) and below (−) those tops, and the caption names the tie.
+- The top that's flattened on is one straight, level line from well to well, and any wedge beside it pinches out on that line. In a section that lacks the tie, that's so only if its two layers' tops meet there anyway.
 - Flattening saves nothing and changes no table. It lasts across the overlay's three pictures, and a comparison's two. It ends when it's turned off, when the screen is left or reloaded, or when its tie is no longer offered, and doesn't come back if that tie does.
 - A senior who is demoted still runs the exercises that they set. A junior who is promoted can't change their answers any more, but those still count.
