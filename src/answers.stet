@@ -54,31 +54,43 @@ export mutation tie(
   save(edit db, user, id, saved.with_ties(made))
 }
 
-export mutation untie(user: User, edit db: State, id: Text, wells_revision: Int, unwanted: Tie) {
+// Removes a tie, and any `others` in the same change. It passes over those that have already gone.
+export mutation untie(
+  user: User,
+  edit db: State,
+  id: Text,
+  wells_revision: Int,
+  unwanted: Tie,
+  others: List<Tie> = [],
+) {
   spec was = (old db).saved_answer(id, user.id)
   spec is_open_reading =
     (old db).exercises.row(id) is some(it) and it.stage == :open and it.senior_id == user.id
-  spec is_last = was.ties.has(unwanted) and was.ties.size == 1
+  spec takes_the_last = was.ties.size > 0
+    and every it in was.ties { it == unwanted or others.has(it) }
 
   claim succeeds
-    == (may_tie(old db, user, id, wells_revision) and not (is_open_reading and is_last))
+    == (may_tie(old db, user, id, wells_revision) and not (is_open_reading and takes_the_last))
   claim if (old db).is_valid() and succeeds {
     now = db.saved_answer(id, user.id)
-    keeps_the_rest(was, now)
-      and every it: Tie { now.ties.has(it) == (it != unwanted and was.ties.has(it)) }
+    keeps_the_rest(was, now) and every it: Tie {
+      now.ties.has(it) == (was.ties.has(it) and it != unwanted and not others.has(it))
+    }
   }
 
   claim if fails { identical(db, old db) } else { changes_one_answer(old db, db, id, user.id) }
 
   exercise = exercise_as_seen(db, user, id, wells_revision)
   saved = access.own_answer(db, user, id)
-  if exercise.stage is :open and access.is_its_senior(user, exercise) and saved.ties == [unwanted] {
+  kept = ties.without(saved.ties, others + [unwanted])
+  is_emptied = kept.is_empty() and not saved.ties.is_empty()
+  if exercise.stage is :open and access.is_its_senior(user, exercise) and is_emptied {
     fail calls.invalid(
       "An open exercise needs a tie in your reading. Make another before you untie this one."
     )
   }
 
-  save(edit db, user, id, saved.with_ties(ties.without(saved.ties, [unwanted])))
+  save(edit db, user, id, saved.with_ties(kept))
 }
 
 export mutation explain(

@@ -63,6 +63,19 @@ test "changing a tie takes back the hand-in, but repeating one doesn't" with sce
   })
 }
 
+test "untying passes over ties that have gone, and spares their layers' new ones" with scenarios {
+  play(() => {
+    (ann, id) = (joined("ann"), opened(senior("sam")))
+    make_ties(ann, id, [tie(1, 1), tie(2, 2), tie(3, 3), tie(4, 4)])
+    ann.send(Server.answers.set_handed_in(id, true))
+    ann.send(Server.answers.untie(id, 1, tie(2, 3), [tie(3, 4)]))
+    expect ann.send(Server.exercises.one(id)).my_answer.is_handed_in
+    ann.send(Server.answers.untie(id, 1, tie(1, 1), [tie(2, 3), tie(4, 4)]))
+    expect ties_of(ann, id) == [tie(2, 2), tie(3, 3)]
+    expect not ann.send(Server.exercises.one(id)).my_answer.is_handed_in
+  })
+}
+
 test "visitors, other seniors and admins can't answer" with scenarios {
   play(() => {
     id = opened(senior("sam"))

@@ -2,7 +2,7 @@
 import tasks
 import test_tabs { BrowserTab, css }
 import server/scenarios
-import ../share/ties { tie }
+import ../share/ties { Tie, tie }
 import ./account { joined }
 import ./answers { make_ties, ties_of }
 import ./board { pick }
@@ -61,5 +61,22 @@ test "when all of the reading's ties are untied at once, exactly one is left" {
     expect replies.count(reply => reply.status() == 200) == reading.size - 1
     expect replies.count(reply => reply.contains(needs_a_tie)) == 1
     expect ties_of(sam, id).size == 1
+  })
+}
+
+test "of two untyings at once that would empty the reading together, one is refused whole" {
+  play(() => {
+    sam = senior("sam")
+    id = opened(sam)
+    halves: List<List<Tie>> = [[tie(1, 1)], [tie(2, 3), tie(4, 4)]]
+    replies = simulate(only: [], () => {
+      tasks.map_index(
+        2,
+        i => sam.post_call(Server.answers.untie(id, 1, halves[i][0], halves[i][1..])),
+      )
+    })
+
+    refused = replies.find_where(reply => reply.contains(needs_a_tie)) else panic("one is refused")
+    expect replies[1 - refused].status() == 200 and ties_of(sam, id) == halves[refused]
   })
 }

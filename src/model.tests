@@ -15,7 +15,14 @@ type Person = ann | bo | sam
 type Which = first | second
 type Layer = Int where 0 <= it < 4
 
-type Deed = tie(Layer, Layer) | replace(Layer, Layer) | untie(Layer) | explain(Bool) | hand_in(Bool)
+type Deed =
+  | tie(Layer, Layer)
+  | replace(Layer, Layer)
+  | untie(Layer)
+  | untie_several(Layer, List<Layer>)
+  | explain(Bool)
+  | hand_in(Bool)
+
 type Step = answer(Person, Which, Deed) | withdraw_and_reopen(Which) | restart
 type Steps = List<Step> where it.size <= 20
 
@@ -45,18 +52,8 @@ fn act(person: TestClient, id: Str, edit work: Work, deed: Deed, is_reading: Boo
       person.send(Server.answers.tie(id, 1, wanted, blockers))
       work.set_ties(work.ties.filter(tie => tie != wanted and not blockers.has(tie)) + [wanted])
     }
-    :untie(left) => {
-      unwanted = work.ties.first_where(tie => tie.left == left) else Tie { left, right: 0 }
-      kept = work.ties.filter(tie => tie != unwanted)
-      if is_reading and kept.is_empty() {
-        expect person.send(Server.answers.untie(id, 1, unwanted)) fails e
-          and e.message == needs_a_tie
-        return
-      }
-
-      person.send(Server.answers.untie(id, 1, unwanted))
-      work.set_ties(kept)
-    }
+    :untie(left) => untie(person, id, edit work, [left], is_reading)
+    :untie_several(left, others) => untie(person, id, edit work, [left] + others, is_reading)
     :explain(has_words) => {
       words: Text = if has_words { "The tuff is the marker." } else { "" }
       work.reasoning = person.send(Server.answers.explain(id, Edit.of(work.reasoning, words)))
@@ -67,6 +64,21 @@ fn act(person: TestClient, id: Str, edit work: Work, deed: Deed, is_reading: Boo
       work.is_handed_in = is_handed_in
     }
   }
+}
+
+// For a layer that has no tie, this names one that isn't there, as a stale screen would.
+fn untie(person: TestClient, id: Str, edit work: Work, lefts: [Layer], is_reading: Bool) {
+  named =
+    lefts.map(left => work.ties.first_where(tie => tie.left == left) else Tie { left, right: 0 })
+  kept = work.ties.filter(tie => not named.has(tie))
+  untying = Server.answers.untie(id, 1, named[0], named[1..])
+  if is_reading and kept.is_empty() {
+    expect person.send(untying) fails e and e.message == needs_a_tie
+    return
+  }
+
+  person.send(untying)
+  work.set_ties(kept)
 }
 
 // `works` has each Person's, in order.

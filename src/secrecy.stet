@@ -162,7 +162,7 @@ proof fn same_counted(a: State, b: State, user: User, id: Str) {
 
 pub type Answering =
   | tie(wells_revision: Int, wanted: Tie, replacing: List<Tie>)
-  | untie(wells_revision: Int, unwanted: Tie)
+  | untie(wells_revision: Int, unwanted: Tie, others: List<Tie>)
   | explain(Edit<Reasoning>)
   | set_handed_in(Bool)
   | hand_in(Edit<Reasoning>)
@@ -170,7 +170,7 @@ pub type Answering =
 fn Answering.make(self, user: User, edit db: State, id: Text) -> Reasoning? {
   match self {
     :tie(revision, wanted, replacing) => answers.tie(user, edit db, id, revision, wanted, replacing)
-    :untie(revision, unwanted) => answers.untie(user, edit db, id, revision, unwanted)
+    :untie(revision, unwanted, others) => answers.untie(user, edit db, id, revision, unwanted, others)
     :explain(reasoning) => return answers.explain(user, edit db, id, reasoning)
     :set_handed_in(is_handed_in) => answers.set_handed_in(user, edit db, id, is_handed_in)
     :hand_in(reasoning) => return answers.hand_in(user, edit db, id, reasoning)

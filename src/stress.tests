@@ -111,6 +111,20 @@ test "a replaced tie is never lost without its replacement, even in a crash" {
   })
 }
 
+test "several ties are untied whole or not at all, even in a crash" {
+  set_time_limit(2m)
+  play(() => {
+    (ann, id) = (joined("ann"), opened(senior("sam")))
+    made = [tie(1, 1), tie(2, 3), tie(4, 4)]
+    make_ties(ann, id, made)
+    untying = Server.answers.untie(id, 1, tie(2, 3), [tie(4, 4)])
+    _ = simulate(() => ann.post_call(untying))
+    expect ties_of(ann, id) == made or ties_of(ann, id) == [tie(1, 1)]
+    ann.send(untying)
+    expect ties_of(ann, id) == [tie(1, 1)]
+  })
+}
+
 test "nothing that a junior or the senior presses breaks the page" with test_tabs {
   set_time_limit(2m)
   play(() => {
