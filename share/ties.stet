@@ -55,6 +55,16 @@ pub fn tie_of(ties: Ties, side: Side, position: Int) -> Tie? {
   ties.first_where(tie => tie.on(side) == position)
 }
 
+// The ties that are deeper than `upper` in both wells.
+pub fn below(ties: Ties, upper: Tie) -> Ties {
+  proved require ties.has(upper)
+  claim every tie: Tie {
+    result.has(tie) == (ties.has(tie) and tie.left > upper.left and tie.right > upper.right)
+  }
+
+  ties.filter(tie => tie.left > upper.left)
+}
+
 // Why two ties can't be in one answer.
 pub type Clash = shares_layer(Side) | crosses
 

@@ -1,9 +1,11 @@
 // Where someone ties layers. They pick a layer in each well, and the server decides.
 import icons { Icon }
 import page
+import widgets/dialog
 import ../../share/ties
 import ../../share/ties { Tie, Ties }
 import ../../share/wells { Place, Wells }
+import ../../share/wording
 import ../../src/answers
 import ../../src/exercises { Summary }
 import ./figure { CrossSection, Figure, Lines, TieLine }
@@ -55,6 +57,23 @@ pub view Board(exercise: Summary, hung: Hung, edit refused: List<Tie>) {
   fn untie(unwanted: Tie) {
     clear()
     Server.answers.untie(exercise.id, @revision, unwanted)
+  }
+
+  // What's sent is fixed before the question, since another tab may change the ties or the wells.
+  // It clears first too, or it would dismiss a refusal that came while the question hid it.
+  action untie_downward(first: Tie, below: List<Tie>, revision_seen: Int) {
+    overlap if running
+
+    clear()
+    codes = ([first] + below).map(tie => tie.code())
+    if await dialog.confirm(
+      "Untie these {codes.size} ties?",
+      detail: "{wording.listed(codes)} will be untied.",
+      accept: "Untie them",
+      is_destructive: true,
+    ) {
+      Server.answers.untie(exercise.id, revision_seen, first, below)
+    }
   }
 
   // Drops the picked layer, and dismisses the refusal that's showing.
@@ -127,6 +146,12 @@ pub view Board(exercise: Summary, hung: Hung, edit refused: List<Tie>) {
         </p>
         if ties.tie_of(@made, place.side, place.position) is some(tie) {
           <button on.click={untie(tie)}>"Untie it"</button>
+          below = ties.below(@made, tie)
+          if not below.is_empty() {
+            <button on.click={untie_downward(tie, below, @revision)}>
+              "Untie it and the {below.size} below"
+            </button>
+          }
         }
         <button class="ghost" on.click={clear()}>"Cancel"</button>
       } else {

@@ -1,0 +1,157 @@
+// Untying a layer's tie together with those below it.
+import calls { Edit }
+import test_tabs { BrowserTab, css }
+import server/scenarios { TestClient, stored_rows }
+import ../share/ties { Tie, tie }
+import ./account { joined }
+import ./answers { make_ties, ties_of }
+import ./bed_tables { bed_rows, samples_reading }
+import ./board { pick }
+import ./drawing { ends_of_wells }
+import ./last_tie { needs_a_tie }
+import ./main { play }
+import ./running { close_it, senior }
+import ./sample { opened_sample }
+import ./exercises
+
+with scenarios, test_tabs
+
+const six_ties: List<Tie> = [tie(1, 1), tie(2, 2), tie(3, 5), tie(5, 6), tie(7, 7), tie(9, 10)]
+const anns_reasoning = "The lapilli are the marker."
+
+// Returns Sam, Ann, the id of Sam's open sample, and Ann's tab. She has handed in her six ties.
+fn handed_in() -> (TestClient, TestClient, Text, BrowserTab) {
+  (sam, ann) = (senior("sam"), joined("ann"))
+  id = opened_sample(sam)
+  make_ties(ann, id, six_ties)
+  _ = ann.send(Server.answers.hand_in(id, Edit.of("", anns_reasoning)))
+  tab = ann.open_tab("/exercises/{id}")
+  (sam, ann, id, tab)
+}
+
+fn offers(tab: BrowserTab) -> List<Text> {
+  tab.texts(css(".prompt button")).filter(text => text != "Cancel")
+}
+
+fn ask_from(tab: BrowserTab, code: Str, count_below: Int) {
+  pick(tab, [code])
+  tab.click("Untie it and the {count_below} below")
+}
+
+fn untie_from(tab: BrowserTab, code: Str, count_below: Int) {
+  ask_from(tab, code, count_below)
+  tab.click("Untie them")
+}
+
+// It's blank if nothing is being asked.
+fn question(tab: BrowserTab) -> Text { tab.texts(css("dialog p")).join(" ") }
+
+test "a junior unties a layer's tie and those below it, which takes back their hand-in" {
+  play(() => {
+    (sam, ann, id, tab) = handed_in()
+    pick(tab, [each("A3", "B5")])
+    expect offers(tab) == ["Untie it", "Untie it and the 3 below"]
+    tab.click("Untie it and the 3 below")
+    expect tab.is_visible("Untie these 4 ties?")
+    expect question(tab) == "A3–B5, A5–B6, A7–B7 and A9–B10 will be untied."
+    tab.click("Untie them")
+    for is_reloaded in [false, true] {
+      if is_reloaded { tab.reload() }
+      expect tab.texts(css(".tie-label")) == ["A1–B1", "A2–B2"]
+      expect tab.is_visible("2 ties, 15 layers untied") and tab.count(css(".fill.untied")) == 15
+      expect bed_rows(tab) == samples_reading[..2]
+    }
+
+    expect ann.send(Server.exercises.one(id)).my_answer.reasoning == anns_reasoning
+    expect sam.open_tab("/exercises/{id}").has_text(css("hgroup"), "0 handed in, 1 not handed in")
+  })
+}
+
+test "cancelling changes nothing, and each layer is offered just what it has below it" {
+  play(() => {
+    (_, ann, id, tab) = handed_in()
+    saved = stored_rows()
+    ask_from(tab, "B5", 3)
+    if each(true, false) { tab.click("Cancel") } else { tab.press("escape") }
+    expect question(tab) == "" and stored_rows() == saved
+    expect ties_of(ann, id) == six_ties and tab.is_visible("Handed in")
+
+    pick(tab, ["A7"])
+    expect offers(tab) == ["Untie it", "Untie it and the 1 below"]
+    pick(tab, ["A9"])
+    expect offers(tab) == ["Untie it"]
+    pick(tab, ["A4"])
+    expect offers(tab).is_empty()
+  })
+}
+
+test "on a phone, both offers can be read and pressed" {
+  play(() => {
+    (_, ann, id, tab) = handed_in()
+    tab.resize(390, 800)
+    pick(tab, ["A3"])
+    labels = ["Untie it", "Untie it and the 3 below"]
+    (boxes, nav) = (labels.map(it => tab.bounding_box(it)), tab.bounding_box(css("header nav")))
+    for i, box in boxes {
+      expect box.x >= 0.0 and box.x + box.width <= 390.0
+      expect box.y >= 0.0 and box.y + box.height <= nav.y
+      expect not tab.overflows_horizontally(labels[i])
+    }
+
+    expect not boxes[0].overlaps(boxes[1])
+    if each(true, false) {
+      tab.click(labels[0])
+      expect ties_of(ann, id) == six_ties[..2] + six_ties[3..]
+    } else {
+      tab.click(labels[1])
+      tab.click("Untie them")
+      expect ties_of(ann, id) == six_ties[..2]
+    }
+  })
+}
+
+test "flattening lasts just if its tie does" {
+  (marker, ends) = each(("A2–B2", [45, -955, 70, -1_030]), ("A5–B6", [420, -580, 385, -715]))
+  play(() => {
+    (_, _, _, tab) = handed_in()
+    tab.type("Flatten on", marker)
+    untie_from(tab, "A3", 3)
+    expect ends_of_wells(tab) == ends
+  })
+}
+
+test "a junior can untie all of their ties, and another's same ties stay" {
+  play(() => {
+    (sam, _, id, tab) = handed_in()
+    bo = joined("bo")
+    make_ties(bo, id, six_ties)
+    untie_from(tab, "B1", 5)
+    expect tab.is_visible("0 ties, 19 layers untied") and ties_of(bo, id) == six_ties
+    close_it(sam, id)
+    expect bo.open_tab("/exercises/{id}/overlay").texts(css(".tie-label")).has("A1–B1: 1 of 1")
+  })
+}
+
+test "the senior unties downward in their reading, and no junior's answer changes" {
+  play(() => {
+    (sam, ann, id, _) = handed_in()
+    office = sam.open_tab("/exercises/{id}")
+    ask_from(office, "B8", 2)
+    expect question(office) == "A6–B8, A7–B9 and A9–B10 will be untied."
+    office.click("Untie them")
+    expect ties_of(sam, id) == [tie(1, 1), tie(2, 2), tie(3, 3), tie(5, 6)]
+    anns = ann.send(Server.exercises.one(id)).my_answer
+    expect anns.ties == six_ties and anns.is_handed_in
+  })
+}
+
+test "untying the whole reading is refused while it's open, but not in a draft" {
+  play(() => {
+    sam = senior("sam")
+    for (id, left) in [(opened_sample(sam), 7), (sam.send(Server.sample.load()), 0)] {
+      office = sam.open_tab("/exercises/{id}")
+      untie_from(office, "A1", 6)
+      expect ties_of(sam, id).size == left and office.is_visible(needs_a_tie) == (left > 0)
+    }
+  })
+}
