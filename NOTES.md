@@ -51,7 +51,7 @@ Pictures and measurements
 - A refusal names what's in its way as the ties now stand. If nothing is, it says so and offers to make the tie, or says that it has been tied since.
 - A refusal doesn't hide the row of the layer that was pressed last. The page scrolls if it would.
 - Picking a tied layer offers "Untie it", and if there are ties below that one, also "Untie it and the 3 below", with their number. That drops the pick and asks first, naming each tie from the top down. Cancelling changes nothing, and confirming removes them in one change.
-- The ties that go are those that the question named. One that has been made since stays, unless it joins the same two layers as a named one. One that has gone is passed over, and if all have, a hand-in stands. If the wells are edited or the exercise closes meanwhile, nothing is untied, and the question goes when the screen learns of it.
+- The ties that go are those that the question named. One that has been made since stays, unless it joins the same two layers as a named one. One that has gone is passed over, and if all have, a hand-in stands. If the wells are edited or the exercise closes meanwhile, confirming unties nothing, and says why.
 - Each tie is saved as it's made. On a slow line, ties, unties and the hand-in are saved in the order that they were pressed. Handing in tells the senior that a junior is done, and changing a tie takes that back.
 - A double click or a double tap on the layer that completes a tie counts once.
 - An answer counts if it has a tie or was handed in, and reasoning alone doesn't. So a junior who thinks that nothing ties hands in an empty one. The results mark an answer that wasn't handed in.

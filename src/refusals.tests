@@ -23,7 +23,7 @@ fn junior_with(made: [Tie]) -> (TestClient, Text, BrowserTab) {
   (ann, id, tab)
 }
 
-fn in_an_outage(tab: BrowserTab, presses: fn()) {
+pub fn in_an_outage(tab: BrowserTab, presses: fn()) {
   tab.set_network(:offline)
   presses()
   wait(2s)
@@ -32,7 +32,7 @@ fn in_an_outage(tab: BrowserTab, presses: fn()) {
 }
 
 // It's blank if none is showing.
-fn refusal_in(tab: BrowserTab) -> Text { tab.texts(css(".prompt [role=alert]")).join(" ") }
+pub fn refusal_in(tab: BrowserTab) -> Text { tab.texts(css(".prompt [role=alert]")).join(" ") }
 
 test "two refusals that arrive together are shown one after the other" {
   play(() => {

@@ -1,8 +1,9 @@
 // Untying a layer's tie together with those below it.
 import calls { Edit }
 import test_tabs { BrowserTab, css }
-import server/scenarios { TestClient, stored_rows }
+import server/scenarios { TestClient, stored_rows, wait }
 import ../share/ties { Tie, tie }
+import ../share/wells { Survey }
 import ./account { joined }
 import ./answers { make_ties, ties_of }
 import ./bed_tables { bed_rows, samples_reading }
@@ -10,8 +11,10 @@ import ./board { pick }
 import ./drawing { ends_of_wells }
 import ./last_tie { needs_a_tie }
 import ./main { play }
+import ./refusals { in_an_outage, refusal_in }
 import ./running { close_it, senior }
 import ./sample { opened_sample }
+import ./survey { set_survey }
 import ./exercises
 
 with scenarios, test_tabs
@@ -153,5 +156,111 @@ test "untying the whole reading is refused while it's open, but not in a draft" 
       untie_from(office, "A1", 6)
       expect ties_of(sam, id).size == left and office.is_visible(needs_a_tie) == (left > 0)
     }
+  })
+}
+
+// ## While the question shows
+
+test "a tie that another tab has made since stays, and one that has gone is passed over" {
+  play(() => {
+    (_, ann, id, tab) = handed_in()
+    ask_from(tab, "A5", 2)
+    second = ann.open_tab("/exercises/{id}")
+    pick(second, ["A8", "B9"])
+    second.click("Untie A7–B7")
+    wait(2s)
+    expect tab.count(css("line[data-tie='A8–B9']")) == 1  // The first tab has heard.
+    expect question(tab) == "A5–B6, A7–B7 and A9–B10 will be untied."
+    tab.click("Untie them")
+    expect ties_of(ann, id) == [tie(1, 1), tie(2, 2), tie(3, 5), tie(8, 9)]
+  })
+}
+
+test "after the close, confirming unties nothing, and says why" {
+  play(() => {
+    (sam, ann, id, tab) = handed_in()
+    ask_from(tab, "A5", 2)
+    close_it(sam, id)
+    wait(2s)
+    expect tab.count(css("button.layer")) == 0  // The tab has heard.
+    tab.click("Untie them")
+    expect tab.is_visible("This exercise has closed, so answers can't be changed.")
+    expect ties_of(ann, id) == six_ties
+  })
+}
+
+test "after an edit of the wells, confirming unties nothing, and says why" {
+  play(() => {
+    sam = senior("sam")
+    id = sam.send(Server.sample.load())
+    (office, reading) = (sam.open_tab("/exercises/{id}"), ties_of(sam, id))
+    ask_from(office, "B8", 2)
+    set_survey(sam, id, Survey {})
+    wait(2s)
+    expect office.has_text(css("main"), "Depths in meters")  // The tab has heard.
+    office.click("Untie them")
+    expect office.has_text(css("body"), "The wells have been edited since you saw them.")
+    expect ties_of(sam, id) == reading
+  })
+}
+
+test "a tab that confirms before it hears of the close or an edit is refused" {
+  is_draft = each(false, true)
+  play(() => {
+    sam = senior("sam")
+    id = if is_draft { sam.send(Server.sample.load()) } else { opened_sample(sam) }
+    (office, reading) = (sam.open_tab("/exercises/{id}"), ties_of(sam, id))
+    ask_from(office, "B8", 2)
+    in_an_outage(office, () => {
+      if is_draft { set_survey(sam, id, Survey {}) } else { close_it(sam, id) }
+      office.click("Untie them")
+    })
+
+    why = if is_draft { "The wells have been edited" } else { "so answers can't be changed" }
+    expect office.has_text(css("body"), why) and ties_of(sam, id) == reading
+  })
+}
+
+test "a refusal that comes behind the question is still there after it" {
+  play(() => {
+    (_, _, _, tab) = handed_in()
+    in_an_outage(tab, () => {
+      pick(tab, ["A4", "B1"])
+      ask_from(tab, "A5", 2)
+    })
+
+    tab.click(each("Untie them", "Cancel"))
+    expect refusal_in(tab).starts_with("A4 can't be tied to B1.")
+  })
+}
+
+// ## On a slow line
+
+// A8–B9 isn't on the board yet, so no question names it. A7–B8 needs A7–B7 to have gone first.
+test "untying downward is saved in the order that it was pressed" {
+  play(() => {
+    (_, ann, id, tab) = handed_in()
+    in_an_outage(tab, () => {
+      pick(tab, ["A8", "B9"])
+      untie_from(tab, "A7", 1)
+      pick(tab, ["A7", "B8", "A9", "B10"])
+      untie_from(tab, "A3", 3)
+      pick(tab, ["A5", "B6"])
+    })
+
+    expect ties_of(ann, id) == [tie(1, 1), tie(2, 2), tie(5, 6), tie(7, 8), tie(8, 9)]
+    expect refusal_in(tab) == ""
+  })
+}
+
+test "it's still saved if the person leaves the screen before it has been sent" {
+  play(() => {
+    (_, ann, id, tab) = handed_in()
+    tab.set_network(:late_request(2s))
+    pick(tab, ["A8", "B9"])
+    untie_from(tab, "A3", 3)
+    tab.click("Exercises")
+    wait(30s)
+    expect ties_of(ann, id) == [tie(1, 1), tie(2, 2), tie(8, 9)]
   })
 }
