@@ -3,6 +3,7 @@ import test_tabs { BrowserTab, css }
 import server/scenarios
 import ../share/ties { Tie }
 import ../share/wells { Survey }
+import ./board { outline }
 import ./main { play }
 import ./overlay { closed_exercise }
 import ./running { senior }
@@ -72,6 +73,16 @@ pub fn tops_of(tab: BrowserTab, made: Tie, figure: Str = ".logs") -> List<Int> {
   [("first", made.left), ("last", made.right)].map(((end, position)) => {
     layer = "{figure} .borehole:{end}-child > div:nth-child({position + 1})"
     on_axis(tab, figure, percent(tab, layer, "top"))
+  })
+}
+
+// Gives each corner of a layer's shape as a percentage across and a reading off the axis. They go
+// from its well along its top, and then back along its base.
+pub fn corners_of(tab: BrowserTab, code: Str, figure: Str = ".logs") -> List<(Int, Int)> {
+  outline(tab, code, figure).replace("%", "").split(',').list().map(corner => {
+    [x, y] = corner.words().list() else panic("a corner has two numbers")
+    (some(across), some(down)) = (x.to_int(), y.to_float()) else panic("those are percentages")
+    (across, on_axis(tab, figure, down))
   })
 }
 

@@ -7,7 +7,7 @@ import ./account { joined, signed_in }
 import ./answers { make_ties }
 import ./bed_tables { a7_b7, bed_rows, hill_to_vale, lose_returns_in_a3, samples_reading }
 import ./board { pick }
-import ./drawing { ends_of_wells, tops_of }
+import ./drawing { corners_of, ends_of_wells, tops_of }
 import ./main { play }
 import ./running { as_seen, close_it, senior }
 import ./sample { closed_sample, opened_sample }
@@ -99,6 +99,45 @@ test "a comparison offers both sections' ties, and slides both alike" {
     tab.type("Flatten on", "A7–B7")
     tab.click("The senior's reading")
     for figure in figures { expect tops_of(tab, tie(7, 7), figure) == [0, 0] }
+  })
+}
+
+// `figure` shows the sample's reading.
+fn expect_level_tops(tab: BrowserTab, figure: Str) {
+  tab.type("Flatten on", "A9–B10")
+  expect corners_of(tab, "A9", figure) == [(0, 0), (50, 0), (50, -130), (0, -120)]
+  expect corners_of(tab, "B10", figure) == [(100, 0), (50, 0), (50, -130), (100, -140)]
+  expect corners_of(tab, "A8", figure) == [(0, 120), (50, 0), (50, 0), (0, 0)]
+  expect corners_of(tab, "A7", figure) == [(0, 350), (50, 310), (50, 0), (0, 120)]
+  expect corners_of(tab, "B9", figure) == [(100, 270), (50, 310), (50, 0), (100, 0)]
+
+  tab.type("Flatten on", "A6–B8")
+  expect corners_of(tab, "A6", figure)[..2] == [(0, 0), (50, 0)]
+  expect corners_of(tab, "B8", figure)[..2] == [(100, 0), (50, 0)]
+  expect corners_of(tab, "B7", figure) == [(100, 100), (50, 0), (50, 0), (100, 0)]
+
+  // B7's middle is at −225, and it faces a contact at −85.
+  tab.type("Flatten on", "Nothing")
+  expect corners_of(tab, "B7", figure) == [(100, -175), (50, -155), (50, -155), (100, -275)]
+}
+
+test "the top that's flattened on is level from well to well, with the wedge resting on it" {
+  play(() => {
+    tab = senior("sam").open_tab("/")
+    tab.click("Add the sample")
+    expect_level_tops(tab, ".logs")
+  })
+}
+
+test "so it is in the overlay and in a comparison" {
+  play(() => {
+    (ann, id) = closed_sample()
+    tab = ann.open_tab("/exercises/{id}/overlay")
+    tab.click("The senior's reading")
+    expect_level_tops(tab, ".logs")
+    tab.click("Differences")
+    tab.click("bo")
+    expect_level_tops(tab, "figure:nth-child(2)")
   })
 }
 

@@ -64,6 +64,9 @@ pub fn pieces(hung: Hung, ties: Ties) -> List<Piece> {
 // Some neighboring layers of one well, up to but not including `to`. There may be none.
 data Run { from: Int, to: Int }
 
+// Whether a layer's top is in the run, or at either end of it.
+fn Run.touches(self, position: Int) -> Bool { @from <= position <= @to }
+
 fn span_of(hung: Hung, side: Side, run: Run) -> Span {
   Span { top: down(hung, hung.height(side, run.from)), base: down(hung, hung.height(side, run.to)) }
 }
@@ -86,6 +89,12 @@ fn gap_above(hung: Hung, ties: [Tie], index: Int) -> Gap {
 
   if left.from < left.to and right.from < right.to {
     return Gap { left, right, at_middle: straight }
+  }
+
+  // The top that's flattened on runs through this pinch, which is put on it to keep it level.
+  if hung.datum is :top_of(marker) and left.touches(marker.left) and right.touches(marker.right) {
+    level = down(hung, 0)
+    return Gap { left, right, at_middle: Span { top: level, base: level } }
   }
 
   // The first bed rises to the line between the wells' tops. The last one doesn't sink to the line

@@ -88,12 +88,8 @@ test "however they're hung, both wells are drawn whole and on one scale" (drille
   expect scales.all(scale => scale > 0.0 and scale.is_near(scales[0], 1e-9))
 }
 
-test "whatever the ties, each layer is drawn once, tied ones meet, and no two overlap" (
-  drilled: Drilled,
-  tries: List<(Small, Small)>,
-) {
-  made = accepted(tries)
-  all = pieces(drilled.hung(), made)
+fn expect_sound_section(hung: Hung, made: Ties) {
+  all = pieces(hung, made)
   on = Side.all.map(side => all.filter(it => it.side == side))
   for drawn in on { expect drawn.map(it => it.position) == [0, 1, 2, 3, 4, 5] }
   for one in made { expect on[0][one.left].at_end == on[1][one.right].at_end }
@@ -103,6 +99,40 @@ test "whatever the ties, each layer is drawn once, tied ones meet, and no two ov
     slices = all.filter_map(it => slice(it, x))
     for i in 1..slices.size { expect slices[i - 1].base <= slices[i].top + 1e-9 }
   }
+}
+
+test "whatever the ties, each layer is drawn once, tied ones meet, and no two overlap" (
+  drilled: Drilled,
+  tries: List<(Small, Small)>,
+) {
+  expect_sound_section(drilled.hung(), accepted(tries))
+}
+
+// An overlay or a comparison can flatten a section on a tie that it lacks, so this tries them all.
+test "flattened on any tie, no two layers overlap, and that bed's top is level" (
+  drilled: Drilled,
+  tries: List<(Small, Small)>,
+) {
+  (both, made) = (drilled.hung().wells, accepted(tries))
+  for a in 1..=6 {
+    for b in 1..=6 {
+      marker = tie(a, b)
+      hung = Hung.flattened(both, marker)
+      expect_sound_section(hung, made)
+      if not made.has(marker) { continue }
+      for half in pieces(hung, made).filter(it => it.position == marker.on(it.side)) {
+        expect half.at_well.top == down(hung, 0) and half.at_end.top == down(hung, 0)
+      }
+    }
+  }
+}
+
+// A3 is the wedge. Flattened on A3–B4, its top and B4's are one contact, which is 300 m down a
+// picture of 500 m. Flattened on A2–B3, its middle is 270 m down, and it faces a contact at 300.
+test "a wedge pinches out on the flattened top only if it touches it" {
+  (marker, pinch) = each((tie(3, 4), 60.0), (tie(4, 4), 60.0), (tie(2, 3), 57.0))
+  all = pieces(Hung.flattened(two_wells(), marker), [tie(1, 1), tie(2, 3), tie(4, 4)])
+  expect all.first_where(it => it.side is :left and it.position == 2)?.at_end == span(pinch, pinch)
 }
 
 test "where two lines cross in the middle, the second label moves along its line" {
