@@ -57,12 +57,18 @@ pub fn tie_of(ties: Ties, side: Side, position: Int) -> Tie? {
 
 // The ties that are deeper than `upper` in both wells.
 pub fn below(ties: Ties, upper: Tie) -> Ties {
-  proved require ties.has(upper)
   claim every tie: Tie {
     result.has(tie) == (ties.has(tie) and tie.left > upper.left and tie.right > upper.right)
   }
 
-  ties.filter(tie => tie.left > upper.left)
+  // So it makes no difference in which well someone picked their tie.
+  claim if ties.has(upper) {
+    every tie in ties {
+      result.has(tie) == (tie.left > upper.left or tie.right > upper.right)
+    }
+  }
+
+  ties.filter(tie => tie.left > upper.left and tie.right > upper.right)
 }
 
 // Why two ties can't be in one answer.

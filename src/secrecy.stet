@@ -170,7 +170,8 @@ pub type Answering =
 fn Answering.make(self, user: User, edit db: State, id: Text) -> Reasoning? {
   match self {
     :tie(revision, wanted, replacing) => answers.tie(user, edit db, id, revision, wanted, replacing)
-    :untie(revision, unwanted, others) => answers.untie(user, edit db, id, revision, unwanted, others)
+    :untie(revision, unwanted, others) =>
+      answers.untie(user, edit db, id, revision, unwanted, others)
     :explain(reasoning) => return answers.explain(user, edit db, id, reasoning)
     :set_handed_in(is_handed_in) => answers.set_handed_in(user, edit db, id, is_handed_in)
     :hand_in(reasoning) => return answers.hand_in(user, edit db, id, reasoning)
