@@ -14,6 +14,7 @@ import ./main { play }
 import ./refusals { in_an_outage, refusal_in }
 import ./running { close_it, senior }
 import ./sample { opened_sample }
+import ./stress { largest }
 import ./survey { set_survey }
 import ./exercises
 
@@ -156,6 +157,20 @@ test "untying the whole reading is refused while it's open, but not in a draft" 
       untie_from(office, "A1", 6)
       expect ties_of(sam, id).size == left and office.is_visible(needs_a_tie) == (left > 0)
     }
+  })
+}
+
+test "all forty ties of the largest wells are named and untied" {
+  play(() => {
+    sam = senior("sam")
+    id = sam.send(Server.running.create(largest("🌋")))
+    make_ties(sam, id, List.filled_by(40, i => tie(i + 1, i + 1)))
+    office = sam.open_tab("/exercises/{id}")
+    ask_from(office, "A1", 39)
+    upper = List.filled_by(39, i => "A{i + 1}–B{i + 1}").join(", ")
+    expect question(office) == "{upper} and A40–B40 will be untied."
+    office.click("Untie them")
+    expect office.is_visible("0 ties, 80 layers untied")
   })
 }
 
