@@ -3,7 +3,7 @@
 A web app in which junior geothermal geologists tie the rock layers in one well to those in the next, and see where their picture departs from the team's.
 
 1. A senior types or pastes two wells' layers, may add a survey of their elevations and the distance between them, ties them as they read them, and opens the exercise.
-2. Each junior makes their own ties, and sees the cross section that those imply, with a table that measures each bed. They can flatten the section on a tie. A clashing tie is refused, with its conflict named and marked.
+2. Each junior makes their own ties, and sees the cross section that those imply, with a table that measures each bed. They can flatten the section on a tie, and untie one together with all those below it. A clashing tie is refused, with its conflict named and marked.
 3. The senior closes it. Seniors, admins and the juniors who answered then see the answers overlaid, how many juniors made each tie, and each person's differences from the senior's reading and from the team's picture.
 
 To run an exercise for another intake, copy it. Newcomers can't see the original's results. But a copy starts with the original's reading, so a junior who answered the original knows the copy's reading.
@@ -18,7 +18,9 @@ It needs Node 22.15 or later. `stet test` runs the tests, and `stet prove` the p
 
 ## What's proved
 **Ties**
-- Someone who may answer has a tie saved exactly when it joins two layers of the wells as they saw them, and wouldn't give a layer a second tie or cross another. No other tie changes, apart from any that they asked to replace. Untying removes just the one. If the wells are as they saw them, it's refused only for the last tie of an open exercise's reading. A change of ties keeps the reasoning and takes back the hand-in.
+- Someone who may answer has a tie saved exactly when it joins two layers of the wells as they saw them, and wouldn't give a layer a second tie or cross another. No other tie changes, apart from any that they asked to replace. A change of ties keeps the reasoning and takes back the hand-in.
+- Untying removes all the ties that the call names and no other, or else is refused and changes nothing. It passes over any that have gone. For someone who may answer, it's refused exactly when the wells have been edited since they saw them, or it would take the last tie from an open exercise's reading.
+- The ties that count as below one are just those of the answer that are deeper, in whichever well, from the top down. That the page offers those, names them in its question, and sends the same ones however long the question shows, is only tested.
 - A refused tie changes nothing, and the server's refusal of a clash names every tie in its way. So do the words that the page makes for it, from the ties that it's given. That they blame no other is only tested.
 - Editing a draft's wells keeps each of the senior's ties on the same two layers, and drops one only if it has lost a layer, so changing just the survey drops none. A layer is known by its id. That the form keeps each id, the warning that lists the dropped ties, and the words that refuse an edit which would cross them, are only tested.
 
@@ -58,7 +60,7 @@ The proofs take Stet's store and sign-in on trust, and say nothing of a call tha
 - That visitors see no exercise, and what a copy of an exercise holds.
 - The senior's line of who has handed in, the overlay's totals, and "made 2 of the senior's 3 ties".
 - The cross section, pasting from a spreadsheet, and what the screens show. Page tests read back the figures, lists and shapes.
-- That no two layers overlap between the wells, on generated wells that are hung in each way.
+- That no two layers overlap between the wells, on generated wells that are hung in each way, and that the top that's flattened on is drawn level all the way across.
 - That tables and flattening show nobody a hidden tie. They make no call of their own, and use only what the screen was already sent.
 - Secrecy through the whole server. src/access.tests plays scenes with and without a junior's tie, reasoning and hand-in, a change to the reading, and a draft, and compares all that outsiders are sent. After the close, it does so for juniors who didn't answer.
 - Answering through the whole server, which src/model.tests compares with a plain model.
@@ -66,7 +68,7 @@ The proofs take Stet's store and sign-in on trust, and say nothing of a call tha
 - Stale screens, calls that race, lost replies, crashes and restarts.
 
 ## The cross section
-With a survey, the wells hang by elevation. Without one, both hang from the same zero, so a difference in their ground levels isn't shown. Flattening slides them until one tie's tops are level. Tied layers meet as one bed. An untied layer pinches out halfway, and the beds around it close over it. If both wells have untied layers between the same two beds, the space between their wedges is left blank, since the answer doesn't say how they meet.
+With a survey, the wells hang by elevation. Without one, both hang from the same zero, so a difference in their ground levels isn't shown. Flattening slides them until one tie's tops are level. Tied layers meet as one bed. An untied layer pinches out halfway, and the beds around it close over it. The top that's flattened on stays straight, so a wedge above it rests on it, and only the upper bed bends. If both wells have untied layers between the same two beds, the space between their wedges is left blank, since the answer doesn't say how they meet.
 
 The picture and the table of beds have these limits:
 - The wells are taken as vertical.
