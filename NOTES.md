@@ -64,6 +64,6 @@ Pictures and measurements
 - The offset and the dip both name the well in which the top is lower, with its letter if the wells share a name. The dip's tangent is offset over distance, and it's given to the nearest tenth of a degree. Both read "level" only if there's no offset at all, so a slight one dips 0.0°. With a survey, "Who made each tie" gives each tie's dip too.
 - The top of a well's first layer, the base of its last, and any contact that borders "No returns" are unseen. An unseen top's elevation is "not known", and so are that bed's offset and dip. A thickness with an unseen top or base is "at least …", and that bed's change is "not known".
 - A person can flatten on a tie whose tops are both seen, with or without a survey. Their own section offers their own ties, the overlay those in "Who made each tie", and a comparison those of both its sections, which slide alike. The axis then gives meters above (+) and below (−) those tops, and the caption names the tie.
-- The top that's flattened on is one straight, level line from well to well, and any wedge beside it pinches out on that line. In a section that lacks the tie, that's so only if its two layers' tops meet there anyway.
+- The top that's flattened on is one straight, level line from well to well, and a wedge just above it pinches out on that line, unless both wells have untied layers there. A section that lacks the tie has that line only if its two layers' tops meet there anyway.
 - Flattening saves nothing and changes no table. It lasts across the overlay's three pictures, and a comparison's two. It ends when it's turned off, when the screen is left or reloaded, or when its tie is no longer offered, and doesn't come back if that tie does.
 - A senior who is demoted still runs the exercises that they set. A junior who is promoted can't change their answers any more, but those still count.
