@@ -17,39 +17,42 @@ Open http://127.0.0.1:8081, sign in, and press "Add the sample". Anyone else who
 It needs Node 22.15 or later. `stet test` runs the tests, and `stet prove` the proofs. NOTES.md has the rules. To read the code, begin with share/ties.stet, src/state.stet and src/access.stet, and for the measurements, site/src/beds.stet.
 
 ## What's proved
+The proofs are about what the server saves and sends, and about the functions from which the page gets its figures. That the page sends what was pressed, gives those functions the right ties, and puts their answers into the right words and pictures, is only tested.
+
 **Ties**
-- Someone who may answer has a tie saved exactly when it joins two layers of the wells as they saw them, and wouldn't give a layer a second tie or cross another. No other tie changes, apart from any that they asked to replace. A change of ties keeps the reasoning and takes back the hand-in.
-- Untying removes all the ties that the call names and no other, or else is refused and changes nothing. It passes over any that have gone. For someone who may answer, it's refused exactly when the wells have been edited since they saw them, or it would take the last tie from an open exercise's reading.
-- The ties that count as below one are just those of the answer that are deeper, in whichever well, from the top down. That the page offers those, names them in its question, and sends the same ones however long the question shows, is only tested.
-- A refused tie changes nothing, and the server's refusal of a clash names every tie in its way. So do the words that the page makes for it, from the ties that it's given. That they blame no other is only tested.
-- Editing a draft's wells keeps each of the senior's ties on the same two layers, and drops one only if it has lost a layer, so changing just the survey drops none. A layer is known by its id. That the form keeps each id, the warning that lists the dropped ties, and the words that refuse an edit which would cross them, are only tested.
+- Someone who may answer has a tie saved exactly when both layers exist, the wells haven't been edited since they saw them, and it wouldn't give a layer a second tie or cross another. No other tie changes, apart from any that they asked to replace.
+- A refused tie changes nothing, and the refusal of a clash names every tie in its way. That it blames no other is only tested.
+- Untying removes all the ties that it's asked to and no other, or else is refused and changes nothing. It passes over any that have gone. For someone who may answer, it's refused exactly when the wells have been edited since they saw them, or it would take the last tie from an open exercise's reading.
+- The ties "below" a tie are just the deeper ones in that answer, and are the same from either well. That the ties which go are the ones that the question named is only tested.
+- Tying and untying keep the reasoning, and take back the hand-in if a tie has changed.
+- Editing a draft's wells keeps each of the senior's ties on the same two layers, and drops one only if it has lost a layer. So changing just the survey drops none. That the form keeps track of which layer is which, and warns of the ties that it will drop, is only tested.
 
 **Who may do what**
-- No mutation changes another person's answer, or any answer after the close. Only juniors answer, and only while the exercise is open, apart from its senior's own reading.
+- Nobody changes another person's answer, or any answer after the close. Only juniors answer, and only while the exercise is open, apart from its senior's own reading.
 - Only a senior or an admin sets an exercise. Only its senior changes it, except that an admin can close it. Its wells and their survey don't change while it's open, and it never changes once it's closed.
-- No mutation opens an exercise whose reading has no tie, or takes the last tie from an open one's reading. One that an earlier release saved with an empty reading isn't covered.
-- From an up-to-date screen, its senior can withdraw an open exercise exactly when nobody else has anything saved in it. No other mutation makes one that has such work a draft.
+- An exercise can't be opened until its reading has a tie, and can't lose the last one while it's open. One that an earlier release saved may already have none.
+- From an up-to-date screen, its senior can make an open exercise a draft again exactly when nobody else has anything saved in it. Nothing else makes one that has such work a draft.
 
 **Secrets**
-- Only one function can look inside a saved answer, apart from the checks on each save, which send nothing. It opens one just for its owner and the exercise's senior, and once the exercise has closed, for other seniors, admins and the juniors whose own answers to it count.
-- For anyone else, another person's ties, reasoning and hand-in, and whether they've begun, make no difference to a reply or a refusal. Nor does another senior's draft, or whether it exists. That covers the list of exercises, any exercise, its editor and its results, and each mutation that acts on an existing exercise.
-- Those proofs are each about one call, and src/secrecy.stet names the calls, so a new export isn't covered until it's added there. That the other calls give nothing away is only tested. Nothing covers how long a reply takes, so someone might be able to tell that something was saved.
-- Each exercise keeps only its own secrets. An original and its copies start with the same reading, so whoever may see the results of one can tell what the others' is.
+- An answer is sent only to its owner and the exercise's senior. Once the exercise has closed, it's also sent to other seniors, admins and the juniors who made a tie in it or handed in.
+- For anyone else, that answer's ties, reasoning and hand-in, and whether it exists, make no difference to a reply or a refusal. Nor does another senior's draft.
+- That's proved, one call at a time, of listing and reading exercises and their results, and of every change to an existing exercise or an answer. That the other calls give nothing away is only tested, and a new call isn't covered until it's added to src/secrecy.stet.
+- Two things can still give something away. How long a reply takes might show that something was saved. And a copy starts with its original's reading, so whoever may see the results of one can tell the other's reading, even while that one is open.
 
 **Results**
-- An exercise's results have every junior's answer to it that has a tie or was handed in, once each, as it was saved and under its author's name. They have no other, and the senior's reading is sent apart from them.
-- Given those answers, each tie that anyone made is listed once, with the number that have it. The team's picture is just the ties that more than half have, and those never clash. The number that left a layer untied is right too.
-- A list of differences has just the ties that are in one answer and not the other. It names each left-hand layer at most once, and says truly what both answers did with it.
-- Passing the results to those functions, and putting their figures on the screen, are only tested.
+- An exercise's results have every junior's answer that has a tie or was handed in, and no other. Each is there once, as it was saved, under the name that its author has now. The senior's reading isn't among them.
+- Each tie that anyone made is listed once, with the number of those answers that have it. The team's picture is just the ties that more than half have, and those never clash. The number that left a layer untied is right too.
+- A list of differences has just the ties that are in one answer and not the other. It names each layer of well A at most once, and says truly what both answers did with it.
 
 **Beds, and how the wells hang**
-- A bed's top is its wellhead's elevation less its depth, its offset is the difference between its tops and points to the lower one, and its thicknesses and their change are those in the logs. Each is given exactly when the contacts that it needs are seen, and for a top or an offset, when there's a survey. A thickness is otherwise "at least".
-- Moving any unseen contact changes none of those, apart from an "at least".
-- Of the ties that a screen passes in, just those whose tops are both seen are offered for flattening, and flattening on one puts both of its tops at zero. Otherwise each well hangs from its wellhead's elevation, or from zero without a survey.
-- However they're hung, in meters, every layer keeps its thickness, a well's layers stay in order, and both wells lie between the picture's top and its bottom.
-- The dip's angle, putting those figures into words, turning meters into a drawing, and which ties each screen passes in, are only tested.
 
-The proofs take Stet's store and sign-in on trust, and say nothing of a call that panics. Some start from each answer being saved under its owner's id, which every mutation is proved to keep, and which is checked of the rows that another release saved.
+A contact is *unseen* if it's the top or the bottom of a log, or borders "No returns".
+- A bed's top is its wellhead's elevation less its depth. Its offset is the difference between its two tops, and points to the lower one. Its thicknesses and their change are those in the logs. The dip's angle is only tested.
+- Each of those is given exactly when the contacts that it needs are seen, and for a top or an offset, when there's a survey. A thickness is otherwise "at least". Moving an unseen contact changes nothing but an "at least".
+- A tie can be flattened on exactly when both of its tops are seen, and that puts them at zero in both wells. Otherwise each well hangs from its wellhead's elevation, or from zero without a survey.
+- However the wells are hung, every layer keeps its thickness in meters, a well's layers stay in order, and both wells fit in the picture. What's drawn between the wells is only tested.
+
+All of these take each person's role as given. That only an admin can make someone a senior or an admin is only tested. The proofs also take Stet's store and sign-in on trust, and say nothing of a call that panics. Some rely on each answer being saved under its owner's id. Every change is proved to keep that so, and it's checked of the rows that another release saved.
 
 ## What's checked as it runs
 - On every save, that each saved tie joins two layers that exist.
