@@ -36,3 +36,31 @@ README.md or NOTES.md allows each of the first five. I tried them all, and each 
 5. **A named tie that's untied and made again while the question shows still goes.** The ticket can be read as saying that it stays, since it has "been made since".
 6. **A pasted "Lost circulation" or "No return", or a blank rock, becomes "Other rock".** Its contacts then count as seen. A tuff below "Lost circulation" got a firm top, thickness and dip of 18.5°, where "No returns" gives "not known" and "at least".
 7. **With 40 ties at 390 wide, the labels hide much of the section and one another.** Each unties its tie at one tap, with no question.
+
+## 2027-01-09, a second review, at d9e4aa5
+The code is as it was for the review above, so its two bugs stand. I looked where it didn't, with the built server and Chromium.
+- Upgrades from the data of 5ceeb2a and 2f9591a, after a kill, with old tabs still open and an edit half typed. Everything was kept. Going back to either release is refused.
+- A store that's cut short, emptied, missing, reached through a link, or in use by a second server. The linked one loads, and the rest are refused.
+- Two admins demoting each other at once, a new ADMIN_EMAIL, and two juniors sharing a browser, through a sign-out, Back and an ended session.
+- 80 juniors on 40-layer wells with the longest descriptions and reasoning. All 589 rows of "Who made each tie" matched my own counts, sorted and across its pages. The overlay loaded in 0.8 s, the differences in 2.5 s, and a list of 200 such exercises in about 5 s.
+- Tying by keyboard and by quick taps, double clicks on the figure and in the forms, jumps through history, and reloading or leaving while ties wait on a slow line.
+- Unsaved reasoning and edits across links and reloads, numbers in eight locales, 15 more pastes, dark mode, high contrast, print styles and a phone on its side.
+
+I found no leak, no lost data, and no wrong tie or count. I didn't try out/backup, since `stet deploy docker` needs a tool that wasn't installed.
+
+### Bugs
+**1. In a dark high-contrast theme, the cross section can't be seen.** It's a small one, since no saved answer or figure is wrong.
+- Input: in Chromium, emulate `forced-colors: active` and `prefers-color-scheme: dark`, as Windows' dark contrast themes set them. Open the sample as a junior, tie A1–B1, A3–B3 and A7–B9, and pick A5.
+- Right answer: the beds, wedges and ties show. SPEC.md says "The app draws the cross section that each answer implies."
+- What it did: every rock was black, and the contacts and tie lines were dark brown on black, so the space between the wells looked empty but for the labels. The picked row's code and rock were black on dark gray. In a comparison, both sections' beds were lost in the same way, and so was the name on the chosen tab.
+
+### For the owner to decide
+I saw each of these. NOTES.md allows the first two, and the last.
+1. **A bed that's tied to "No returns" gets that whole stretch as its least thickness.** A 10 m tuff that was tied to "No returns" at 100–600 m read "10" and "at least 500". The log shows no tuff there, so 500 m is the most that it could be, and not the least.
+2. **The team's picture says that a layer dies out, though nobody thinks so.** With one junior on A7–B7 and the other on A7–B9, a comparison read "The team's picture leaves it untied." With four on each, A7 was drawn pinching out. Nothing tells a split vote from an agreed pinch-out.
+3. **Removing a layer gives its depths to the one below, with no warning.** Remove A4 from the sample, and the tuff keeps its tie, but goes from 85 m thick to 240 m, and its dip from 4.4° to 14.5°. The only sign in the form is its changed "From".
+4. **A senior can close an exercise over their own unsaved reasoning.** The question doesn't mention it. The text is quoted afterward, but can never be saved, and the results keep the old reasoning.
+5. **Unsaved changes to saved reasoning aren't put back after a link.** Change it, press "Overlay" or "Exercises", and come back. The field has the old text, and the new is only quoted, under "This page has changed". A reload does put it back.
+6. **A paste takes no notice of its heading, apart from feet.** Under `From (km)` and `To (km)`, 0.4 and 2.1 were saved as meters. Under `From`, `To`, `Thickness`, `Rock`, every layer became "Other rock", even a "No returns". A pasted `1.200` is also saved as 1.2 m, though the form refuses that figure when it's typed.
+7. **Any senior can enable a junior whom an admin has disabled.**
+8. **Once a senior has left, nobody can run their exercises again.** An admin can close one, but is refused a copy, so the wells and the reading have to be entered afresh.
