@@ -146,6 +146,21 @@ test "a well's layers can be pasted from a spreadsheet" {
   })
 }
 
+test "a paste that's headed in feet is refused, and the well keeps its layers" {
+  play(() => {
+    sam = senior("sam")
+    tab = sam.open_tab("/exercises/{sam.send(Server.sample.load())}/edit")
+    tab.click("Paste layers into well A")
+    tab.type("Cells", "FromFt\tToFt\tRock\n0\t450\tTuff\n450\t3000\tBasalt")
+    tab.click("Use these layers")
+    expect tab.is_visible(
+      "The heading says “FromFt”. Depths have to be in meters. If they are, paste them without the heading."
+    )
+    tab.click("Back")
+    expect tab.count(css("[aria-label^='Base of A']")) == 9
+  })
+}
+
 // Sam describes B1 in one tab and removes it in another. It returns what the first tab then asks.
 fn question_about_b1(sam: TestClient, id: Str) -> Text {
   (first, second) = (sam.open_tab("/exercises/{id}/edit"), sam.open_tab("/exercises/{id}/edit"))

@@ -48,6 +48,38 @@ test "a log that's headed in feet isn't read as meters" {
   expect problem("{heading}\tRock\n0\t450\tTuff").contains("feet")
 }
 
+fn refusal_of(cell: Str) -> Text {
+  "The heading says “{cell}”. Depths have to be in meters. If they are, paste them without the heading."
+}
+
+const two_layers = "0\t450\tTuff\n450\t3000\tBasalt"
+
+test "a heading that may give other units is refused, and its first such cell is quoted" {
+  (heading, quoted) = each(
+    ("FromFt\tToFt\tRock", "FromFt"),
+    ("TopFeet\tBaseFeet\tRock", "TopFeet"),
+    ("Top (MDft)\tBase (MDft)\tRock", "Top (MDft)"),
+    ("From (foot)\tTo (foot)\tRock", "From (foot)"),
+    ("From (ft)\tTo (ft)\tRock", "From (ft)"),
+    ("From (KM)\tTo (KM)\tRock", "From (KM)"),
+    ("Shaft top (m)\tShaft base (m)\tRock", "Shaft top (m)"),
+    ("From\tTo\tRock\tNotes (depths in feet)", "Notes (depths in feet)"),
+  )
+  expect problem("{heading}\n{two_layers}") == refusal_of(quoted)
+}
+
+test "under a heading in meters, or none, the depths are meters" {
+  log = read(each("From (m)\tTo (m)\tRock\n", "") + two_layers)
+  expect log.top == 0 and log.layers.map(layer => layer.base) == [450, 3000]
+}
+
+test "a point that may mark thousands is refused, and a description may say “foot”" {
+  expect problem("0\t1.200\tTuff") == "Row 1 needs two depths in meters, such as 120 and 1182.5."
+  description = "Soft, at the foot of the dome"
+  expect read("0.00\t45.70\tTuff\t{description}")
+    == PastedLog { top: 0, layers: [Layer { id: 0, base: 45.7, rock: :tuff, description }] }
+}
+
 // The form's field would drop the line break, and show "Redand fine".
 test "the lines of a cell don't run together" {
   expect read("0\t45\tTuff\t\"Red\nand fine\"\n").layers[0].description == "Red and fine"
