@@ -140,4 +140,69 @@ test "a sheet is read whole and in meters, or else it's refused at the row that'
   }
 }
 
+// ## Any heading, and any way of writing a depth
+
+// Headings are made of these. No two of the harmless ones spell a unit when they're run together.
+table Scrap | text: Str  | is_unit: Bool {
+  top       | "Top"      | false
+  measured  | "MD"       | false
+  meters    | " (m)"     | false
+  notes     | ", notes_" | false
+  degrees   | "°é"       | false
+  ft        | "ft"       | true
+  feet      | "feet"     | true
+  foot      | "foot"     | true
+  km        | "km"       | true
+}
+
+// Each bit of `capitals` stands for a letter.
+fn in_mixed_case(word: Str, capitals: u8) -> Text {
+  var written = ""
+  for at in 0..word.size {
+    letter = word[at..at + 1]
+    written.add(if (capitals >> at) & 1 == 1 { letter.upper_ascii() } else { Text(letter) })
+  }
+
+  written
+}
+
+test "a unit is noticed in any cell of any heading row, however it's written" (
+  heading: List<List<List<Scrap>>>,
+  capitals: u8,
+) {
+  var text = "", first: Text? = none
+  for row in heading {
+    for scraps in row {
+      cell = scraps
+        .map(it => if it.is_unit { in_mixed_case(it.text, capitals) } else { Text(it.text) })
+        .join("")
+      if first is none and scraps.any(it => it.is_unit) { first = Text(cell.trim()) }
+      text.add("{cell}\t")
+    }
+
+    text.add("\r\n")
+  }
+
+  if first is some(cell) {
+    expect problem(text + two_layers) == refusal_of(cell)
+  } else {
+    expect read(text + two_layers).layers.map(layer => layer.base) == [450, 3000]
+  }
+}
+
+test "no depth is saved a thousand times too small, and a plain one is read as it's meant" {
+  for meters in 1000..=15_000 {
+    for mark in [".", ",", " ", "'"] {
+      grouped = "{meters / 1000}{mark}{(meters % 1000).zero_pad(3)}"
+      for row in ["0\t{grouped}\tTuff", " {grouped} \t15000\tTuff"] {
+        expect problem(row).starts_with("Row 1 needs two depths")
+      }
+    }
+
+    for places in ["", ".0", ".00", ".0000"] {
+      expect read("0\t{meters}{places}\tTuff").layers[0].base.units == 10 * meters
+    }
+  }
+}
+
 expect not mentions_feet("Shaft top (m)")
