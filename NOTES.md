@@ -39,7 +39,7 @@ Pictures and measurements
 - "The senior" is the one who set the exercise. Other seniors and admins see its wells while it's open, but nobody's ties, and they don't answer it.
 - Depths are in meters, to a tenth, from 0 to 15,000. A well has 1 to 40 layers. A stretch with no samples is entered as a layer of "No returns".
 - Elevations are from −500 to 6,000 m, and the distance from 1 to 50,000 m, to a tenth. Giving only some is refused, with "Give both elevations and the distance, or none of them." Changing the survey keeps every tie, pasting layers keeps the survey, and a copy has it. An exercise that an earlier release saved has none.
-- A paste is taken whole or refused. Blank rows are skipped, and so is a heading above the first layer, which is a row with no figure for a depth and no rock. A heading that says feet is refused.
+- A paste is taken whole or refused. Blank rows are skipped, and so is a heading above the first layer, which is a row with no figure for a depth and no rock. If any cell of a heading contains "ft", "feet", "foot" or "km", in any case and even inside a word, the paste is refused, and the first such cell is quoted. A depth with just three figures after its point, such as 1.200, is refused as unreadable.
 - Layers are called A1, A2… and B1, B2…, from the top of each well.
 - An exercise can't be opened until the senior's reading has a tie. Untying its last tie is then refused, with "An open exercise needs a tie in your reading. Make another before you untie this one." Untying downward is refused whole, in the same words, if it would leave none. The last tie can still be replaced, and a draft's reading or a junior's answer can be emptied.
 - An exercise that an earlier release saved with an empty reading still loads, and can be closed if it's open.

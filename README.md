@@ -6,6 +6,8 @@ A web app in which junior geothermal geologists tie the rock layers in one well 
 2. Each junior makes their own ties, and sees the cross section that those imply, with a table that measures each bed. They can flatten the section on a tie, and untie one together with all those below it. A clashing tie is refused, with its conflict named and marked.
 3. The senior closes it. Seniors, admins and the juniors who answered then see the answers overlaid, how many juniors made each tie, and each person's differences from the senior's reading and from the team's picture.
 
+A paste can't settle its own units. It's refused if a cell of its heading contains "ft", "feet", "foot" or "km", or if a depth has three figures after its point, as 1.200 does. Anything else is taken as meters.
+
 To run an exercise for another intake, copy it. Newcomers can't see the original's results. But a copy starts with the original's reading, so a junior who answered the original knows the copy's reading.
 
 ## Starting it

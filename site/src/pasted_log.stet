@@ -14,8 +14,10 @@ pub fn read(text: Str) -> PastedLog {
   for index, cells in rows_in(text) {
     if cells.all(cell => cell.is_blank()) { continue }
     if log.layers.is_empty() and is_heading(cells) {
-      if depth_cells(cells).any(cell => mentions_feet(cell)) {
-        fail Unreadable { message: "These depths are in feet. Convert them to meters first." }
+      if cells.first_where(cell => may_name_other_units(cell)) is some(cell) {
+        fail Unreadable {
+          message: "The heading says “{on_one_line(cell)}”. Depths have to be in meters. If they are, paste them without the heading.",
+        }
       }
 
       continue
@@ -60,16 +62,13 @@ fn rows_in(text: Str) -> List<List<Text>> {
 
 // A row that has a figure for a depth, or that names a rock, is a layer even if it can't be read.
 fn is_heading(cells: [Text]) -> Bool {
-  has_figure = depth_cells(cells).any(cell => cell.bytes.any(byte => byte.is_digit()))
+  has_figure = cells[..min(2, cells.size)].any(cell => cell.bytes.any(byte => byte.is_digit()))
   not has_figure and rock_named(cells.get(2) else "") is none
 }
 
-fn depth_cells(cells: [Text]) -> [Text] { cells[..min(2, cells.size)] }
-
-// As in "From (ft)", "Top, feet" or "top_ftMD", but not "Shaft top".
-fn mentions_feet(heading: Str) -> Bool {
-  letters = heading.lower_ascii().bytes.map(byte => if byte is 'a'..='z' { byte } else { ' ' })
-  letters.words().any(word => word.starts_with("ft") or word == "feet")
+// A unit can be part of a word, as in "MDft", so this is true of "Shaft top" too.
+fn may_name_other_units(heading: Str) -> Bool {
+  ["ft", "feet", "foot", "km"].any(unit => heading.lower_ascii().contains(unit))
 }
 
 fn rock_named(cell: Str) -> Rock? {
@@ -79,7 +78,13 @@ fn rock_named(cell: Str) -> Rock? {
 // A description's field has only one line.
 fn on_one_line(cell: Str) -> Text { unicode.trim(cell).lines().join(" ") }
 
-fn depth_in(cell: Str) -> Depth? { Depth.of(try Meters.read(unicode.trim(cell))) }
+const digits = ascii_set("0123456789")
+
+// A point with three figures after it may mark thousands, as in "1.200".
+fn depth_in(cell: Str) -> Depth? {
+  if cell.cut('.').1 is some(fraction) and fraction.bytes.skip(0, digits) == 3 { return none }
+  Depth.of(try Meters.read(unicode.trim(cell)))
+}
 
 // Returns the layer and its top. A failure's message is the rest of a sentence about the row.
 fn read_row(cells: [Text], id: Int) -> (Depth, Layer) {

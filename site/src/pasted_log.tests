@@ -43,11 +43,6 @@ test "ditto marks in two rows don't swallow the second" {
   expect log.layers.map(layer => layer.description) == ["Red", "\"", "\""]
 }
 
-test "a log that's headed in feet isn't read as meters" {
-  heading = each("From (ft)\tTo (ft)", "Top, feet\tBase", "top_ftMD\tbase_ftMD")
-  expect problem("{heading}\tRock\n0\t450\tTuff").contains("feet")
-}
-
 fn refusal_of(cell: Str) -> Text {
   "The heading says “{cell}”. Depths have to be in meters. If they are, paste them without the heading."
 }
@@ -61,6 +56,8 @@ test "a heading that may give other units is refused, and its first such cell is
     ("Top (MDft)\tBase (MDft)\tRock", "Top (MDft)"),
     ("From (foot)\tTo (foot)\tRock", "From (foot)"),
     ("From (ft)\tTo (ft)\tRock", "From (ft)"),
+    ("Top, feet\tBase\tRock", "Top, feet"),
+    ("top_ftMD\tbase_ftMD\tRock", "top_ftMD"),
     ("From (KM)\tTo (KM)\tRock", "From (KM)"),
     ("Shaft top (m)\tShaft base (m)\tRock", "Shaft top (m)"),
     ("From\tTo\tRock\tNotes (depths in feet)", "Notes (depths in feet)"),
@@ -125,7 +122,7 @@ test "a sheet is read whole and in meters, or else it's refused at the row that'
   }
 
   if sheet.heading is :feet {
-    expect problem(text).contains("feet")
+    expect problem(text) == refusal_of("Top (ft)")
   } else if sheet.figures is not :bare and sheet.odd_row < sheet.rows.size {
     row = sheet.heading.copied.lines().size + sheet.odd_row + 1
     expect problem(text).starts_with("Row {row} needs two depths")
@@ -204,5 +201,3 @@ test "no depth is saved a thousand times too small, and a plain one is read as i
     }
   }
 }
-
-expect not mentions_feet("Shaft top (m)")
