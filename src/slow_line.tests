@@ -1,6 +1,7 @@
 // What someone presses while the server is out of reach is saved later, in the order that they
 // pressed it.
-import test_tabs { BrowserTab }
+import calls { Edit }
+import test_tabs { BrowserTab, css }
 import server/scenarios { TestClient, wait }
 import ../share/ties { tie }
 import ./account { joined }
@@ -8,7 +9,9 @@ import ./answers { make_ties }
 import ./board { pick }
 import ./exercises { OwnAnswer }
 import ./main { play }
-import ./running { opened, senior }
+import ./refusals { in_an_outage }
+import ./running { close_it, opened, senior }
+import ./sample { opened_sample }
 
 with scenarios, test_tabs
 
@@ -62,6 +65,61 @@ test "a tie that was untied last stays untied" {
     })
 
     expect answer.ties == [tie(1, 1)]
+  })
+}
+
+test "a hand-in is saved though the reasoning is still on its way" {
+  play(() => {
+    (sam, ann) = (senior("sam"), joined("ann"))
+    id = opened_sample(sam)
+    tab = ann.open_tab("/exercises/{id}")
+    tab.set_network(each(:late_request(2s), :late_reply(2s)))
+    tab.type("Your reasoning", "Nothing ties.")
+    tab.click("Save reasoning")
+    tab.click("Hand in")
+    expect not tab.is_visible("Your reasoning is saved.")
+    wait(3s)
+    expect tab.is_visible("Your reasoning is saved.")
+    expect tab.is_visible("Handed in") and answer_of(ann, id).reasoning == "Nothing ties."
+    expect sam.open_tab("/exercises/{id}").has_text(css("hgroup"), "1 handed in, 0 not handed in")
+
+    close_it(sam, id)
+    tab.visit("/exercises/{id}/overlay")
+    expect tab.texts(css(".stats dd"))[0] == "1"
+  })
+}
+
+test "a second hand-in is saved though the first is still waiting" {
+  is_pressed_again = each(true, false)
+  play(() => {
+    (ann, id) = (joined("ann"), opened_sample(senior("sam")))
+    tab = ann.open_tab("/exercises/{id}")
+    in_an_outage(tab, () => {
+      tab.click("Hand in")
+      pick(tab, ["A1", "B1"])
+      if is_pressed_again { tab.click("Hand in") }
+      wait(1s)
+    })
+
+    answer = answer_of(ann, id)
+    expect answer.ties == [tie(1, 1)] and answer.is_handed_in == is_pressed_again
+    expect tab.is_visible("Handed in") == is_pressed_again
+  })
+}
+
+test "a hand-in is taken back though new reasoning is still waiting" {
+  play(() => {
+    (bo, id) = (joined("bo"), opened_sample(senior("sam")))
+    _ = bo.send(Server.answers.hand_in(id, Edit.of("", "Nothing ties.")))
+    tab = bo.open_tab("/exercises/{id}")
+    in_an_outage(tab, () => {
+      tab.type("Your reasoning", "The tuff may tie.")
+      tab.click("Save reasoning")
+      tab.click("Take it back")
+    })
+
+    answer = answer_of(bo, id)
+    expect answer.reasoning == "The tuff may tie." and not answer.is_handed_in
   })
 }
 
