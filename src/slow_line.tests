@@ -1,10 +1,12 @@
 // What someone presses while the server is out of reach is saved later, in the order that they
 // pressed it.
 import calls { Edit }
+import random
+import test_server { NetworkMode }
 import test_tabs { BrowserTab, css }
 import server/scenarios { TestClient, wait }
-import ../share/ties { tie }
-import ./account { joined }
+import ../share/ties { Tie, tie }
+import ./account { joined, signed_in }
 import ./answers { make_ties }
 import ./board { pick }
 import ./exercises { OwnAnswer }
@@ -149,7 +151,6 @@ fn press_for_both(press: Press, tab: BrowserTab, twin: TestClient, id: Str) {
 
 test "any three presses during an outage come to the same as their calls do, one by one" {
   presses = [each(Press.all), each(Press.all), each(Press.all)]
-  if presses.count(press => press is :hand_in) > 1 { return }  // A waiting form takes no presses.
   play(() => {
     (twin, id) = (joined("bo"), opened(senior("sue")))
     make_ties(twin, id, [tie(2, 3)])
@@ -158,5 +159,166 @@ test "any three presses during an outage come to the same as their calls do, one
     })
 
     expect answer == answer_of(twin, id)
+  })
+}
+
+// ## Any presses, on any bad line
+
+// A plain model of what's saved, as if each press were answered before the next.
+data Work { ties: List<Tie> = [], reasoning: Text = "", is_handed_in: Bool = false }
+
+// Presses something that the screen offers, which may be out of date by now.
+fn press_anything(tab: BrowserTab, typed: Str, edit work: Work, edit rng: random.Rng) {
+  number = 1 + rng.below(2)
+  (ties_before, pair) = (copy work.ties, tie(number, number))
+  match rng.below(6) {
+    0 => {
+      pick(tab, ["A{number}", "B{number}"])
+      if not work.ties.has(pair) { work.ties = (work.ties + [pair]).sorted_by(it => it.left) }
+    }
+    1 => if tab.is_visible("Untie {pair.code()}") {
+      tab.click("Untie {pair.code()}")
+      work.ties.retain(it => it != pair)
+    }
+    2 | 3 => {
+      tab.click("Save reasoning")
+      work.reasoning = typed
+    }
+    else => if tab.is_visible("Take it back") {
+      tab.click("Take it back")
+      work.is_handed_in = false
+    } else {
+      tab.click("Hand in")
+      (work.reasoning, work.is_handed_in) = (typed, true)
+    }
+  }
+
+  if work.ties != ties_before { work.is_handed_in = false }
+}
+
+const bad_lines: List<NetworkMode> = [
+  :offline,
+  :late_request(2s),
+  :late_reply(2s),
+  :lost_request(2),
+  :lost_reply(2),
+]
+
+// Stet tries only a few inputs of a slow test, and small ones, so this draws its own long runs.
+test "every press is saved in its turn, whatever is still waiting" {
+  set_time_limit(2m)
+  seed = each(0..30)
+  play(() => {
+    (ann, id) = (joined("ann"), opened(senior("sam")))
+    var work = Work { ties: [tie(1, 1)], is_handed_in: seed % 2 == 0 }, typed = ""
+    var rng = random.new(u64(seed))
+    make_ties(ann, id, work.ties)
+    ann.send(Server.answers.set_handed_in(id, work.is_handed_in))
+    tab = ann.open_tab("/exercises/{id}")
+    for _ in 0..3 {
+      // An earlier call may hold these up.
+      tab.set_network(bad_lines[seed % bad_lines.size], optional: true)
+      for _ in 0..4 {
+        if rng.below(2) == 0 {
+          typed = ["", "The tuff ties.", "Nothing ties."][rng.below(3)]
+          tab.type("Your reasoning", typed)
+        }
+
+        press_anything(tab, typed, edit work, edit rng)
+      }
+
+      tab.set_network(:ok)
+      wait(Duration.from_ms(rng.below(3_000)))
+    }
+
+    wait(15s)
+    OwnAnswer { ties, reasoning, is_handed_in, .. } = answer_of(ann, id)
+    expect Work { ties, reasoning, is_handed_in } == work
+    expect tab.is_visible("Handed in") == work.is_handed_in
+    expect tab.value("Your reasoning") == typed and tab.texts(css("[role=alert]")) == []
+  })
+}
+
+// Returns Ann, the exercise's id, and her tab, which offers the button that has this label.
+fn about_to_press(label: Str) -> (TestClient, Text, BrowserTab) {
+  (ann, id) = (joined("ann"), opened(senior("sam")))
+  if label == "Take it back" { ann.send(Server.answers.set_handed_in(id, true)) }
+  tab = ann.open_tab("/exercises/{id}")
+  (ann, id, tab)
+}
+
+test "a junior is told of a press that comes after the close, even if they've moved on" {
+  (label, has_left) = (each("Hand in", "Take it back", "Save reasoning"), each(false, true))
+  play(() => {
+    (ann, id, tab) = about_to_press(label)
+    before = answer_of(ann, id)
+    in_an_outage(tab, () => {
+      tab.type("Your reasoning", "Nothing ties.")
+      tab.click(label)
+      if has_left { tab.click("Exercises") }
+      close_it(signed_in("admin"), id)
+    })
+
+    expect tab.is_visible("This exercise has closed, so answers can't be changed.")
+    expect answer_of(ann, id) == before
+  })
+}
+
+test "a junior is told of a press that a long outage has lost, and can press again" {
+  label = each("Hand in", "Take it back", "Save reasoning")
+  play(() => {
+    (ann, id, tab) = about_to_press(label)
+    before = answer_of(ann, id)
+    tab.type("Your reasoning", "Nothing ties.")
+    in_an_outage(tab, () => {
+      tab.click(label)
+      wait(40s)
+    })
+
+    expect tab.is_visible("The server can't be reached. Please try again.")
+    expect answer_of(ann, id) == before
+    tab.click(label)
+    answer = answer_of(ann, id)
+    expect answer.is_handed_in == (label == "Hand in")
+    expect answer.reasoning == if label == "Take it back" { "" } else { "Nothing ties." }
+  })
+}
+
+test "presses that are waiting don't write over reasoning from another device" {
+  play(() => {
+    (ann, id, tab) = about_to_press("Hand in")
+    in_an_outage(tab, () => {
+      for label in ["Save reasoning", "Hand in"] {
+        tab.type("Your reasoning", "Typed before {label}")
+        tab.click(label)
+      }
+
+      _ = ann.send(Server.answers.explain(id, Edit.of("", "From my phone")))
+    })
+
+    answer = answer_of(ann, id)
+    expect answer.reasoning == "From my phone" and not answer.is_handed_in
+    expect tab.has_text(css("body"), "That didn't go through, because this has changed")
+    expect tab.value("Your reasoning") == "Typed before Hand in"
+  })
+}
+
+test "the same reasoning can be saved twice over, with no complaint" {
+  play(() => {
+    (_, _, tab) = about_to_press("Save reasoning")
+    tab.set_network(:late_request(2s))
+    for _ in 0..2 { tab.click("Save reasoning") }
+    wait(3s)
+    expect tab.is_visible("Your reasoning is saved.") and tab.texts(css("[role=alert]")) == []
+  })
+}
+
+test "a double click doesn't press the button that takes the first one's place" {
+  label = each("Hand in", "Take it back")
+  play(() => {
+    (ann, id, tab) = about_to_press(label)
+    tab.double_click(label)
+    wait(2s)
+    expect answer_of(ann, id).is_handed_in == (label == "Hand in")
   })
 }
