@@ -10,6 +10,7 @@ Ties
 - A clashing tie is refused, the refusal names every tie that's in its way, and the answer stays as it was.
 - A junior who stays on the screen is shown every clashing tie that was refused, with its conflict named.
 - Untying downward happens whole or not at all, and never removes a tie that it didn't name.
+- Presses are saved in the order made, and none is silently dropped.
 - Nobody changes another person's answer, not even the senior.
 - Only juniors answer an exercise, and only while it's open. Its senior can work on their own reading until it closes.
 
@@ -52,7 +53,7 @@ Pictures and measurements
 - A refusal doesn't hide the row of the layer that was pressed last. The page scrolls if it would.
 - Picking a tied layer offers "Untie it", and if there are ties below that one, also "Untie it and the 3 below", with their number. That drops the pick and asks first, naming each tie from the top down. Cancelling changes nothing, and confirming removes them in one change.
 - The ties that go are those that the question named. One that has been made since stays, unless it joins the same two layers as a named one. One that has gone is passed over, and if all have, a hand-in stands. If the wells are edited or the exercise closes meanwhile, confirming unties nothing, and says why.
-- Each tie is saved as it's made. On a slow line, ties, unties and the hand-in are saved in the order that they were pressed. Handing in tells the senior that a junior is done, and changing a tie takes that back.
+- Each tie is saved as it's made. On a slow line, each press of "Hand in", "Take it back" or "Save reasoning" is saved in its turn among the ties and unties, whatever is still waiting. If one is refused, as after the close, or is lost in a long outage, the person is told. Handing in tells the senior that a junior is done, and changing a tie takes that back.
 - A double click or a double tap on the layer that completes a tie counts once.
 - An answer counts if it has a tie or was handed in, and reasoning alone doesn't. So a junior who thinks that nothing ties hands in an empty one. The results mark an answer that wasn't handed in.
 - A junior who may not see a closed exercise's results still sees it listed, with its brief, its wells and whatever they saved. Its card leads them to the wells. There, and at the results' addresses, they read "Only those who answered this exercise can see its results."

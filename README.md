@@ -69,7 +69,7 @@ All of these take each person's role as given. That only an admin can make someo
 - That tables and flattening show nobody a hidden tie. They make no call of their own, and use only what the screen was already sent.
 - Secrecy through the whole server. src/access.tests plays scenes with and without a junior's tie, reasoning and hand-in, a change to the reading, and a draft, and compares all that outsiders are sent. After the close, it does so for juniors who didn't answer.
 - Answering through the whole server, which src/model.tests compares with a plain model.
-- That the page saves presses in the order that they were made, on a slow line too, and shows each refused tie in its turn, clear of the row that was just pressed.
+- That the page saves every tie, untie, hand-in, taking back and reasoning in the order that they were pressed, on a slow line too, or else says that it couldn't. That it shows each refused tie in its turn, clear of the row that was just pressed.
 - Stale screens, calls that race, lost replies, crashes and restarts.
 
 ## The cross section

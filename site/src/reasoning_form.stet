@@ -1,8 +1,9 @@
 // Where someone explains their ties, and where a junior hands in.
+import calls { Edit }
 import editing { Draft }
 import icons { Icon }
 import widgets/toasts
-import ../../src/answers
+import ../../src/answers { Reasoning }
 import ../../src/exercises { Summary }
 
 pub view ReasoningForm(exercise: Summary) {
@@ -10,19 +11,32 @@ pub view ReasoningForm(exercise: Summary) {
 
   // Both buttons send the form, so that handing in can't leave the reasoning unsaved.
   var is_handing_in = false
+  var save_count = 0
   live is_handed_in = exercise.my_answer.is_handed_in
+
+  // A form drops presses while it waits, as it would for an action that was passed `form`. So this
+  // returns at once, and the tab sends the call in its turn among the ties and unties.
+  fn send(reasoning: Edit<Reasoning>) {
+    if @is_handing_in {
+      Server.answers.hand_in(exercise.id, reasoning)
+    } else {
+      @save_count += 1
+      save(@save_count, reasoning)
+    }
+  }
+
+  // Only a queue counts a repeated press. Each has its own, so that it doesn't lose its place.
+  action save(number: Int, reasoning: Edit<Reasoning>) {
+    queue if running for number
+
+    await Server.answers.explain(exercise.id, reasoning)
+    toasts.show("Your reasoning is saved.", kind: :success)
+  }
 
   <form
     edits={edit @draft}
     key={exercise.id}
-    on.submit={
-      if @is_handing_in {
-        await Server.answers.hand_in(exercise.id, form)
-      } else {
-        await Server.answers.explain(exercise.id, form)
-        toasts.show("Your reasoning is saved.", kind: :success)
-      }
-    }
+    on.submit={send(form)}
   >
     <label>
       "Your reasoning"
@@ -47,7 +61,7 @@ pub view ReasoningForm(exercise: Summary) {
         <button
           type="button"
           class="ghost"
-          on.click={await Server.answers.set_handed_in(exercise.id, false)}
+          on.click={Server.answers.set_handed_in(exercise.id, false)}
         >
           "Take it back"
         </button>
