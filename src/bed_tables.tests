@@ -3,7 +3,7 @@ import test_tabs { BrowserTab, css }
 import server/scenarios
 import ../share/setup { Setup }
 import ../share/ties { tie }
-import ../share/wells { hill_and_vale }
+import ../share/wells { hill_and_vale, Survey }
 import ./account { joined }
 import ./answers { make_ties }
 import ./board { pick }
@@ -11,6 +11,7 @@ import ./main { play }
 import ./overlay { closed_exercise }
 import ./running { senior }
 import ./sample { closed_sample, opened_sample }
+import ./survey { set_survey }
 
 with scenarios, test_tabs
 
@@ -85,6 +86,29 @@ test "a level bed is drawn level, and a table follows an edit of the logs" {
       "A2–B2 | 350 | 350 | level | level | at least 50 | 50 | not known",
       "A4–B3 | not known | 300 | not known | not known | at least 80.5 | 50 | not known",
     ]
+  })
+}
+
+test "a bed that's tied to “No returns” has no thickness there, but rock below it has" {
+  play(() => {
+    sam = senior("sam")
+    id = sam.send(Server.sample.load())
+    tab = sam.open_tab("/exercises/{id}/edit")
+    tab.type("Rock of B6", "No returns")
+    tab.click("Save")
+    expect bed_rows(tab)[0] == samples_reading[0]
+    expect bed_rows(tab)[3]
+      == "A5–B6 | 0 | not known | not known | not known | 85 | not known | not known"
+    expect tab.count(css("line[data-tie='A5–B6']")) == 1
+
+    pick(tab, ["A6", "B7"])
+    tab.click("Replace A6–B8 with A6–B7")
+    expect bed_rows(tab)[4]
+      == "A6–B7 | −85 | not known | not known | not known | 25 | at least 100 | not known"
+
+    set_survey(sam, id, Survey {})
+    tab.reload()
+    expect bed_rows(tab)[3] == "A5–B6 | 85 | not known | not known"
   })
 }
 
