@@ -37,6 +37,14 @@ pub fn measure(wells: Wells, tie: Tie) -> Bed {
   claim result.left.is_true_to(wells.left, wells.survey.left, tie.left)
   claim result.right.is_true_to(wells.right, wells.survey.right, tie.right)
 
+  // The harm would be a thickness for rock that nobody saw, and that may not be there at all.
+  claim every (met, well, position) in [
+    (result.left, wells.left, tie.left),
+    (result.right, wells.right, tie.right),
+  ] {
+    (met.thickness is :exactly(_) | :at_least(_)) == has_returns(well, position)
+  }
+
   claim match (result.left.top, result.right.top, result.slope) {
     (some(a), some(b), some(:level)) => a == b
     (some(a), some(b), some(:dips(toward, offset, distance))) => offset > 0
