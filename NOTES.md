@@ -33,6 +33,7 @@ Exercises
 Pictures and measurements
 - However they're hung, both wells are drawn whole on one scale, and no two layers overlap.
 - Every figure in a table of beds is true to the logs and the survey. None rests on an unseen contact, except as "at least".
+- "At least" is only said of rock that the log shows.
 
 ## Other rules that a user would notice
 - Anyone may join, unless share/joining.stet turns that off. Whoever joins is a junior, and an admin makes seniors.
@@ -63,7 +64,7 @@ Pictures and measurements
 - A point's elevation is its wellhead's less its depth. With a survey, every section, overlay and thumbnail hangs the wells by elevation, each axis gives elevations, and its caption gives the distance. Without one, they hang by depth. The logs always give depths.
 - A person's own section, the team's picture, the senior's reading and both sections of a comparison each have a table of beds, with a row for each tie, from the top down. It gives the top's elevation in each well, the offset, the dip, both thicknesses and their change from A to B. Without a survey, it has only the thicknesses and their change.
 - The offset and the dip both name the well in which the top is lower, with its letter if the wells share a name. The dip's tangent is offset over distance, and it's given to the nearest tenth of a degree. Both read "level" only if there's no offset at all, so a slight one dips 0.0°. With a survey, "Who made each tie" gives each tie's dip too.
-- The top of a well's first layer, the base of its last, and any contact that borders "No returns" are unseen. An unseen top's elevation is "not known", and so are that bed's offset and dip. A thickness with an unseen top or base is "at least …", and that bed's change is "not known".
+- The top of a well's first layer, the base of its last, and any contact that borders "No returns" are unseen. An unseen top's elevation is "not known", and so are that bed's offset and dip. A layer of rock with an unseen top or base is "at least …" thick, and that bed's change is "not known". A "No returns" layer can be tied and is drawn, but its thickness is "not known" too.
 - A person can flatten on a tie whose tops are both seen, with or without a survey. Their own section offers their own ties, the overlay those in "Who made each tie", and a comparison those of both its sections, which slide alike. The axis then gives meters above (+) and below (−) those tops, and the caption names the tie.
 - The top that's flattened on is one straight, level line from well to well, and a wedge just above it pinches out on that line, unless both wells have untied layers there. A section that lacks the tie has that line only if its two layers' tops meet there anyway.
 - Flattening saves nothing and changes no table. It lasts across the overlay's three pictures, and a comparison's two. It ends when it's turned off, when the screen is left or reloaded, or when its tie is no longer offered, and doesn't come back if that tie does.

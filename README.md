@@ -50,7 +50,7 @@ The proofs are about what the server saves and sends, and about the functions fr
 
 A contact is *unseen* if it's the top or the bottom of a log, or borders "No returns".
 - A bed's top is its wellhead's elevation less its depth. Its offset is the difference between its two tops, and points to the lower one. Its thicknesses and their change are those in the logs. The dip's angle is only tested.
-- Each of those is given exactly when the contacts that it needs are seen, and for a top or an offset, when there's a survey. A thickness is otherwise "at least". Moving an unseen contact changes nothing but an "at least".
+- Each of those is given exactly when the contacts that it needs are seen, and for a top or an offset, when there's a survey. A thickness is otherwise "at least", except that a "No returns" layer is given none at all. Moving an unseen contact changes nothing but an "at least".
 - A tie can be flattened on exactly when both of its tops are seen, and that puts them at zero in both wells. Otherwise each well hangs from its wellhead's elevation, or from zero without a survey.
 - However the wells are hung, every layer keeps its thickness in meters, a well's layers stay in order, and both wells fit in the picture. What's drawn between the wells is only tested.
 

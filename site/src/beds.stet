@@ -22,7 +22,8 @@ pub fn markers(wells: Wells, ties: [Tie]) -> List<Tie> {
   ties.filter(tie => is_seen(wells.left, tie.left) and is_seen(wells.right, tie.right))
 }
 
-pub type Thickness = exactly(Meters) | at_least(Meters)
+// It's unknown where there were no returns, since the bed may be absent.
+pub type Thickness = exactly(Meters) | at_least(Meters) | unknown
 
 // A bed as one well met it. `top` is an elevation.
 pub data Intercept { top: Meters?, thickness: Thickness }
@@ -70,6 +71,10 @@ pub fn measure(wells: Wells, tie: Tie) -> Bed {
 }
 
 fn intercept(well: Well, wellhead: Meters?, position: Int) -> Intercept {
+  if well.layers[position].rock is :no_returns {
+    return Intercept { top: none, thickness: :unknown }
+  }
+
   (top, base) = (well.boundary(position), well.boundary(position + 1))
   is_whole = is_seen(well, position) and is_seen(well, position + 1)
   Intercept {
@@ -99,6 +104,7 @@ pub fn Intercept.thickness_text(self) -> Text {
   match @thickness {
     :exactly(meters) => number_text(meters)
     :at_least(meters) => "at least {number_text(meters)}"
+    :unknown => not_known
   }
 }
 
@@ -156,6 +162,7 @@ spec fn Intercept.is_true_to(self, well: Well, wellhead: Meters?, position: Int)
   has_true_top and match @thickness {
     :exactly(meters) => is_whole and from + meters == to
     :at_least(meters) => not is_whole and from + meters == to
+    :unknown => not has_returns(well, position)
   }
 }
 

@@ -27,7 +27,7 @@ test "a stretch of no returns hides the contacts above and below it" {
   expect in_words(wells, tie(4, 3))
     == "not known | 300 | not known | not known | at least 80.5 | 50 | not known"
   expect in_words(wells, tie(3, 3))
-    == "not known | 300 | not known | not known | at least 40 | 50 | not known"
+    == "not known | 300 | not known | not known | not known | 50 | not known"
 }
 
 test "a log's first top and last base are unseen, even if it starts below the wellhead" {
