@@ -1,7 +1,10 @@
 // A layer that the team is split on is drawn untied, so the screens have to say that it is split.
+import random
 import test_tabs { BrowserTab, css }
 import server/scenarios
 import ../share/ties { Tie, tie }
+import ../share/wells { Side }
+import ../share/wording
 import ./account { joined }
 import ./answers { make_ties }
 import ./main { play }
@@ -91,5 +94,55 @@ test "nor is any if nobody answered" {
   play(() => {
     tab = teams_picture([])
     expect tab.count(css(".fill.untied")) == 19 and split_lines(tab).is_empty()
+  })
+}
+
+// ## Any team
+
+// It ties only the top four layers of each well, so that answers often agree.
+fn any_answer(edit rng: random.Rng) -> List<Tie> {
+  var answer = List<Tie>(), right = 0
+  for left in 1..=4 {
+    if rng.below(4) == 0 { continue }
+    right += 1 + rng.below(3) / 2
+    if right <= 4 { answer.push(tie(left, right)) }
+  }
+
+  answer
+}
+
+fn most_left_untied(answers: [List<Tie>], side: Side, position: Int) -> Bool {
+  tied = answers.count(answer => answer.any(it => it.on(side) == position))
+  answers.size - tied > tied
+}
+
+// Stet tries only a few inputs of a slow test, and small ones, so this draws its own teams.
+test "a layer is shown dying out only if most juniors left it untied, or it's named as split" {
+  set_time_limit(2m)
+  seed = each(0..16)
+  play(() => {
+    var rng = random.new(u64(seed)), answers = List<List<Tie>>(), doubtful = List<Text>()
+    for _ in 0..2 + seed % 4 { answers.push(any_answer(edit rng)) }
+    tab = teams_picture(answers)
+    for side in Side.all {
+      for position in 0..5 {
+        is_wedge = tab.count(css(".fill.untied[data-layer={side.code(position)}]")) == 1
+        if is_wedge and not most_left_untied(answers, side, position) {
+          doubtful.push(side.code(position))
+        }
+      }
+    }
+
+    line: List<Text> = if doubtful.is_empty() { [] } else { naming(wording.listed(doubtful)) }
+    expect split_lines(tab) == line
+    for number in 1..=answers.size {
+      compare_with_team(tab, "j{number}")
+      expect split_lines(tab) == line
+      for difference in tab.texts(css(".differences li")) {
+        is_doubtful = doubtful.any(code => difference.starts_with("{code} "))
+        expect difference.ends_with(". The team is split on it.") == is_doubtful
+        expect difference.contains("The team's picture") != is_doubtful
+      }
+    }
   })
 }
