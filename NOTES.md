@@ -34,6 +34,7 @@ Pictures and measurements
 - However they're hung, both wells are drawn whole on one scale, and no two layers overlap.
 - Every figure in a table of beds is true to the logs and the survey. None rests on an unseen contact, except as "at least".
 - "At least" is only said of rock that the log shows.
+- A split layer is never passed off as one that the team agrees dies out.
 
 ## Other rules that a user would notice
 - Anyone may join, unless share/joining.stet turns that off. Whoever joins is a junior, and an admin makes seniors.
@@ -60,6 +61,8 @@ Pictures and measurements
 - A junior who may not see a closed exercise's results still sees it listed, with its brief, its wells and whatever they saved. Its card leads them to the wells. There, and at the results' addresses, they read "Only those who answered this exercise can see its results."
 - The senior's reading is never counted among the juniors' answers.
 - "The team's picture" is the ties that more than half of the counted juniors made.
+- The team is split on a layer, in either well, when no one choice, whether a tie or leaving it untied, has more than half of the counted juniors. With no counted answers, no layer is split.
+- Above the team's picture, in the overlay and in a comparison, a line names any split layers, A's and then B's, from the top down: "The team is split on A7, B7 and B9. A split layer is drawn untied, but may not die out." A difference from that picture on a split layer ends "The team is split on it."
 - A difference names each of its layers with its rock and depths.
 - A point's elevation is its wellhead's less its depth. With a survey, every section, overlay and thumbnail hangs the wells by elevation, each axis gives elevations, and its caption gives the distance. Without one, they hang by depth. The logs always give depths.
 - A person's own section, the team's picture, the senior's reading and both sections of a comparison each have a table of beds, with a row for each tie, from the top down. It gives the top's elevation in each well, the offset, the dip, both thicknesses and their change from A to B. Without a survey, it has only the thicknesses and their change.

@@ -1,7 +1,7 @@
 // Compares answers with one another, and with the senior's reading.
 import ../../share/ties
 import ../../share/ties { Tie, Ties }
-import ../../share/wells { max_layers, Place }
+import ../../share/wells { max_layers, Place, Side }
 
 pub data Tally { tie: Tie, juniors: Int }
 
@@ -88,6 +88,69 @@ pub fn left_untied(answers: [Ties], place: Place) -> Int {
 spec fn touches(tie: Tie, place: Place) -> Bool {
   place == Place { side: :left, position: tie.left }
     or place == Place { side: :right, position: tie.right }
+}
+
+// The layers on which no one choice, whether a tie or leaving it untied, has more than half of the
+// juniors. The left well's come first, and each well's go from the top down.
+pub fn split_layers(answers: [Ties]) -> List<Place> {
+  claim every place: Place { result.has(place) == is_split(answers, place) }
+  claim every j in 0..result.size {
+    every i in 0..j { comes_before(result[i], result[j]) }
+  }
+
+  split_in(answers, :left) + split_in(answers, :right)
+}
+
+fn split_in(answers: [Ties], side: Side) -> List<Place> {
+  claim every place: Place {
+    result.has(place) == (place.side == side and is_split(answers, place))
+  }
+
+  claim every j in 0..result.size {
+    every i in 0..j { result[i].position < result[j].position }
+  }
+
+  if answers.is_empty() { return [] }
+  picture = team_picture(answers)
+  var split = List<Place>()
+  for position in 0..max_layers {
+    invariant every it: Place {
+      split.has(it) == (it.side == side and 0 <= it.position < position and is_split(answers, it))
+    }
+
+    place = Place { side, position }
+    is_tied = ties.tie_of(picture, side, position) is not none
+    if not is_tied and 2 * left_untied(answers, place) <= answers.size { split.push(place) }
+  }
+
+  split
+}
+
+spec fn is_split(answers: [Ties], place: Place) -> Bool {
+  answers.size > 0
+    and not most_left_untied(answers, place)
+    and not any tie: Tie { touches(tie, place) and has_majority(answers, tie) }
+}
+
+spec fn most_left_untied(answers: [Ties], place: Place) -> Bool {
+  answers.count(answer => not answer.any(tie => touches(tie, place)))
+    > answers.count(answer => answer.any(tie => touches(tie, place)))
+}
+
+spec fn comes_before(a: Place, b: Place) -> Bool {
+  if a.side == b.side { a.position < b.position } else { a.side is :left }
+}
+
+// The harm would be a wedge that looks agreed, where half of the team or more tied that layer.
+pub proof fn no_split_layer_passes_for_dying_out(answers: [Ties], place: Place) {
+  require answers.size > 0
+  claim if team_picture(answers) returns picture and split_layers(answers) returns split {
+    if picture.any(tie => touches(tie, place)) {
+      not split.has(place)
+    } else {
+      split.has(place) or most_left_untied(answers, place)
+    }
+  }
 }
 
 // A layer of the left well that two answers treat differently. Every tie has one such layer, so

@@ -22,6 +22,13 @@ test "the team's picture never breaks the rule" (tries: List<List<(Small, Small)
   expect ties.are_in_order(team_picture(answers))
 }
 
+test "a layer is split unless one choice has more than half of the team" {
+  expect split_layers(four_answers()).map(it => it.code()) == ["A2", "B3"]
+  expect split_layers(four_answers()[..3]).is_empty()
+  expect split_layers([]).is_empty() and split_layers([[], []]).is_empty()
+  expect split_layers([[tie(40, 1)], []]).map(it => it.code()) == ["A40", "B1"]
+}
+
 expect left_untied(four_answers(), Place { side: :right, position: 1 }) == 3
 
 test "a layer can be tied elsewhere, tied needlessly or left untied" {

@@ -1,6 +1,6 @@
 // Says in words where an answer departs from another picture.
 import ../../share/ties { Ties }
-import ../../share/wells { Wells }
+import ../../share/wells { Place, Wells }
 import ./comparing
 import ./comparing { Difference }
 
@@ -10,7 +10,8 @@ pub table Yardstick | label: Str             | subject: Str         | same: Str 
   team              | "The team's picture"   | "The team's picture" | "No differences from the team's picture."
 }
 
-pub view DifferenceList(wells: Wells, own: Ties, other: Ties, yardstick: Yardstick) {
+// `split` has the layers that `other` lacks a tie for only because the team is split on them.
+pub view DifferenceList(wells: Wells, own: Ties, other: Ties, yardstick: Yardstick, split: List<Place>) {
   live differences = comparing.differences(own, other)
 
   if @differences.is_empty() {
@@ -21,15 +22,19 @@ pub view DifferenceList(wells: Wells, own: Ties, other: Ties, yardstick: Yardsti
         <li>
           <strong>{wells.describe(:left, difference.left)}</strong>
           " "
-          <span>{in_words(wells, difference, yardstick)}</span>
+          <span>{in_words(wells, difference, yardstick, split)}</span>
         </li>
       }
     </ul>
   }
 }
 
-fn in_words(wells: Wells, difference: Difference, yardstick: Yardstick) -> Text {
+fn in_words(wells: Wells, difference: Difference, yardstick: Yardstick, split: [Place]) -> Text {
   own = difference.own.map(tie => "Tied to {wells.describe(:right, tie.right)}") else "Left untied"
+  if split.has(Place { side: :left, position: difference.left }) {
+    return "{own}. The team is split on it."
+  }
+
   other = difference.other.map(tie => "ties it to {wells.describe(:right, tie.right)}")
     else "leaves it untied"
   "{own}. {yardstick.subject} {other}."

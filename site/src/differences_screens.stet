@@ -2,6 +2,7 @@
 import avatar { Avatar }
 import widgets/tabs
 import ../../share/ties { Ties }
+import ../../share/wells { Place }
 import ../../src/results { JuniorsAnswer, Results }
 import ./bed_table { BedTable }
 import ./comparing
@@ -12,6 +13,7 @@ import ./flattening { flattening, FlattenOn }
 import ./hanging { Hung }
 import ./layout { Shell }
 import ./section
+import ./split_note { SplitNote }
 
 view Everyone(id: Text) at "/exercises/{id}/differences" in Shell {
   live results = await Server.results.of(id)
@@ -52,6 +54,7 @@ view AnswerCard(results: Results, answer: JuniorsAnswer) {
       own={answer.ties}
       other={results.reading.ties}
       yardstick={:senior}
+      split={[]}
     />
   </li>
 }
@@ -97,14 +100,17 @@ view OnePerson(
 
 view Comparison(results: Results, answer: JuniorsAnswer, yardstick: Yardstick) {
   live wells = results.exercise.setup.wells
+  live answers = results.answers.map(it => it.ties)
   live other: Ties = match yardstick {
     :senior => results.reading.ties
-    :team => comparing.team_picture(results.answers.map(it => it.ties))
+    :team => comparing.team_picture(@answers)
   }
 
+  live split: List<Place> = if yardstick is :team { comparing.split_layers(@answers) } else { [] }
   live flat = flattening(@wells, comparing.distinct(answer.ties + @other))
 
   <FlattenOn flat={@flat}/>
+  <SplitNote split={@split}/>
   <div class="comparison">
     <MarkedSection
       title="{answer.name}'s answer"
@@ -122,7 +128,7 @@ view Comparison(results: Results, answer: JuniorsAnswer, yardstick: Yardstick) {
     />
     <div class="stack">
       <h3>"Differences"</h3>
-      <DifferenceList wells={@wells} own={answer.ties} other={@other} yardstick={yardstick}/>
+      <DifferenceList wells={@wells} own={answer.ties} other={@other} yardstick={yardstick} split={@split}/>
       <Reasoning name={answer.name} text={answer.reasoning}/>
       if yardstick is :senior {
         <Reasoning name={results.exercise.senior} text={results.reading.reasoning}/>

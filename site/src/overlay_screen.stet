@@ -13,6 +13,7 @@ import ./hanging { Hung }
 import ./layout { Shell }
 import ./logs { LayerText, Logs }
 import ./section
+import ./split_note { SplitNote }
 import ./tally_table { TallyTable }
 
 table Picture | label: Str {
@@ -109,6 +110,7 @@ view Overlay(
     @picked = if @picked == place { none } else { place }
   }
 
+  if picture is :team { <SplitNote split={comparing.split_layers(answers)}/> }
   <div class="board">
     <Logs hung={hung}>
       view row(place) {

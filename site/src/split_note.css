@@ -1,0 +1,1 @@
+p { margin-block: 1rem }
