@@ -15,6 +15,9 @@ with scenarios, test_tabs
 pub const needs_a_tie =
   "An open exercise needs a tie in your reading. Make another before you untie this one."
 
+pub const one_has_to_stay =
+  "Nothing was untied. An open exercise needs a tie in your reading, so one of these has to stay."
+
 fn untie_all_but_a9_b10(tab: BrowserTab) {
   for code in ["A1–B1", "A2–B2", "A3–B3", "A5–B6", "A6–B8", "A7–B9"] { tab.click("Untie {code}") }
 }

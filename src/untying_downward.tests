@@ -9,7 +9,7 @@ import ./answers { make_ties, ties_of }
 import ./bed_tables { bed_rows, samples_reading }
 import ./board { pick }
 import ./drawing { ends_of_wells }
-import ./last_tie { needs_a_tie }
+import ./last_tie { needs_a_tie, one_has_to_stay }
 import ./main { play }
 import ./refusals { in_an_outage, refusal_in }
 import ./running { close_it, senior }
@@ -157,6 +157,22 @@ test "untying the whole reading is refused while it's open, but not in a draft" 
       untie_from(office, "A1", 6)
       expect ties_of(sam, id).size == left and office.is_visible(needs_a_tie) == (left > 0)
     }
+  })
+}
+
+test "untying downward and untying the last tie are each refused in their own words" {
+  play(() => {
+    sam = senior("sam")
+    id = opened_sample(sam)
+    office = sam.open_tab("/exercises/{id}")
+    untie_from(office, "A1", 6)
+    expect office.is_visible(one_has_to_stay) and ties_of(sam, id).size == 7
+
+    untie_from(office, "A2", 5)
+    pick(office, ["A1"])
+    office.click("Untie it")
+    expect office.is_visible(needs_a_tie) and not office.is_visible(one_has_to_stay)
+    expect ties_of(sam, id) == [tie(1, 1)]
   })
 }
 
