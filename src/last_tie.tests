@@ -7,7 +7,7 @@ import ./account { joined }
 import ./answers { make_ties, ties_of }
 import ./board { pick }
 import ./main { play }
-import ./running { opened, senior }
+import ./running { as_seen, north_to_south, opened, senior }
 import ./sample { opened_sample }
 
 with scenarios, test_tabs
@@ -36,6 +36,38 @@ test "the senior can't untie the last tie of an open exercise, but can replace i
     expect tab.has_text(css(".prompt"), "B10 is already tied to A9")
     tab.click("Replace A9–B10 with A8–B10")
     expect ties_of(sam, id) == [tie(8, 10)] and not tab.is_visible(needs_a_tie)
+  })
+}
+
+// Unties a layer's tie, together with any below it.
+fn press_untie(tab: BrowserTab, code: Str, count_below: Int) {
+  pick(tab, [code])
+  if count_below == 0 { return tab.click("Untie it") }
+  tab.click("Untie it and the {count_below} below")
+  tab.click("Untie them")
+}
+
+test "a senior who does as a refusal says isn't refused again" {
+  (size, side) = (each(1..=3), each("A", "B"))
+  play(() => {
+    sam = senior("sam")
+    id = sam.send(Server.running.create(north_to_south()))
+    reading = List.filled_by(size, i => tie(i + 1, i + 1))
+    make_ties(sam, id, reading)
+    sam.send(Server.running.open(as_seen(sam, id)))
+    tab = sam.open_tab("/exercises/{id}")
+    press_untie(tab, "{side}1", size - 1)
+    expect ties_of(sam, id) == reading
+
+    if tab.has_text(css("body"), "Make another") {
+      pick(tab, ["A4", "B4"])
+      press_untie(tab, "{side}1", if size == 1 { 0 } else { size })  // The same button as before.
+      expect ties_of(sam, id) == [tie(4, 4)]
+    } else {
+      expect tab.has_text(css("body"), "one of these has to stay")
+      press_untie(tab, "{side}2", size - 2)
+      expect ties_of(sam, id) == [tie(1, 1)]
+    }
   })
 }
 
