@@ -44,7 +44,7 @@ Pictures and measurements
 - Elevations are from −500 to 6,000 m, and the distance from 1 to 50,000 m, to a tenth. Giving only some is refused, with "Give both elevations and the distance, or none of them." Changing the survey keeps every tie, pasting layers keeps the survey, and a copy has it. An exercise that an earlier release saved has none.
 - A paste is taken whole or refused. Blank rows are skipped, and so is a heading above the first layer, which is a row with no figure for a depth and no rock. If any cell of a heading contains "ft", "feet", "foot" or "km", in any case and even inside a word, the paste is refused, and the first such cell is quoted. A depth with just three figures after its point, such as 1.200, is refused as unreadable.
 - Layers are called A1, A2… and B1, B2…, from the top of each well.
-- An exercise can't be opened until the senior's reading has a tie. Untying its last tie is then refused, with "An open exercise needs a tie in your reading. Make another before you untie this one." Untying downward is refused whole, in the same words, if it would leave none. The last tie can still be replaced, and a draft's reading or a junior's answer can be emptied.
+- An exercise can't be opened until the senior's reading has a tie. Untying its last tie is then refused, with "An open exercise needs a tie in your reading. Make another before you untie this one." Untying downward is refused whole if it would leave none, with "Nothing was untied. An open exercise needs a tie in your reading, so one of these has to stay." The last tie can still be replaced, and a draft's reading or a junior's answer can be emptied.
 - An exercise that an earlier release saved with an empty reading still loads, and can be closed if it's open.
 - An open exercise can go back to being a draft only while no junior has any work saved in it. Only a draft can be deleted. Its senior can copy an exercise at any stage to a new draft, which has their reading and no answers.
 - The title and the brief can be edited until the close.

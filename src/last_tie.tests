@@ -111,7 +111,8 @@ test "of two untyings at once that would empty the reading together, one is refu
       )
     })
 
-    refused = replies.find_where(reply => reply.contains(needs_a_tie)) else panic("one is refused")
+    refused = replies.find_where(reply => reply.status() != 200) else panic("one is refused")
+    expect replies[refused].contains([needs_a_tie, one_has_to_stay][refused])
     expect replies[1 - refused].status() == 200 and ties_of(sam, id) == halves[refused]
   })
 }

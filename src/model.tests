@@ -6,7 +6,7 @@ import ../share/ties { Tie }
 import ./account { joined }
 import ./answers
 import ./exercises { Progress }
-import ./last_tie { needs_a_tie }
+import ./last_tie { needs_a_tie, one_has_to_stay }
 import ./main { play }
 import ./results { JuniorsAnswer }
 import ./running { as_seen, opened, senior }
@@ -73,7 +73,8 @@ fn untie(person: TestClient, id: Str, edit work: Work, lefts: [Layer], is_readin
   kept = work.ties.filter(tie => not named.has(tie))
   untying = Server.answers.untie(id, 1, named[0], named[1..])
   if is_reading and kept.is_empty() {
-    expect person.send(untying) fails e and e.message == needs_a_tie
+    words = if named.size == 1 { needs_a_tie } else { one_has_to_stay }
+    expect person.send(untying) fails e and e.message == words
     return
   }
 

@@ -155,7 +155,7 @@ test "untying the whole reading is refused while it's open, but not in a draft" 
     for (id, left) in [(opened_sample(sam), 7), (sam.send(Server.sample.load()), 0)] {
       office = sam.open_tab("/exercises/{id}")
       untie_from(office, "A1", 6)
-      expect ties_of(sam, id).size == left and office.is_visible(needs_a_tie) == (left > 0)
+      expect ties_of(sam, id).size == left and office.is_visible(one_has_to_stay) == (left > 0)
     }
   })
 }
