@@ -44,7 +44,7 @@ The proofs are about what the server saves and sends, and about the functions fr
 **Results**
 - An exercise's results have every junior's answer that has a tie or was handed in, and no other. Each is there once, as it was saved, under the name that its author has now. The senior's reading isn't among them.
 - Each tie that anyone made is listed once, with the number of those answers that have it. The team's picture is just the ties that more than half have, and those never clash. The number that left a layer untied is right too.
-- The layers that the team is *split* on are just those where no one choice, whether a tie or leaving it untied, has more than half of those answers, if there are any. They're listed once each, A's and then B's, from the top down. So a layer that the team's picture leaves untied is either split, or was left untied by more than half.
+- The layers that the team is *split* on are just those where no one choice, whether a tie or leaving it untied, has more than half of those answers, if there are any. They're listed once each, A's and then B's, from the top down. So once anyone has answered, a layer that the team's picture leaves untied is either split, or was left untied by more than half.
 - A list of differences has just the ties that are in one answer and not the other. It names each layer of well A at most once, and says truly what both answers did with it.
 
 **Beds, and how the wells hang**

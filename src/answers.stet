@@ -85,11 +85,13 @@ export mutation untie(
   kept = ties.without(saved.ties, others + [unwanted])
   is_emptied = kept.is_empty() and not saved.ties.is_empty()
   if exercise.stage is :open and access.is_its_senior(user, exercise) and is_emptied {
-    fail calls.invalid(if others.is_empty() {
-      "An open exercise needs a tie in your reading. Make another before you untie this one."
-    } else {
-      "Nothing was untied. An open exercise needs a tie in your reading, so one of these has to stay."
-    })
+    fail calls.invalid(
+      if others.is_empty() {
+        "An open exercise needs a tie in your reading. Make another before you untie this one."
+      } else {
+        "Nothing was untied. An open exercise needs a tie in your reading, so one of these has to stay."
+      }
+    )
   }
 
   save(edit db, user, id, saved.with_ties(kept))

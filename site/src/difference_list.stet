@@ -11,7 +11,13 @@ pub table Yardstick | label: Str             | subject: Str         | same: Str 
 }
 
 // `split` has the layers that `other` lacks a tie for only because the team is split on them.
-pub view DifferenceList(wells: Wells, own: Ties, other: Ties, yardstick: Yardstick, split: List<Place>) {
+pub view DifferenceList(
+  wells: Wells,
+  own: Ties,
+  other: Ties,
+  yardstick: Yardstick,
+  split: List<Place>,
+) {
   live differences = comparing.differences(own, other)
 
   if @differences.is_empty() {

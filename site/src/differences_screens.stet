@@ -128,7 +128,13 @@ view Comparison(results: Results, answer: JuniorsAnswer, yardstick: Yardstick) {
     />
     <div class="stack">
       <h3>"Differences"</h3>
-      <DifferenceList wells={@wells} own={answer.ties} other={@other} yardstick={yardstick} split={@split}/>
+      <DifferenceList
+        wells={@wells}
+        own={answer.ties}
+        other={@other}
+        yardstick={yardstick}
+        split={@split}
+      />
       <Reasoning name={answer.name} text={answer.reasoning}/>
       if yardstick is :senior {
         <Reasoning name={results.exercise.senior} text={results.reading.reasoning}/>

@@ -33,11 +33,7 @@ pub view ReasoningForm(exercise: Summary) {
     toasts.show("Your reasoning is saved.", kind: :success)
   }
 
-  <form
-    edits={edit @draft}
-    key={exercise.id}
-    on.submit={send(form)}
-  >
+  <form edits={edit @draft} key={exercise.id} on.submit={send(form)}>
     <label>
       "Your reasoning"
       <textarea
