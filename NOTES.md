@@ -5,12 +5,10 @@ None.
 
 ## Rules that must always hold
 Ties
-- A layer has at most one tie in an answer, and ties never cross.
-- A tie joins a layer of one well to a layer of the other.
-- A clashing tie is refused, the refusal names every tie that's in its way, and the answer stays as it was.
-- A junior who stays on the screen is shown every clashing tie that was refused, with its conflict named.
+- A tie joins a layer of one well to a layer of the other. A layer has at most one tie in an answer, and ties never cross.
+- A clashing tie is refused, and the answer stays as it was. The refusal names every tie that's in its way, and a junior who stays on the screen is shown every one of their refusals.
 - Untying downward happens whole or not at all, and never removes a tie that it didn't name.
-- Presses are saved in the order made, and none is silently dropped.
+- Each tie, untie, hand-in, taking back and save of the reasoning is saved in the order that it was pressed, whatever is still waiting. None is silently dropped: if one is refused, or is lost in a long outage, the person is told.
 - Nobody changes another person's answer, not even the senior.
 - Only juniors answer an exercise, and only while it's open. Its senior can work on their own reading until it closes.
 
@@ -49,20 +47,14 @@ Pictures and measurements
 - An open exercise can go back to being a draft only while no junior has any work saved in it. Only a draft can be deleted. Its senior can copy an exercise at any stage to a new draft, which has their reading and no answers.
 - The title and the brief can be edited until the close.
 - Editing a draft's wells keeps the senior's ties between the layers that are left. An edit that would make those cross is refused, with the ties named. Removing a layer drops its tie, and pasting a well's layers drops them all. The form lists those ties before it's saved, with their layers' codes, rocks and depths as they were last saved. Layers are renumbered, but a code such as A7 in the brief or the reasoning stays as it was typed.
-- After a refusal, a person can choose to replace the ties that were in the way. That happens whole or not at all.
-- Refusals show one at a time, in the order that the ties were pressed. "Keep my ties", replacing, Escape, picking a layer and untying each dismiss just the one that's showing. Any that are left at the close are listed together.
-- A refusal names what's in its way as the ties now stand. If nothing is, it says so and offers to make the tie, or says that it has been tied since.
-- A refusal doesn't hide the row of the layer that was pressed last. The page scrolls if it would.
-- Picking a tied layer offers "Untie it", and if there are ties below that one, also "Untie it and the 3 below", with their number. That drops the pick and asks first, naming each tie from the top down. Cancelling changes nothing, and confirming removes them in one change.
-- The ties that go are those that the question named. One that has been made since stays, unless it joins the same two layers as a named one. One that has gone is passed over, and if all have, a hand-in stands. If the wells are edited or the exercise closes meanwhile, confirming unties nothing, and says why.
-- Each tie is saved as it's made. On a slow line, each press of "Hand in", "Take it back" or "Save reasoning" is saved in its turn among the ties and unties, whatever is still waiting. If one is refused, as after the close, or is lost in a long outage, the person is told. Handing in tells the senior that a junior is done, and changing a tie takes that back.
+- Refusals show one at a time, in the order that the ties were pressed, and the page scrolls if one would hide the row that was pressed last. Each names what's in its way as the ties now stand, and offers to replace that, whole or not at all. If nothing is in its way, it says so and offers the tie, or says that it has been tied since. "Keep my ties", replacing, Escape, picking a layer and untying each dismiss just the one that's showing. Any that are left at the close are listed together.
+- Picking a tied layer offers "Untie it" and, if there are ties below that one, "Untie it and the 3 below", with their number. That drops the pick and asks first, naming each tie from the top down, and cancelling changes nothing. Confirming passes over a named tie that has gone, so a hand-in stands if they all have, but removes one that has been made again. If the wells were edited or the exercise closed meanwhile, it unties nothing, and says why.
+- Handing in tells the senior that a junior is done, and changing a tie takes that back.
 - A double click or a double tap on the layer that completes a tie counts once.
 - An answer counts if it has a tie or was handed in, and reasoning alone doesn't. So a junior who thinks that nothing ties hands in an empty one. The results mark an answer that wasn't handed in.
 - A junior who may not see a closed exercise's results still sees it listed, with its brief, its wells and whatever they saved. Its card leads them to the wells. There, and at the results' addresses, they read "Only those who answered this exercise can see its results."
 - The senior's reading is never counted among the juniors' answers.
-- "The team's picture" is the ties that more than half of the counted juniors made.
-- The team is split on a layer, in either well, when no one choice, whether a tie or leaving it untied, has more than half of the counted juniors. With no counted answers, no layer is split.
-- Above the team's picture, in the overlay and in a comparison, a line names any split layers, A's and then B's, from the top down: "The team is split on A7, B7 and B9. A split layer is drawn untied, but may not die out." A difference from that picture on a split layer ends "The team is split on it."
+- "The team's picture" is the ties that more than half of the counted juniors made. The team is split on a layer, in either well, when there are counted answers and no one choice, whether a tie or leaving it untied, has more than half of them. Above that picture, in the overlay and in a comparison, a line names those layers, A's and then B's, from the top down: "The team is split on A7, B7 and B9. A split layer is drawn untied, but may not die out." A difference on one of them ends "The team is split on it."
 - A difference names each of its layers with its rock and depths.
 - A point's elevation is its wellhead's less its depth. With a survey, every section, overlay and thumbnail hangs the wells by elevation, each axis gives elevations, and its caption gives the distance. Without one, they hang by depth. The logs always give depths.
 - A person's own section, the team's picture, the senior's reading and both sections of a comparison each have a table of beds, with a row for each tie, from the top down. It gives the top's elevation in each well, the offset, the dip, both thicknesses and their change from A to B. Without a survey, it has only the thicknesses and their change.
