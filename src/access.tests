@@ -7,10 +7,11 @@ import ../share/setup { Setup }
 import ../share/ties { tie }
 import ../share/wells { hill_and_vale }
 import ./account { joined, signed_in }
-import ./answers { make_ties }
+import ./answers
+import ./helpers/arranging { as_seen, close_it, drafted, make_ties, north_to_south, opened, senior }
 import ./main { play }
 import ./people { invited }
-import ./running { as_seen, close_it, drafted, north_to_south, opened, senior }
+import ./running
 import ./sample
 
 // This fails if a user can see or change what's another's, or use what's only for seniors. It finds

@@ -1,19 +1,9 @@
 import tasks
-import server/scenarios { TestClient, anonymous, kill, start }
+import server/scenarios { anonymous, kill, start }
 import ../share/ties { tie }
 import ./account { joined, signed_in }
-import ./exercises
+import ./helpers/arranging { answer_of, close_it, make_ties, opened, senior, ties_of }
 import ./main { play }
-import ./running { close_it, opened, senior }
-
-// These are for wells that haven't been edited.
-pub fn make_ties(person: TestClient, id: Str, wanted: [Tie]) {
-  for one in wanted { person.send(Server.answers.tie(id, 1, one, [])) }
-}
-
-pub fn ties_of(person: TestClient, id: Str) -> List<Tie> {
-  person.send(Server.exercises.one(id)).my_answer.ties
-}
 
 test "a clashing tie is refused with its conflict named, and nothing changes" with scenarios {
   play(() => {
@@ -57,9 +47,9 @@ test "changing a tie takes back the hand-in, but repeating one doesn't" with sce
     make_ties(ann, id, [tie(1, 1)])
     ann.send(Server.answers.set_handed_in(id, true))
     make_ties(ann, id, [tie(1, 1)])
-    expect ann.send(Server.exercises.one(id)).my_answer.is_handed_in
+    expect answer_of(ann, id).is_handed_in
     make_ties(ann, id, [tie(2, 2)])
-    expect not ann.send(Server.exercises.one(id)).my_answer.is_handed_in
+    expect not answer_of(ann, id).is_handed_in
   })
 }
 
@@ -69,10 +59,10 @@ test "untying passes over ties that have gone, and spares their layers' new ones
     make_ties(ann, id, [tie(1, 1), tie(2, 2), tie(3, 3), tie(4, 4)])
     ann.send(Server.answers.set_handed_in(id, true))
     ann.send(Server.answers.untie(id, 1, tie(2, 3), [tie(3, 4)]))
-    expect ann.send(Server.exercises.one(id)).my_answer.is_handed_in
+    expect answer_of(ann, id).is_handed_in
     ann.send(Server.answers.untie(id, 1, tie(1, 1), [tie(2, 3), tie(4, 4)]))
     expect ties_of(ann, id) == [tie(2, 2), tie(3, 3)]
-    expect not ann.send(Server.exercises.one(id)).my_answer.is_handed_in
+    expect not answer_of(ann, id).is_handed_in
   })
 }
 

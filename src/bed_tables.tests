@@ -5,13 +5,13 @@ import ../share/setup { Setup }
 import ../share/ties { tie }
 import ../share/wells { hill_and_vale, Survey }
 import ./account { joined }
-import ./answers { make_ties }
 import ./board { pick }
+import ./helpers/arranging {
+  closed_exercise, closed_sample, make_ties, opened_sample, senior, set_survey,
+}
 import ./main { play }
-import ./overlay { closed_exercise }
-import ./running { senior }
-import ./sample { closed_sample, opened_sample }
-import ./survey { set_survey }
+import ./running
+import ./sample
 
 with scenarios, test_tabs
 

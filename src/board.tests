@@ -3,9 +3,8 @@ import test_tabs { BrowserTab, css }
 import server/scenarios { becomes_true, wait }
 import ../share/ties { tie }
 import ./account { joined }
-import ./answers { make_ties, ties_of }
+import ./helpers/arranging { close_it, make_ties, opened, senior, ties_of }
 import ./main { play }
-import ./running { close_it, opened, senior }
 
 with scenarios, test_tabs
 

@@ -2,10 +2,8 @@
 import test_tabs { css }
 import server/scenarios
 import ./board { outline }
+import ./helpers/arranging { close_it, closed_exercise, closed_sample, opened, senior }
 import ./main { play }
-import ./overlay { closed_exercise }
-import ./running { close_it, opened, senior }
-import ./sample { closed_sample }
 
 with scenarios, test_tabs
 

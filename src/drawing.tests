@@ -4,11 +4,9 @@ import server/scenarios
 import ../share/ties { Tie }
 import ../share/wells { Survey }
 import ./board { outline }
+import ./helpers/arranging { closed_exercise, closed_sample, senior, set_survey }
 import ./main { play }
-import ./overlay { closed_exercise }
-import ./running { senior }
-import ./sample { closed_sample }
-import ./survey { set_survey }
+import ./sample
 
 with scenarios, test_tabs
 

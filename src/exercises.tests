@@ -2,9 +2,9 @@ import test_tabs { css, open_tab }
 import server/scenarios { anonymous }
 import ../share/ties { tie }
 import ./account { join_by_form, joined }
-import ./answers { make_ties }
+import ./answers
+import ./helpers/arranging { drafted, make_ties, opened, senior }
 import ./main { play }
-import ./running { drafted, opened, senior }
 import ./sample
 
 test "a newcomer finds no exercises, and a visitor can't look" with scenarios, test_tabs {

@@ -4,14 +4,16 @@ import server/scenarios { stored_rows, wait }
 import ../share/ties { tie }
 import ../share/wells { Survey }
 import ./account { joined, signed_in }
-import ./answers { make_ties }
+import ./answers
 import ./bed_tables { a7_b7, bed_rows, hill_to_vale, lose_returns_in_a3, samples_reading }
 import ./board { pick }
 import ./drawing { corners_of, ends_of_wells, tops_of }
+import ./helpers/arranging {
+  close_it, closed_sample, make_ties, open_it, opened_sample, senior, set_survey,
+}
 import ./main { play }
-import ./running { as_seen, close_it, senior }
-import ./sample { closed_sample, opened_sample }
-import ./survey { set_survey }
+import ./running
+import ./sample
 
 with scenarios, test_tabs
 
@@ -146,7 +148,7 @@ test "a sample with no survey hangs by depth and can be flattened, and its copy 
     sam = senior("sam")
     id = sam.send(Server.sample.load())
     set_survey(sam, id, Survey {})
-    sam.send(Server.running.open(as_seen(sam, id)))
+    open_it(sam, id)
     close_it(sam, id)
     tab = sam.open_tab("/exercises/{id}")
     expect ends_of_wells(tab) == [0, 1_000, 0, 1_100] and tab.is_visible("Depths in meters")

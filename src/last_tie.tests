@@ -4,11 +4,14 @@ import test_tabs { BrowserTab, css }
 import server/scenarios
 import ../share/ties { Tie, tie }
 import ./account { joined }
-import ./answers { make_ties, ties_of }
+import ./answers
 import ./board { pick }
+import ./helpers/arranging {
+  make_ties, north_to_south, open_it, opened, opened_sample, senior, ties_of,
+}
 import ./main { play }
-import ./running { as_seen, north_to_south, opened, senior }
-import ./sample { opened_sample }
+import ./running
+import ./sample
 
 with scenarios, test_tabs
 
@@ -54,7 +57,7 @@ test "a senior who does as a refusal says isn't refused again" {
     id = sam.send(Server.running.create(north_to_south()))
     reading = List.filled_by(size, i => tie(i + 1, i + 1))
     make_ties(sam, id, reading)
-    sam.send(Server.running.open(as_seen(sam, id)))
+    open_it(sam, id)
     tab = sam.open_tab("/exercises/{id}")
     press_untie(tab, "{side}1", size - 1)
     expect ties_of(sam, id) == reading

@@ -6,10 +6,11 @@ import ../share/ties { Tie }
 import ./account { joined }
 import ./answers
 import ./exercises { Progress }
+import ./helpers/arranging { answer_of, as_seen, open_it, opened, senior }
 import ./last_tie { needs_a_tie, one_has_to_stay }
 import ./main { play }
 import ./results { JuniorsAnswer }
-import ./running { as_seen, opened, senior }
+import ./running
 
 type Person = ann | bo | sam
 type Which = first | second
@@ -89,13 +90,13 @@ fn withdraw_and_reopen(sam: TestClient, id: Str, works: [Work]) {
     expect sam.send(withdrawing) fails e and e.message.starts_with("A junior has already begun")
   } else {
     sam.send(withdrawing)
-    sam.send(Server.running.open(as_seen(sam, id)))
+    open_it(sam, id)
   }
 }
 
 fn compare(people: [TestClient], id: Str, works: [Work]) {
   for i, person in people {
-    own = person.send(Server.exercises.one(id)).my_answer
+    own = answer_of(person, id)
     expect Work { ties: own.ties, reasoning: own.reasoning, is_handed_in: own.is_handed_in }
       == works[i]
   }

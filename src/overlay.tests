@@ -1,29 +1,12 @@
 // Reads back what the overlay shows, and compares it with counts that were made by hand.
-import calls { Edit }
 import test_tabs { css }
-import server/scenarios { TestClient, becomes_true }
+import server/scenarios { becomes_true }
 import ../share/ties { tie }
 import ./account { joined }
-import ./answers { make_ties }
+import ./helpers/arranging { closed_exercise, make_ties, opened, senior }
 import ./main { play }
-import ./running { close_it, opened, senior }
 
 with scenarios, test_tabs
-
-// The senior's reading is A1–B1, A2–B3 and A4–B4. Ann has the same, Bo and Cy both tie the tuff to
-// the basalt, and Di has only looked. It returns Bo and the closed exercise's id.
-pub fn closed_exercise() -> (TestClient, Text) {
-  (sam, bo, _) = (senior("sam"), joined("bo"), joined("di"))
-  id = opened(sam)
-  make_ties(joined("ann"), id, [tie(1, 1), tie(2, 3), tie(4, 4)])
-  make_ties(bo, id, [tie(1, 1), tie(2, 2), tie(3, 3)])
-  make_ties(joined("cy"), id, [tie(1, 1), tie(2, 2), tie(4, 4)])
-  bo.send(Server.answers.set_handed_in(id, true))
-  _ = bo.send(Server.answers.explain(id, Edit.of("", "I kept the beds level.")))
-  _ = sam.send(Server.answers.explain(id, Edit.of("", "The tuff is the marker.")))
-  close_it(sam, id)
-  (bo, id)
-}
 
 test "the overlay shows how many juniors made each tie, and who" {
   play(() => {

@@ -6,12 +6,10 @@ import ../share/ties
 import ../share/ties { Tie, Ties, tie }
 import ../share/wells { Wells }
 import ./account { joined, signed_in }
-import ./answers { make_ties, ties_of }
 import ./board { pick }
-import ./main { play }
-import ./running { close_it, senior }
-import ./sample { opened_sample }
 import ./exercises
+import ./helpers/arranging { close_it, make_ties, opened_sample, senior, ties_of }
+import ./main { play }
 
 with scenarios, test_tabs
 

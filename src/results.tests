@@ -2,10 +2,11 @@ import calls { Edit }
 import server/scenarios { TestClient, anonymous, kill, start }
 import ../share/ties { tie }
 import ./account { joined, signed_in }
-import ./answers { make_ties }
+import ./answers
+import ./helpers/arranging { close_it, make_ties, opened, senior }
 import ./main { play }
 import ./people { invited }
-import ./running { close_it, opened, senior }
+import ./running
 
 with scenarios
 

@@ -1,39 +1,17 @@
 import server/backend { fake_user }
 import server/private_rows { Private }
 import server/saved_state
-import server/scenarios { TestClient }
+import server/scenarios
 import ../share/setup { Stage }
 import ../share/ties { tie }
 import ../share/wells { Layer, Side, two_wells, well }
 import ./account { joined, signed_in }
-import ./answers { make_ties, ties_of }
+import ./helpers/arranging {
+  as_seen, close_it, drafted, make_ties, north_to_south, open_it, opened, senior, ties_of,
+}
 import ./main { play }
-import ./people { invited }
 import ./results
 import ./state { Answer }
-
-pub fn senior(name: Str) -> TestClient { invited(name, :senior).0 }
-
-pub fn north_to_south() -> Setup { Setup { title: "North to South", wells: two_wells() } }
-
-// Sets an exercise on `two_wells`, and returns its id. The senior's reading ties like to like.
-pub fn drafted(sam: TestClient) -> Text {
-  id = sam.send(Server.running.create(north_to_south()))
-  make_ties(sam, id, [tie(1, 1), tie(2, 3), tie(4, 4)])
-  id
-}
-
-pub fn opened(sam: TestClient) -> Text {
-  id = drafted(sam)
-  sam.send(Server.running.open(as_seen(sam, id)))
-  id
-}
-
-pub fn close_it(sam: TestClient, id: Str) { sam.send(Server.running.close(as_seen(sam, id))) }
-
-pub fn as_seen(person: TestClient, id: Str) -> Seen<Standing> {
-  Seen.of(person.send(Server.exercises.one(id)).standing)
-}
 
 fn with_shorter_well() -> Edit<Setup> {
   var edited = north_to_south()
@@ -54,7 +32,7 @@ test "only its senior sees a draft, and everyone sees it once it's open" with sc
       expect other.send(Server.exercises.one(id)) fails e and e.kind is :not_found
     }
 
-    sam.send(Server.running.open(as_seen(sam, id)))
+    open_it(sam, id)
     for other in others {
       expect other.send(Server.exercises.list()).map(it => it.id) == [id]
     }
@@ -126,8 +104,7 @@ test "an exercise isn't opened until its senior has made a reading" with scenari
   play(() => {
     sam = senior("sam")
     id = sam.send(Server.running.create(north_to_south()))
-    expect sam.send(Server.running.open(as_seen(sam, id))) fails e
-      and e.message.starts_with("Tie the layers yourself first.")
+    expect open_it(sam, id) fails e and e.message.starts_with("Tie the layers yourself first.")
   })
 }
 

@@ -4,13 +4,13 @@ import test_tabs { css }
 import server/scenarios { TestClient, becomes_true }
 import ../share/ties { tie }
 import ./account { joined, signed_in }
-import ./answers { make_ties }
+import ./answers
+import ./exercises
+import ./helpers/arranging { close_it, make_ties, open_it, opened_sample, senior }
 import ./main { play }
 import ./people { invited }
-import ./running { as_seen, close_it, senior }
-import ./sample { opened_sample }
 import ./results
-import ./exercises
+import ./running
 
 with scenarios, test_tabs
 
@@ -30,7 +30,7 @@ fn first_intake(sam: TestClient) -> Intake {
 
 fn opened_copy(sam: TestClient, id: Str) -> Text {
   copy_id = sam.send(Server.running.duplicate(id))
-  sam.send(Server.running.open(as_seen(sam, copy_id)))
+  open_it(sam, copy_id)
   copy_id
 }
 

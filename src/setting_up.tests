@@ -3,8 +3,8 @@ import test_tabs { BrowserTab, css }
 import server/scenarios { TestClient, wait }
 import ./account { joined }
 import ./exercises
+import ./helpers/arranging { drafted, opened, senior }
 import ./main { play }
-import ./running { drafted, opened, senior }
 import ./sample
 
 with scenarios, test_tabs

@@ -7,19 +7,14 @@ import test_tabs { BrowserTab, css }
 import server/scenarios { TestClient, wait }
 import ../share/ties { Tie, tie }
 import ./account { joined, signed_in }
-import ./answers { make_ties }
+import ./answers
 import ./board { pick }
 import ./exercises { OwnAnswer }
+import ./helpers/arranging { answer_of, close_it, make_ties, opened, opened_sample, senior }
 import ./main { play }
 import ./refusals { in_an_outage }
-import ./running { close_it, opened, senior }
-import ./sample { opened_sample }
 
 with scenarios, test_tabs
-
-fn answer_of(person: TestClient, id: Str) -> OwnAnswer {
-  person.send(Server.exercises.one(id)).my_answer
-}
 
 // Returns the answer of a junior who had tied A2–B3, and then did this while their line was down.
 fn answer_after_outage(presses: fn(BrowserTab)) -> OwnAnswer {

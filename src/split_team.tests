@@ -6,10 +6,9 @@ import ../share/ties { Tie, tie }
 import ../share/wells { Side }
 import ../share/wording
 import ./account { joined }
-import ./answers { make_ties }
+import ./answers
+import ./helpers/arranging { close_it, make_ties, opened_sample, senior }
 import ./main { play }
-import ./running { close_it, senior }
-import ./sample { opened_sample }
 
 with scenarios, test_tabs
 

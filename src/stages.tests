@@ -3,10 +3,9 @@ import test_tabs { css }
 import server/scenarios { becomes_true, wait }
 import ../share/ties { tie }
 import ./account { joined }
-import ./answers { make_ties }
 import ./exercises
+import ./helpers/arranging { answer_of, as_seen, close_it, drafted, make_ties, opened, senior }
 import ./main { play }
-import ./running { as_seen, close_it, drafted, opened, senior }
 import ./results
 
 with scenarios, test_tabs
@@ -22,12 +21,12 @@ test "handing in saves the reasoning too, and the senior sees who is done" {
     tab.type("Your reasoning", "A fault runs between them.")
     tab.click("Hand in")
     expect tab.is_visible("Handed in") and not tab.has_text(css("hgroup"), "handed in")
-    expect ann.send(Server.exercises.one(id)).my_answer.reasoning == "A fault runs between them."
+    expect answer_of(ann, id).reasoning == "A fault runs between them."
     expect becomes_true(2s, () => office.has_text(css("hgroup"), "1 handed in, 2 not handed in"))
 
     tab.click("Take it back")
     tab.click("Save reasoning")
-    expect not ann.send(Server.exercises.one(id)).my_answer.is_handed_in
+    expect not answer_of(ann, id).is_handed_in
   })
 }
 

@@ -3,39 +3,18 @@ import calls { Edit }
 import tasks
 import test_tabs { css }
 import server/scenarios
-import ../share/rocks { Rock }
 import ../share/setup { Setup }
 import ../share/ties { tie }
-import ../share/wells { Layer, max_layers, Meters, Survey, Well, Wells }
 import ./account { joined }
-import ./answers { make_ties, ties_of }
+import ./answers
+import ./helpers/arranging {
+  as_seen, close_it, largest, make_ties, open_it, opened, senior, ties_of,
+}
 import ./main { play }
 import ./results
-import ./running { as_seen, close_it, opened, senior }
+import ./running
 
 with scenarios
-
-// It has all the layers and the longest descriptions that it may. The first layer is 10 cm thick.
-fn largest_well(filler: Str) -> Well {
-  var layers = List<Layer>()
-  for id in 0..max_layers {
-    base = Meters.units(if id == 0 { 1 } else { (id + 1) * 3_750 })
-    layers.push(Layer {
-      id,
-      base,
-      rock: Rock.all[id % Rock.all.size],
-      description: filler.repeat(240),
-    })
-  }
-
-  Well { name: filler.repeat(30), layers }
-}
-
-pub fn largest(filler: Str) -> Setup {
-  survey = Survey { left: 6_000, right: -500, distance: 50_000 }
-  wells = Wells { left: largest_well(filler), right: largest_well(filler), survey }
-  Setup { title: filler.repeat(100), brief: filler.repeat(2_000), wells }
-}
 
 test "the largest exercise can be saved, edited, answered and compared" with test_tabs {
   set_time_limit(2m)
@@ -48,7 +27,7 @@ test "the largest exercise can be saved, edited, answered and compared" with tes
     })))
 
     for number in 1..=40 { make_ties(sam, id, [tie(number, number)]) }
-    sam.send(Server.running.open(as_seen(sam, id)))
+    open_it(sam, id)
     for number in 1..40 { make_ties(ann, id, [tie(number, number + 1)]) }
     close_it(sam, id)
 

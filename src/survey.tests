@@ -3,11 +3,11 @@ import calls { Edit }
 import test_tabs { BrowserTab, css }
 import server/scenarios { TestClient }
 import ../share/wells { Survey }
-import ./answers { ties_of }
 import ./exercises
+import ./helpers/arranging { north_to_south, opened_sample, senior, set_survey, ties_of }
 import ./main { play }
-import ./running { north_to_south, senior }
-import ./sample { opened_sample }
+import ./running
+import ./sample
 import ./setting_up { new_form }
 
 with scenarios, test_tabs
@@ -23,13 +23,6 @@ pub fn fill_survey(tab: BrowserTab, left: Str, right: Str, distance: Str) {
 
 fn survey_of(person: TestClient, id: Str) -> Survey {
   person.send(Server.exercises.one(id)).setup.wells.survey
-}
-
-pub fn set_survey(sam: TestClient, id: Str, survey: Survey) {
-  was = sam.send(Server.exercises.one(id)).setup
-  var edited = copy was
-  edited.wells.survey = survey
-  _ = sam.send(Server.running.change(id, Edit.of(was, edited)))
 }
 
 test "a survey can be given, changed to its limits and taken away, and every tie stays" {

@@ -5,18 +5,18 @@ import server/scenarios { TestClient, stored_rows, wait }
 import ../share/ties { Tie, tie }
 import ../share/wells { Survey }
 import ./account { joined }
-import ./answers { make_ties, ties_of }
+import ./answers
 import ./bed_tables { bed_rows, samples_reading }
 import ./board { pick }
 import ./drawing { ends_of_wells }
+import ./helpers/arranging {
+  answer_of, close_it, largest, make_ties, opened_sample, senior, set_survey, ties_of,
+}
 import ./last_tie { needs_a_tie, one_has_to_stay }
 import ./main { play }
 import ./refusals { in_an_outage, refusal_in }
-import ./running { close_it, senior }
-import ./sample { opened_sample }
-import ./stress { largest }
-import ./survey { set_survey }
-import ./exercises
+import ./running
+import ./sample
 
 with scenarios, test_tabs
 
@@ -66,7 +66,7 @@ test "a junior unties a layer's tie and those below it, which takes back their h
       expect bed_rows(tab) == samples_reading[..2]
     }
 
-    expect ann.send(Server.exercises.one(id)).my_answer.reasoning == anns_reasoning
+    expect answer_of(ann, id).reasoning == anns_reasoning
     expect sam.open_tab("/exercises/{id}").has_text(css("hgroup"), "0 handed in, 1 not handed in")
   })
 }
@@ -144,7 +144,7 @@ test "the senior unties downward in their reading, and no junior's answer change
     expect question(office) == "A6–B8, A7–B9 and A9–B10 will be untied."
     office.click("Untie them")
     expect ties_of(sam, id) == [tie(1, 1), tie(2, 2), tie(3, 3), tie(5, 6)]
-    anns = ann.send(Server.exercises.one(id)).my_answer
+    anns = answer_of(ann, id)
     expect anns.ties == six_ties and anns.is_handed_in
   })
 }
