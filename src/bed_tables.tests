@@ -5,36 +5,18 @@ import ../share/setup { Setup }
 import ../share/ties { tie }
 import ../share/wells { hill_and_vale, Survey }
 import ./account { joined }
-import ./board { pick }
 import ./helpers/arranging {
-  closed_exercise, closed_sample, make_ties, opened_sample, senior, set_survey,
+  closed_exercise, closed_sample, hill_to_vale, make_ties, opened_sample, senior, set_survey,
 }
+import ./helpers/pressing { lose_returns_in_a3, pick }
+import ./helpers/reading_back { a7_b7, bed_rows, samples_reading }
 import ./main { play }
 import ./running
 import ./sample
 
 with scenarios, test_tabs
 
-// Each row of the tables of beds on the screen, with bars between its cells.
-pub fn bed_rows(tab: BrowserTab) -> List<Text> {
-  width = tab.count(css(".beds th")) / tab.count(css(".beds"))
-  tab.texts(css(".beds tr:has(strong) td")).chunks(width).map(cells => cells.join(" | "))
-}
-
 fn headings(tab: BrowserTab) -> Text { tab.texts(css(".beds th")).join(" | ") }
-
-pub const samples_reading: List<Text> = [
-  "A1–B1 | not known | not known | not known | not known | at least 45 | at least 70 | not known",
-  "A2–B2 | 375 | 315 | 60 lower in KF-7 | 4.0° toward KF-7 | 125 | 140 | thickens 15",
-  "A3–B3 | 250 | 175 | 75 lower in KF-7 | 5.0° toward KF-7 | 95 | 120 | thickens 25",
-  "A5–B6 | 0 | −65 | 65 lower in KF-7 | 4.4° toward KF-7 | 85 | 110 | thickens 25",
-  "A6–B8 | −85 | −275 | 190 lower in KF-7 | 12.6° toward KF-7 | 25 | 30 | thickens 5",
-  "A7–B9 | −110 | −305 | 195 lower in KF-7 | 12.9° toward KF-7 | 230 | 270 | thickens 40",
-  "A9–B10 | −460 | −575 | 115 lower in KF-7 | 7.7° toward KF-7 | at least 120 | at least 140 | not known",
-]
-
-pub const a7_b7: Text =
-  "A7–B7 | −110 | −175 | 65 lower in KF-7 | 4.4° toward KF-7 | 230 | 100 | thins 130"
 
 test "the sample's reading has a row for each tie, from the top down" {
   play(() => {
@@ -55,20 +37,6 @@ test "a junior's table follows their ties" {
     tab.click("Untie A3–B3")
     expect bed_rows(tab) == [a7_b7]
   })
-}
-
-// Returns the senior's tab, on a draft whose reading is A2–B2 and A4–B3.
-pub fn hill_to_vale() -> BrowserTab {
-  sam = senior("sam")
-  id = sam.send(Server.running.create(Setup { title: "Hill to Vale", wells: hill_and_vale() }))
-  make_ties(sam, id, [tie(2, 2), tie(4, 3)])
-  sam.open_tab("/exercises/{id}")
-}
-
-pub fn lose_returns_in_a3(tab: BrowserTab) {
-  tab.click("Edit")
-  tab.type("Rock of A3", "No returns")
-  tab.click("Save")
 }
 
 test "a level bed is drawn level, and a table follows an edit of the logs" {

@@ -4,14 +4,11 @@ import server/scenarios { becomes_true, wait }
 import ../share/ties { tie }
 import ./account { joined }
 import ./helpers/arranging { close_it, make_ties, opened, senior, ties_of }
+import ./helpers/pressing { pick }
+import ./helpers/reading_back { outline }
 import ./main { play }
 
 with scenarios, test_tabs
-
-// Clicks each layer in turn, by its code.
-pub fn pick(tab: BrowserTab, codes: [Str]) {
-  for code in codes { tab.click(css("button.layer[aria-label^='{code} ']")) }
-}
 
 fn drawn_ties(tab: BrowserTab) -> List<Text> { tab.texts(css(".tie-label")) }
 
@@ -36,11 +33,6 @@ test "a junior ties layers from either well, and sees the cross section that fol
     line = css("line[data-tie='A2–B3']")
     expect (tab.attribute(line, "y1"), tab.attribute(line, "y2")) == (some("30"), some("44"))
   })
-}
-
-pub fn outline(tab: BrowserTab, code: Str, inside: Str = "main") -> Text {
-  style = tab.attribute(css("{inside} .fill[data-layer={code}]"), "style") else ""
-  Text((style.cut('(').1 else "").cut(')').0)
 }
 
 test "a clash is explained and marked, and the junior can keep their ties or replace them" {

@@ -1,8 +1,8 @@
 // Reads back each person's differences, and compares them with lists that were made by hand.
 import test_tabs { css }
 import server/scenarios
-import ./board { outline }
 import ./helpers/arranging { close_it, closed_exercise, closed_sample, opened, senior }
+import ./helpers/reading_back { outline }
 import ./main { play }
 
 with scenarios, test_tabs

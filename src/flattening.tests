@@ -5,11 +5,12 @@ import ../share/ties { tie }
 import ../share/wells { Survey }
 import ./account { joined, signed_in }
 import ./answers
-import ./bed_tables { a7_b7, bed_rows, hill_to_vale, lose_returns_in_a3, samples_reading }
-import ./board { pick }
-import ./drawing { corners_of, ends_of_wells, tops_of }
 import ./helpers/arranging {
-  close_it, closed_sample, make_ties, open_it, opened_sample, senior, set_survey,
+  close_it, closed_sample, hill_to_vale, make_ties, open_it, opened_sample, senior, set_survey,
+}
+import ./helpers/pressing { lose_returns_in_a3, pick }
+import ./helpers/reading_back {
+  a7_b7, bed_rows, corners_of, ends_of_wells, samples_reading, tops_of,
 }
 import ./main { play }
 import ./running

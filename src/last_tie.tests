@@ -5,21 +5,16 @@ import server/scenarios
 import ../share/ties { Tie, tie }
 import ./account { joined }
 import ./answers
-import ./board { pick }
 import ./helpers/arranging {
   make_ties, north_to_south, open_it, opened, opened_sample, senior, ties_of,
 }
+import ./helpers/pressing { pick, untie_from }
+import ./helpers/reading_back { needs_a_tie, one_has_to_stay }
 import ./main { play }
 import ./running
 import ./sample
 
 with scenarios, test_tabs
-
-pub const needs_a_tie =
-  "An open exercise needs a tie in your reading. Make another before you untie this one."
-
-pub const one_has_to_stay =
-  "Nothing was untied. An open exercise needs a tie in your reading, so one of these has to stay."
 
 fn untie_all_but_a9_b10(tab: BrowserTab) {
   for code in ["A1–B1", "A2–B2", "A3–B3", "A5–B6", "A6–B8", "A7–B9"] { tab.click("Untie {code}") }
@@ -42,14 +37,6 @@ test "the senior can't untie the last tie of an open exercise, but can replace i
   })
 }
 
-// Unties a layer's tie, together with any below it.
-fn press_untie(tab: BrowserTab, code: Str, count_below: Int) {
-  pick(tab, [code])
-  if count_below == 0 { return tab.click("Untie it") }
-  tab.click("Untie it and the {count_below} below")
-  tab.click("Untie them")
-}
-
 test "a senior who does as a refusal says isn't refused again" {
   (size, side) = (each(1..=3), each("A", "B"))
   play(() => {
@@ -59,16 +46,16 @@ test "a senior who does as a refusal says isn't refused again" {
     make_ties(sam, id, reading)
     open_it(sam, id)
     tab = sam.open_tab("/exercises/{id}")
-    press_untie(tab, "{side}1", size - 1)
+    untie_from(tab, "{side}1", size - 1)
     expect ties_of(sam, id) == reading
 
     if tab.has_text(css("body"), "Make another") {
       pick(tab, ["A4", "B4"])
-      press_untie(tab, "{side}1", if size == 1 { 0 } else { size })  // The same button as before.
+      untie_from(tab, "{side}1", if size == 1 { 0 } else { size })  // The same button as before.
       expect ties_of(sam, id) == [tie(4, 4)]
     } else {
       expect tab.has_text(css("body"), "one of these has to stay")
-      press_untie(tab, "{side}2", size - 2)
+      untie_from(tab, "{side}2", size - 2)
       expect ties_of(sam, id) == [tie(1, 1)]
     }
   })

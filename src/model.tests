@@ -7,7 +7,7 @@ import ./account { joined }
 import ./answers
 import ./exercises { Progress }
 import ./helpers/arranging { answer_of, as_seen, open_it, opened, senior }
-import ./last_tie { needs_a_tie, one_has_to_stay }
+import ./helpers/reading_back { needs_a_tie, one_has_to_stay }
 import ./main { play }
 import ./results { JuniorsAnswer }
 import ./running

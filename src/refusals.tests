@@ -1,36 +1,18 @@
 // Clashing ties that were pressed while the line was down are all refused when it comes back.
 import random
 import test_tabs { BrowserTab, css }
-import server/scenarios { TestClient, wait }
+import server/scenarios { wait }
 import ../share/ties
 import ../share/ties { Tie, Ties, tie }
 import ../share/wells { Wells }
-import ./account { joined, signed_in }
-import ./board { pick }
+import ./account { signed_in }
 import ./exercises
-import ./helpers/arranging { close_it, make_ties, opened_sample, senior, ties_of }
+import ./helpers/arranging { close_it, junior_with, ties_of }
+import ./helpers/pressing { in_an_outage, pick, row_of }
+import ./helpers/reading_back { refusal_in }
 import ./main { play }
 
 with scenarios, test_tabs
-
-// Returns a junior who has these ties in the sample, its id, and their tab.
-fn junior_with(made: [Tie]) -> (TestClient, Text, BrowserTab) {
-  (ann, id) = (joined("ann"), opened_sample(senior("sam")))
-  make_ties(ann, id, made)
-  tab = ann.open_tab("/exercises/{id}")
-  (ann, id, tab)
-}
-
-pub fn in_an_outage(tab: BrowserTab, presses: fn()) {
-  tab.set_network(:offline)
-  presses()
-  wait(2s)
-  tab.set_network(:ok)
-  wait(30s)
-}
-
-// It's blank if none is showing.
-pub fn refusal_in(tab: BrowserTab) -> Text { tab.texts(css(".prompt [role=alert]")).join(" ") }
 
 test "two refusals that arrive together are shown one after the other" {
   play(() => {
@@ -184,8 +166,6 @@ test "refusals that are still waiting at the close are shown without the board" 
 }
 
 // ## The bar and the row that was pressed
-
-fn row_of(code: Str) -> Text { css("button.layer[aria-label^='{code} ']") }
 
 // Scrolls until just the top of a layer's row shows above the bar, and points there.
 fn point_above_the_bar(tab: BrowserTab, code: Str) {

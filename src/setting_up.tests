@@ -4,26 +4,11 @@ import server/scenarios { TestClient, wait }
 import ./account { joined }
 import ./exercises
 import ./helpers/arranging { drafted, opened, senior }
+import ./helpers/pressing { fill_layer, new_form }
 import ./main { play }
 import ./sample
 
 with scenarios, test_tabs
-
-fn fill_layer(tab: BrowserTab, code: Str, base: Str, rock: Str) {
-  tab.type("Base of {code}", base)
-  tab.type("Rock of {code}", rock)
-}
-
-pub fn new_form(sam: TestClient) -> BrowserTab {
-  tab = sam.open_tab("/")
-  tab.click("New exercise")
-  tab.type("Title", "Across the stream")
-  tab.type("Name of well A", "W-1")
-  tab.type("Name of well B", "W-2")
-  fill_layer(tab, "A1", "80.5", "Basalt")
-  fill_layer(tab, "B1", "120", "Tuff")
-  tab
-}
 
 test "a senior enters two wells, and sees their layers as they typed them" {
   play(() => {

@@ -8,35 +8,25 @@ import server/scenarios { TestClient, wait }
 import ../share/ties { Tie, tie }
 import ./account { joined, signed_in }
 import ./answers
-import ./board { pick }
 import ./exercises { OwnAnswer }
-import ./helpers/arranging { answer_of, close_it, make_ties, opened, opened_sample, senior }
+import ./helpers/arranging {
+  answer_of, close_it, junior_with, make_ties, opened, opened_sample, senior, ties_of,
+}
+import ./helpers/pressing { in_an_outage, pick }
 import ./main { play }
-import ./refusals { in_an_outage }
 
 with scenarios, test_tabs
 
-// Returns the answer of a junior who had tied A2–B3, and then did this while their line was down.
-fn answer_after_outage(presses: fn(BrowserTab)) -> OwnAnswer {
-  (ann, id) = (joined("ann"), opened(senior("sam")))
-  make_ties(ann, id, [tie(2, 3)])
-  tab = ann.open_tab("/exercises/{id}")
-  tab.set_network(:offline)
-  presses(tab)
-  wait(2s)
-  tab.set_network(:ok)
-  wait(30s)
-  answer_of(ann, id)
-}
-
 test "a hand-in isn't taken back by ties that were made before it" {
   play(() => {
-    answer = answer_after_outage(tab => {
+    (ann, id, tab) = junior_with([tie(2, 3)])
+    in_an_outage(tab, () => {
       tab.click("Untie A2–B3")
       pick(tab, ["A1", "B1", "A2", "B2", "A4", "B4"])
       tab.click("Hand in")
     })
 
+    answer = answer_of(ann, id)
     expect answer.ties == [tie(1, 1), tie(2, 2), tie(4, 4)]
     expect answer.is_handed_in
   })
@@ -44,11 +34,13 @@ test "a hand-in isn't taken back by ties that were made before it" {
 
 test "a tie that's made after a hand-in takes it back" {
   play(() => {
-    answer = answer_after_outage(tab => {
+    (ann, id, tab) = junior_with([tie(2, 3)])
+    in_an_outage(tab, () => {
       tab.click("Hand in")
       pick(tab, ["A1", "B1"])
     })
 
+    answer = answer_of(ann, id)
     expect answer.ties == [tie(1, 1), tie(2, 3)]
     expect not answer.is_handed_in
   })
@@ -56,12 +48,13 @@ test "a tie that's made after a hand-in takes it back" {
 
 test "a tie that was untied last stays untied" {
   play(() => {
-    answer = answer_after_outage(tab => {
+    (ann, id, tab) = junior_with([tie(2, 3)])
+    in_an_outage(tab, () => {
       pick(tab, ["A1", "B1", "A2", "B3"])
       tab.click("Untie A2–B3")
     })
 
-    expect answer.ties == [tie(1, 1)]
+    expect ties_of(ann, id) == [tie(1, 1)]
   })
 }
 
@@ -89,8 +82,7 @@ test "a hand-in is saved though the reasoning is still on its way" {
 test "a second hand-in is saved though the first is still waiting" {
   is_pressed_again = each(true, false)
   play(() => {
-    (ann, id) = (joined("ann"), opened_sample(senior("sam")))
-    tab = ann.open_tab("/exercises/{id}")
+    (ann, id, tab) = junior_with([])
     in_an_outage(tab, () => {
       tab.click("Hand in")
       pick(tab, ["A1", "B1"])
@@ -106,16 +98,14 @@ test "a second hand-in is saved though the first is still waiting" {
 
 test "a hand-in is taken back though new reasoning is still waiting" {
   play(() => {
-    (bo, id) = (joined("bo"), opened_sample(senior("sam")))
-    _ = bo.send(Server.answers.hand_in(id, Edit.of("", "Nothing ties.")))
-    tab = bo.open_tab("/exercises/{id}")
+    (ann, id, tab) = junior_with([], reasoning: "Nothing ties.", is_handed_in: true)
     in_an_outage(tab, () => {
       tab.type("Your reasoning", "The tuff may tie.")
       tab.click("Save reasoning")
       tab.click("Take it back")
     })
 
-    answer = answer_of(bo, id)
+    answer = answer_of(ann, id)
     expect answer.reasoning == "The tuff may tie." and not answer.is_handed_in
   })
 }
@@ -147,13 +137,13 @@ fn press_for_both(press: Press, tab: BrowserTab, twin: TestClient, id: Str) {
 test "any three presses during an outage come to the same as their calls do, one by one" {
   presses = [each(Press.all), each(Press.all), each(Press.all)]
   play(() => {
-    (twin, id) = (joined("bo"), opened(senior("sue")))
+    ((ann, id, tab), twin) = (junior_with([tie(2, 3)]), joined("bo"))
     make_ties(twin, id, [tie(2, 3)])
-    answer = answer_after_outage(tab => {
+    in_an_outage(tab, () => {
       for press in presses { press_for_both(press, tab, twin, id) }
     })
 
-    expect answer == answer_of(twin, id)
+    expect answer_of(ann, id) == answer_of(twin, id)
   })
 }
 
@@ -234,18 +224,10 @@ test "every press is saved in its turn, whatever is still waiting" {
   })
 }
 
-// Returns Ann, the exercise's id, and her tab, which offers the button that has this label.
-fn about_to_press(label: Str) -> (TestClient, Text, BrowserTab) {
-  (ann, id) = (joined("ann"), opened(senior("sam")))
-  if label == "Take it back" { ann.send(Server.answers.set_handed_in(id, true)) }
-  tab = ann.open_tab("/exercises/{id}")
-  (ann, id, tab)
-}
-
 test "a junior is told of a press that comes after the close, even if they've moved on" {
   (label, has_left) = (each("Hand in", "Take it back", "Save reasoning"), each(false, true))
   play(() => {
-    (ann, id, tab) = about_to_press(label)
+    (ann, id, tab) = junior_with([], is_handed_in: label == "Take it back")
     before = answer_of(ann, id)
     in_an_outage(tab, () => {
       tab.type("Your reasoning", "Nothing ties.")
@@ -262,7 +244,7 @@ test "a junior is told of a press that comes after the close, even if they've mo
 test "a junior is told of a press that a long outage has lost, and can press again" {
   label = each("Hand in", "Take it back", "Save reasoning")
   play(() => {
-    (ann, id, tab) = about_to_press(label)
+    (ann, id, tab) = junior_with([], is_handed_in: label == "Take it back")
     before = answer_of(ann, id)
     tab.type("Your reasoning", "Nothing ties.")
     in_an_outage(tab, () => {
@@ -281,7 +263,7 @@ test "a junior is told of a press that a long outage has lost, and can press aga
 
 test "presses that are waiting don't write over reasoning from another device" {
   play(() => {
-    (ann, id, tab) = about_to_press("Hand in")
+    (ann, id, tab) = junior_with([])
     in_an_outage(tab, () => {
       for label in ["Save reasoning", "Hand in"] {
         tab.type("Your reasoning", "Typed before {label}")
@@ -300,7 +282,7 @@ test "presses that are waiting don't write over reasoning from another device" {
 
 test "the same reasoning can be saved twice over, with no complaint" {
   play(() => {
-    (_, _, tab) = about_to_press("Save reasoning")
+    (_, _, tab) = junior_with([])
     tab.set_network(:late_request(2s))
     for _ in 0..2 { tab.click("Save reasoning") }
     wait(3s)
@@ -311,7 +293,7 @@ test "the same reasoning can be saved twice over, with no complaint" {
 test "a double click doesn't press the button that takes the first one's place" {
   label = each("Hand in", "Take it back")
   play(() => {
-    (ann, id, tab) = about_to_press(label)
+    (ann, id, tab) = junior_with([], is_handed_in: label == "Take it back")
     tab.double_click(label)
     wait(2s)
     expect answer_of(ann, id).is_handed_in == (label == "Hand in")

@@ -5,17 +5,17 @@ import server/scenarios { TestClient }
 import ../share/wells { Survey }
 import ./exercises
 import ./helpers/arranging { north_to_south, opened_sample, senior, set_survey, ties_of }
+import ./helpers/pressing { new_form }
 import ./main { play }
 import ./running
 import ./sample
-import ./setting_up { new_form }
 
 with scenarios, test_tabs
 
 const all_or_none = "Give both elevations and the distance, or none of them."
 const samples_survey = Survey { left: 420, right: 385, distance: 850 }
 
-pub fn fill_survey(tab: BrowserTab, left: Str, right: Str, distance: Str) {
+fn fill_survey(tab: BrowserTab, left: Str, right: Str, distance: Str) {
   tab.type("Elevation of wellhead A (m)", left)
   tab.type("Elevation of wellhead B (m)", right)
   tab.type("Distance between the wells (m)", distance)

@@ -1,20 +1,18 @@
 // Untying a layer's tie together with those below it.
-import calls { Edit }
+import calls
 import test_tabs { BrowserTab, css }
 import server/scenarios { TestClient, stored_rows, wait }
 import ../share/ties { Tie, tie }
 import ../share/wells { Survey }
-import ./account { joined }
-import ./answers
-import ./bed_tables { bed_rows, samples_reading }
-import ./board { pick }
-import ./drawing { ends_of_wells }
+import ./account { joined, signed_in }
 import ./helpers/arranging {
-  answer_of, close_it, largest, make_ties, opened_sample, senior, set_survey, ties_of,
+  answer_of, close_it, junior_with, largest, make_ties, opened_sample, senior, set_survey, ties_of,
 }
-import ./last_tie { needs_a_tie, one_has_to_stay }
+import ./helpers/pressing { ask_from, in_an_outage, pick, untie_from }
+import ./helpers/reading_back {
+  bed_rows, ends_of_wells, needs_a_tie, one_has_to_stay, refusal_in, samples_reading,
+}
 import ./main { play }
-import ./refusals { in_an_outage, refusal_in }
 import ./running
 import ./sample
 
@@ -25,26 +23,12 @@ const anns_reasoning = "The lapilli are the marker."
 
 // Returns Sam, Ann, the id of Sam's open sample, and Ann's tab. She has handed in her six ties.
 fn handed_in() -> (TestClient, TestClient, Text, BrowserTab) {
-  (sam, ann) = (senior("sam"), joined("ann"))
-  id = opened_sample(sam)
-  make_ties(ann, id, six_ties)
-  _ = ann.send(Server.answers.hand_in(id, Edit.of("", anns_reasoning)))
-  tab = ann.open_tab("/exercises/{id}")
-  (sam, ann, id, tab)
+  (ann, id, tab) = junior_with(six_ties, reasoning: anns_reasoning, is_handed_in: true)
+  (signed_in("sam"), ann, id, tab)
 }
 
 fn offers(tab: BrowserTab) -> List<Text> {
   tab.texts(css(".prompt button")).filter(text => text != "Cancel")
-}
-
-fn ask_from(tab: BrowserTab, code: Str, count_below: Int) {
-  pick(tab, [code])
-  tab.click("Untie it and the {count_below} below")
-}
-
-fn untie_from(tab: BrowserTab, code: Str, count_below: Int) {
-  ask_from(tab, code, count_below)
-  tab.click("Untie them")
 }
 
 // It's blank if nothing is being asked.

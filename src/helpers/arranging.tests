@@ -1,10 +1,13 @@
-// Sets a scene up by calling the server directly: people, exercises and answers.
+// Sets a scene up by calling the server directly, with its people, exercises and answers.
 import calls { Edit, Seen }
+import test_tabs { BrowserTab }
 import server/scenarios { TestClient }
 import ../../share/rocks { Rock }
 import ../../share/setup { Setup }
 import ../../share/ties { Tie, tie }
-import ../../share/wells { Layer, max_layers, Meters, Survey, two_wells, Well, Wells }
+import ../../share/wells {
+  hill_and_vale, Layer, max_layers, Meters, Survey, two_wells, Well, Wells,
+}
 import ../account { joined }
 import ../answers
 import ../exercises { OwnAnswer, Standing }
@@ -113,3 +116,30 @@ pub fn answer_of(person: TestClient, id: Str) -> OwnAnswer {
 }
 
 pub fn ties_of(person: TestClient, id: Str) -> List<Tie> { answer_of(person, id).ties }
+
+// ## Someone at their board
+
+// Ann has saved this answer in Sam's open sample. It returns her, the sample's id and her tab.
+pub fn junior_with(
+  made: [Tie],
+  reasoning: Str = "",
+  is_handed_in: Bool = false,
+) -> (TestClient, Text, BrowserTab) {
+  (ann, id) = (joined("ann"), opened_sample(senior("sam")))
+  make_ties(ann, id, made)
+  if reasoning != "" {
+    _ = ann.send(Server.answers.explain(id, Edit.of("", Text(reasoning))))
+  }
+
+  if is_handed_in { ann.send(Server.answers.set_handed_in(id, true)) }
+  tab = ann.open_tab("/exercises/{id}")
+  (ann, id, tab)
+}
+
+// Returns the senior's tab, on a draft whose reading is A2–B2 and A4–B3.
+pub fn hill_to_vale() -> BrowserTab {
+  sam = senior("sam")
+  id = sam.send(Server.running.create(Setup { title: "Hill to Vale", wells: hill_and_vale() }))
+  make_ties(sam, id, [tie(2, 2), tie(4, 3)])
+  sam.open_tab("/exercises/{id}")
+}
