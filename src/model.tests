@@ -1,4 +1,4 @@
-// Plays generated steps on the real server and on a plain model that was written from NOTES.md.
+// Plays generated steps on the real server and on the plain model.
 // This covers what the proofs stop short of: the routes, restarts, and the senior's progress line.
 import calls { Edit }
 import server/scenarios { TestClient, kill, start }
@@ -7,6 +7,7 @@ import ./account { joined }
 import ./answers
 import ./exercises { Progress }
 import ./helpers/arranging { answer_of, as_seen, open_it, opened, senior }
+import ./helpers/plain_model { Work }
 import ./helpers/reading_back { needs_a_tie, one_has_to_stay }
 import ./main { play }
 import ./results { JuniorsAnswer }
@@ -27,18 +28,6 @@ type Deed =
 type Step = answer(Person, Which, Deed) | withdraw_and_reopen(Which) | restart
 type Steps = List<Step> where it.size <= 20
 
-data Work { ties: List<Tie> = [], reasoning: Text = "", is_handed_in: Bool = false }
-
-fn Work.set_ties(edit self, ties: [Tie]) {
-  sorted = ties.sorted_by(tie => tie.left)
-  if sorted != @ties { (@ties, @is_handed_in) = (sorted, false) }
-}
-
-// Two ties can stand together if they're the same, or one is deeper in both wells.
-fn Work.blocking(self, wanted: Tie) -> List<Tie> {
-  @ties.filter(tie => tie != wanted and (tie.left - wanted.left) * (tie.right - wanted.right) <= 0)
-}
-
 fn act(person: TestClient, id: Str, edit work: Work, deed: Deed, is_reading: Bool) {
   match deed {
     :tie(left, right) | :replace(left, right) => {
@@ -51,7 +40,7 @@ fn act(person: TestClient, id: Str, edit work: Work, deed: Deed, is_reading: Boo
       }
 
       person.send(Server.answers.tie(id, 1, wanted, blockers))
-      work.set_ties(work.ties.filter(tie => tie != wanted and not blockers.has(tie)) + [wanted])
+      work.force_in(wanted)
     }
     :untie(left) => untie(person, id, edit work, [left], is_reading)
     :untie_several(left, others) => untie(person, id, edit work, [left] + others, is_reading)
@@ -71,16 +60,15 @@ fn act(person: TestClient, id: Str, edit work: Work, deed: Deed, is_reading: Boo
 fn untie(person: TestClient, id: Str, edit work: Work, lefts: [Layer], is_reading: Bool) {
   named =
     lefts.map(left => work.ties.first_where(tie => tie.left == left) else Tie { left, right: 0 })
-  kept = work.ties.filter(tie => not named.has(tie))
   untying = Server.answers.untie(id, 1, named[0], named[1..])
-  if is_reading and kept.is_empty() {
+  if is_reading and work.ties.all(tie => named.has(tie)) {
     words = if named.size == 1 { needs_a_tie } else { one_has_to_stay }
     expect person.send(untying) fails e and e.message == words
     return
   }
 
   person.send(untying)
-  work.set_ties(kept)
+  work.untie(named)
 }
 
 // `works` has each Person's, in order.

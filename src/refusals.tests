@@ -3,11 +3,12 @@ import random
 import test_tabs { BrowserTab, css }
 import server/scenarios { wait }
 import ../share/ties
-import ../share/ties { Tie, Ties, tie }
+import ../share/ties { Tie, tie }
 import ../share/wells { Wells }
 import ./account { signed_in }
 import ./exercises
 import ./helpers/arranging { close_it, junior_with, ties_of }
+import ./helpers/plain_model { Work }
 import ./helpers/pressing { in_an_outage, pick, row_of }
 import ./helpers/reading_back { refusal_in }
 import ./main { play }
@@ -57,20 +58,9 @@ test "a refusal with nothing left in its way says so, and offers the tie unless 
 
 type Dismissal = keep | escape | replace | pick_a_layer | untie
 
-// A plain model of the saved ties. Two can stand together if they're the same, or one is deeper in
-// both wells.
-fn blocking(made: [Tie], wanted: Tie) -> List<Tie> {
-  made.filter(it => it != wanted and (it.left - wanted.left) * (it.right - wanted.right) <= 0)
-}
-
-fn forced_in(made: [Tie], wanted: Tie) -> Ties {
-  kept = made.filter(it => it != wanted and not blocking(made, wanted).has(it))
-  (kept + [wanted]).sorted_by(it => it.left)
-}
-
 // ties.tests checks the words of `ties.refusal`.
-fn expect_shown(tab: BrowserTab, wells: Wells, made: Ties, wanted: Tie) {
-  (code, blockers) = (wanted.code(), blocking(made, wanted))
+fn expect_shown(tab: BrowserTab, wells: Wells, work: Work, wanted: Tie) {
+  (made, code, blockers) = (work.ties, wanted.code(), work.blocking(wanted))
   (words, offers): (Text, List<Text>) = match blockers {
     [] if made.has(wanted) => ("{code} was refused, but has been tied since.", [])
     [] => ("{code} was refused, but nothing is in its way any more.", ["Tie {code}"])
@@ -83,17 +73,18 @@ fn expect_shown(tab: BrowserTab, wells: Wells, made: Ties, wanted: Tie) {
   expect tab.count(css(".tie.clashing")) == blockers.size
 }
 
-fn dismiss(tab: BrowserTab, how: Dismissal, edit made: Ties, wanted: Tie) {
+fn dismiss(tab: BrowserTab, how: Dismissal, edit work: Work, wanted: Tie) {
   match how {
     :escape => tab.press("escape")
     :pick_a_layer => pick(tab, ["A9"])
-    :replace if not made.has(wanted) => {
+    :replace if not work.ties.has(wanted) => {
       tab.click(css(".prompt button:not(.ghost)"))
-      made = forced_in(made, wanted)
+      work.force_in(wanted)
     }
-    :untie if not made.is_empty() => {
-      tab.click("Untie {made[0].code()}")
-      made = made.filter(it => it != made[0])
+    :untie if not work.ties.is_empty() => {
+      top = copy work.ties[0]
+      tab.click("Untie {top.code()}")
+      work.untie([top])
     }
     else => tab.click("Keep my ties")
   }
@@ -104,33 +95,30 @@ test "each refused tie is shown in its turn, with just what's in its way by then
   set_time_limit(2m)
   seed = each(0..16)
   play(() => {
-    var made: Ties = [tie(2, 3), tie(4, 4)], refused = List<Tie>(), rng = random.new(u64(seed))
-    (ann, id, tab) = junior_with(made)
+    var work = Work { ties: [tie(2, 3), tie(4, 4)] }, refused = List<Tie>()
+    var rng = random.new(u64(seed))
+    (ann, id, tab) = junior_with(work.ties)
     in_an_outage(tab, () => {
       for _ in 0..10 {
         if rng.below(8) == 0 {
           tab.click("Untie A2–B3")
-          made = made.filter(it => it != tie(2, 3))
+          work.untie([tie(2, 3)])
           continue
         }
 
         wanted = tie(1 + rng.below(4), 1 + rng.below(4))
         pick(tab, ["A{wanted.left + 1}", "B{wanted.right + 1}"])
-        if blocking(made, wanted).is_empty() {
-          made = forced_in(made, wanted)
-        } else {
-          refused.push(wanted)
-        }
+        if work.blocking(wanted).is_empty() { work.force_in(wanted) } else { refused.push(wanted) }
       }
     })
 
     wells = ann.send(Server.exercises.one(id)).setup.wells
     for wanted in refused {
-      expect_shown(tab, wells, made, wanted)
-      dismiss(tab, Dismissal.all[rng.below(Dismissal.all.size)], edit made, wanted)
+      expect_shown(tab, wells, work, wanted)
+      dismiss(tab, Dismissal.all[rng.below(Dismissal.all.size)], edit work, wanted)
     }
 
-    expect refusal_in(tab) == "" and ties_of(ann, id) == made
+    expect refusal_in(tab) == "" and ties_of(ann, id) == work.ties
   })
 }
 

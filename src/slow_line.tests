@@ -5,13 +5,14 @@ import random
 import test_server { NetworkMode }
 import test_tabs { BrowserTab, css }
 import server/scenarios { TestClient, wait }
-import ../share/ties { Tie, tie }
+import ../share/ties { tie }
 import ./account { joined, signed_in }
 import ./answers
 import ./exercises { OwnAnswer }
 import ./helpers/arranging {
   answer_of, close_it, junior_with, make_ties, opened, opened_sample, senior, ties_of,
 }
+import ./helpers/plain_model { Work }
 import ./helpers/pressing { in_an_outage, pick }
 import ./main { play }
 
@@ -149,21 +150,19 @@ test "any three presses during an outage come to the same as their calls do, one
 
 // ## Any presses, on any bad line
 
-// A plain model of what's saved, as if each press were answered before the next.
-data Work { ties: List<Tie> = [], reasoning: Text = "", is_handed_in: Bool = false }
-
-// Presses something that the screen offers, which may be out of date by now.
+// Presses something that the screen offers, which may be out of date by now. The model changes at
+// once, as if each press were answered before the next.
 fn press_anything(tab: BrowserTab, typed: Str, edit work: Work, edit rng: random.Rng) {
   number = 1 + rng.below(2)
-  (ties_before, pair) = (copy work.ties, tie(number, number))
+  pair = tie(number, number)
   match rng.below(6) {
     0 => {
       pick(tab, ["A{number}", "B{number}"])
-      if not work.ties.has(pair) { work.ties = (work.ties + [pair]).sorted_by(it => it.left) }
+      work.force_in(pair)
     }
     1 => if tab.is_visible("Untie {pair.code()}") {
       tab.click("Untie {pair.code()}")
-      work.ties.retain(it => it != pair)
+      work.untie([pair])
     }
     2 | 3 => {
       tab.click("Save reasoning")
@@ -177,8 +176,6 @@ fn press_anything(tab: BrowserTab, typed: Str, edit work: Work, edit rng: random
       (work.reasoning, work.is_handed_in) = (typed, true)
     }
   }
-
-  if work.ties != ties_before { work.is_handed_in = false }
 }
 
 const bad_lines: List<NetworkMode> = [
