@@ -1,16 +1,14 @@
 // Tying layers through the page.
-import test_tabs { BrowserTab, css }
+import test_tabs { css }
 import server/scenarios { becomes_true, wait }
 import ../share/ties { tie }
 import ./account { joined }
 import ./helpers/arranging { close_it, make_ties, opened, senior, ties_of }
 import ./helpers/pressing { pick }
-import ./helpers/reading_back { outline }
+import ./helpers/reading_back { outline, tie_labels }
 import ./main { play }
 
 with scenarios, test_tabs
-
-fn drawn_ties(tab: BrowserTab) -> List<Text> { tab.texts(css(".tie-label")) }
 
 test "a junior ties layers from either well, and sees the cross section that follows" {
   play(() => {
@@ -20,7 +18,7 @@ test "a junior ties layers from either well, and sees the cross section that fol
     pick(tab, ["A1", "B1", "B3", "A3", "A2", "A2", "A4", "B4"])
     tab.click("Untie A3–B3")
     pick(tab, ["A3", "A2", "B3"])
-    expect drawn_ties(tab) == ["A1–B1", "A2–B3", "A4–B4"]
+    expect tie_labels(tab) == ["A1–B1", "A2–B3", "A4–B4"]
     expect tab.is_visible("3 ties, 2 layers untied")
     expect tab.texts(css(".log.left .outcome"))
       == ["Tied to B1", "Tied to B3", "Untied", "Tied to B4"]
@@ -45,11 +43,11 @@ test "a clash is explained and marked, and the junior can keep their ties or rep
     expect tab.texts(css(".in-the-way .code")) == ["A2", "B3"]
     expect tab.attribute(css(".tie.clashing"), "data-tie") == "A2–B3"
     tab.click("Keep my ties")
-    expect drawn_ties(tab) == ["A1–B1", "A2–B3"] and tab.count(css(".in-the-way")) == 0
+    expect tie_labels(tab) == ["A1–B1", "A2–B3"] and tab.count(css(".in-the-way")) == 0
 
     pick(tab, ["A3", "B2"])
     tab.click("Replace A2–B3 with A3–B2")
-    expect drawn_ties(tab) == ["A1–B1", "A3–B2"]
+    expect tie_labels(tab) == ["A1–B1", "A3–B2"]
   })
 }
 
@@ -85,7 +83,7 @@ test "a tie is made whether its request or its reply is lost" {
     tab.set_network(each(:lost_request(1), :lost_reply(1)))
     pick(tab, ["A1", "B1", "A2", "B3"])
     wait(45s)
-    expect drawn_ties(tab) == ["A1–B1", "A2–B3"] and tab.count(css(".refused")) == 0
+    expect tie_labels(tab) == ["A1–B1", "A2–B3"] and tab.count(css(".refused")) == 0
   })
 }
 
@@ -101,18 +99,5 @@ test "a tie that arrives after the close is refused, and the board is put away" 
     expect becomes_true(10s, () => tab.has_text(css("body"), late))
     expect becomes_true(10s, () => tab.count(css("button.layer")) == 0)
     expect ties_of(ann, id).is_empty()
-  })
-}
-
-test "on a slow line, a refusal stays on show while the next tie is saved" {
-  play(() => {
-    (ann, id) = (joined("ann"), opened(senior("sam")))
-    make_ties(ann, id, [tie(2, 3)])
-    tab = ann.open_tab("/exercises/{id}")
-    tab.set_network(:late_request(2s))
-    pick(tab, ["A3", "B2", "A4", "B4"])
-    wait(20s)
-    expect drawn_ties(tab) == ["A2–B3", "A4–B4"]
-    expect tab.has_text(css(".prompt"), "A3 can't be tied to B2.")
   })
 }

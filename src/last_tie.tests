@@ -1,4 +1,4 @@
-// An open exercise keeps a tie in its senior's reading.
+// An open exercise keeps a tie in its senior's reading, however they untie.
 import tasks
 import test_tabs { BrowserTab, css }
 import server/scenarios
@@ -9,7 +9,7 @@ import ./helpers/arranging {
   make_ties, north_to_south, open_it, opened, opened_sample, senior, ties_of,
 }
 import ./helpers/pressing { pick, untie_from }
-import ./helpers/reading_back { needs_a_tie, one_has_to_stay }
+import ./helpers/reading_back { needs_a_tie, one_has_to_stay, tie_labels }
 import ./main { play }
 import ./running
 import ./sample
@@ -27,13 +27,40 @@ test "the senior can't untie the last tie of an open exercise, but can replace i
     tab = sam.open_tab("/exercises/{id}")
     untie_all_but_a9_b10(tab)
     tab.click("Untie A9–B10")
-    expect ties_of(sam, id) == [tie(9, 10)] and tab.texts(css(".tie-label")) == ["A9–B10"]
+    expect ties_of(sam, id) == [tie(9, 10)] and tie_labels(tab) == ["A9–B10"]
     expect tab.is_visible(needs_a_tie)
 
     pick(tab, ["A8", "B10"])
     expect tab.has_text(css(".prompt"), "B10 is already tied to A9")
     tab.click("Replace A9–B10 with A8–B10")
     expect ties_of(sam, id) == [tie(8, 10)] and not tab.is_visible(needs_a_tie)
+  })
+}
+
+test "untying the whole reading is refused while it's open, but not in a draft" {
+  play(() => {
+    sam = senior("sam")
+    for (id, left) in [(opened_sample(sam), 7), (sam.send(Server.sample.load()), 0)] {
+      office = sam.open_tab("/exercises/{id}")
+      untie_from(office, "A1", 6)
+      expect ties_of(sam, id).size == left and office.is_visible(one_has_to_stay) == (left > 0)
+    }
+  })
+}
+
+test "untying downward and untying the last tie are each refused in their own words" {
+  play(() => {
+    sam = senior("sam")
+    id = opened_sample(sam)
+    office = sam.open_tab("/exercises/{id}")
+    untie_from(office, "A1", 6)
+    expect office.is_visible(one_has_to_stay) and ties_of(sam, id).size == 7
+
+    untie_from(office, "A2", 5)
+    pick(office, ["A1"])
+    office.click("Untie it")
+    expect office.is_visible(needs_a_tie) and not office.is_visible(one_has_to_stay)
+    expect ties_of(sam, id) == [tie(1, 1)]
   })
 }
 
@@ -73,6 +100,8 @@ test "a draft's reading and a junior's answer can be emptied" {
     expect ties_of(sam, draft).is_empty() and ties_of(ann, id).is_empty()
   })
 }
+
+// ## Untying from two places at once
 
 test "when all of the reading's ties are untied at once, exactly one is left" {
   play(() => {

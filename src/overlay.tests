@@ -1,9 +1,8 @@
 // Reads back what the overlay shows, and compares it with counts that were made by hand.
 import test_tabs { css }
-import server/scenarios { becomes_true }
-import ../share/ties { tie }
-import ./account { joined }
-import ./helpers/arranging { closed_exercise, make_ties, opened, senior }
+import server/scenarios
+import ./helpers/arranging { closed_exercise }
+import ./helpers/reading_back { tie_labels }
 import ./main { play }
 
 with scenarios, test_tabs
@@ -36,30 +35,13 @@ test "the overlay can show just the team's picture, the senior's reading or one 
     (bo, id) = closed_exercise()
     tab = bo.open_tab("/exercises/{id}/overlay")
     tab.click("The team's picture")
-    expect tab.texts(css(".tie-label")) == ["A1–B1: 3 of 3", "A2–B2: 2 of 3", "A4–B4: 2 of 3"]
+    expect tie_labels(tab) == ["A1–B1: 3 of 3", "A2–B2: 2 of 3", "A4–B4: 2 of 3"]
     expect tab.count(css(".fill.untied[data-layer=B3]")) == 1
     tab.click("The senior's reading")
-    expect tab.texts(css(".tie-label")) == ["A1–B1: 3 of 3", "A2–B3: 1 of 3", "A4–B4: 2 of 3"]
+    expect tie_labels(tab) == ["A1–B1: 3 of 3", "A2–B3: 1 of 3", "A4–B4: 2 of 3"]
     expect tab.count(css(".fill.untied[data-layer=B2]")) == 1
     tab.click("All answers")
     tab.click(css("button[data-layer=B3]"))
-    expect tab.texts(css(".tie-label")) == ["A2–B3: 1 of 3", "A3–B3: 1 of 3"]
-  })
-}
-
-test "the senior watches answers come in, while a junior is kept out" {
-  play(() => {
-    (sam, ann) = (senior("sam"), joined("ann"))
-    id = opened(sam)
-    office = sam.open_tab("/exercises/{id}")
-    office.click("Overlay")
-    expect office.texts(css(".stats dd")) == ["0", "0", "0", "0"]
-    make_ties(ann, id, [tie(3, 2)])
-    expect becomes_true(2s, () => office.texts(css(".tie-label.departs")) == ["A3–B2: 1 of 1"])
-
-    tab = ann.open_tab("/exercises/{id}")
-    expect not tab.is_visible("Overlay")
-    tab.visit("/exercises/{id}/overlay")
-    expect tab.is_visible("The answers stay hidden until the exercise closes.")
+    expect tie_labels(tab) == ["A2–B3: 1 of 3", "A3–B3: 1 of 3"]
   })
 }

@@ -1,16 +1,17 @@
-// Clashing ties that were pressed while the line was down are all refused when it comes back.
+// How the page shows the refusals of clashing ties. Several come together if they were pressed
+// while the line was down.
 import random
 import test_tabs { BrowserTab, css }
 import server/scenarios { wait }
 import ../share/ties
 import ../share/ties { Tie, tie }
 import ../share/wells { Wells }
-import ./account { signed_in }
+import ./account { joined, signed_in }
 import ./exercises
-import ./helpers/arranging { close_it, junior_with, ties_of }
+import ./helpers/arranging { close_it, junior_with, make_ties, opened, senior, ties_of }
 import ./helpers/plain_model { Work }
 import ./helpers/pressing { in_an_outage, pick, row_of }
-import ./helpers/reading_back { refusal_in }
+import ./helpers/reading_back { refusal_in, tie_labels }
 import ./main { play }
 
 with scenarios, test_tabs
@@ -24,6 +25,19 @@ test "two refusals that arrive together are shown one after the other" {
     expect refusal_in(tab).starts_with("A7 can't be tied to B7. A7 is already tied to B9 (")
     tab.click("Replace A7–B9 with A7–B7")
     expect refusal_in(tab) == "" and ties_of(ann, id) == [tie(3, 3), tie(7, 7)]
+  })
+}
+
+test "on a slow line, a refusal stays on show while the next tie is saved" {
+  play(() => {
+    (ann, id) = (joined("ann"), opened(senior("sam")))
+    make_ties(ann, id, [tie(2, 3)])
+    tab = ann.open_tab("/exercises/{id}")
+    tab.set_network(:late_request(2s))
+    pick(tab, ["A3", "B2", "A4", "B4"])
+    wait(20s)
+    expect tie_labels(tab) == ["A2–B3", "A4–B4"]
+    expect tab.has_text(css(".prompt"), "A3 can't be tied to B2.")
   })
 }
 

@@ -5,6 +5,7 @@ import ./account { joined }
 import ./exercises
 import ./helpers/arranging { drafted, opened, senior }
 import ./helpers/pressing { fill_layer, new_form }
+import ./helpers/reading_back { tie_labels }
 import ./main { play }
 import ./sample
 
@@ -56,7 +57,7 @@ test "the reading keeps its layers when one is inserted and another removed" {
     tab.click("Insert a layer above A2")
     fill_layer(tab, "A2", "110", "Breccia")
     tab.click("Save")
-    expect tab.texts(css(".tie-label")) == ["A3–B2", "A5–B3"]
+    expect tie_labels(tab) == ["A3–B2", "A5–B3"]
   })
 }
 
@@ -78,7 +79,7 @@ test "before saving, the senior is told just which ties an edit will drop" {
     expect tab.texts(css("form .alert li"))
       == ["A1–B1, which joined the alluvium at 0–100 m and the alluvium at 0–60 m.", tuffs]
     tab.click("Save")
-    expect tab.texts(css(".tie-label")) == ["A2–B3"]  // This was A4–B4.
+    expect tie_labels(tab) == ["A2–B3"]  // This was A4–B4.
   })
 }
 

@@ -8,6 +8,7 @@ import ../share/wording
 import ./account { joined }
 import ./answers
 import ./helpers/arranging { close_it, make_ties, opened_sample, senior }
+import ./helpers/reading_back { tie_labels }
 import ./main { play }
 
 with scenarios, test_tabs
@@ -45,7 +46,7 @@ test "a layer that two juniors tied differently isn't said to be left untied" {
   play(() => {
     tab = teams_picture([[tie(1, 1), tie(7, 7)], [tie(1, 1), tie(7, 9)]])
     expect split_lines(tab) == naming("A7, B7 and B9")
-    expect tab.texts(css(".tie-label")) == ["A1–B1: 2 of 2"]
+    expect tie_labels(tab) == ["A1–B1: 2 of 2"]
     for picture in ["The senior's reading", "All answers"] {
       tab.click(picture)
       expect split_lines(tab).is_empty()
@@ -82,7 +83,7 @@ test "a layer that most left untied isn't split" {
 test "nor is one that most tied alike" {
   play(() => {
     tab = teams_picture(three_answers([tie(1, 1), tie(7, 9)]))
-    expect tab.texts(css(".tie-label")) == ["A1–B1: 3 of 3", "A7–B9: 2 of 3"]
+    expect tie_labels(tab) == ["A1–B1: 3 of 3", "A7–B9: 2 of 3"]
     expect split_lines(tab).is_empty()
     compare_with_team(tab, "j1")
     expect not tab.has_text(css("main"), "split")

@@ -5,6 +5,7 @@ import ../share/ties { tie }
 import ./account { joined }
 import ./exercises
 import ./helpers/arranging { answer_of, as_seen, close_it, drafted, make_ties, opened, senior }
+import ./helpers/reading_back { tie_labels }
 import ./main { play }
 import ./results
 
@@ -77,7 +78,7 @@ test "a copy of a closed exercise has its reading, and none of its answers" {
     office.click("Copy to a new draft")
     office.type("Title", "For the next intake")
     office.click("Save")
-    expect office.texts(css(".tie-label")) == ["A1–B1", "A2–B3", "A4–B4"]
+    expect tie_labels(office) == ["A1–B1", "A2–B3", "A4–B4"]
     newest = copy sam.send(Server.exercises.list())[0]
     expect newest.setup.title == "For the next intake" and newest.standing.stage is :draft
     expect sam.send(Server.results.of(newest.id)).answers.is_empty()

@@ -1,4 +1,5 @@
-// Untying a layer's tie together with those below it.
+// Untying a layer's tie together with those below it. last_tie.tests has what happens if that would
+// empty a reading.
 import calls
 import test_tabs { BrowserTab, css }
 import server/scenarios { TestClient, stored_rows, wait }
@@ -9,9 +10,7 @@ import ./helpers/arranging {
   answer_of, close_it, junior_with, largest, make_ties, opened_sample, senior, set_survey, ties_of,
 }
 import ./helpers/pressing { ask_from, in_an_outage, pick, untie_from }
-import ./helpers/reading_back {
-  bed_rows, ends_of_wells, needs_a_tie, one_has_to_stay, refusal_in, samples_reading,
-}
+import ./helpers/reading_back { bed_rows, ends_of_wells, refusal_in, samples_reading, tie_labels }
 import ./main { play }
 import ./running
 import ./sample
@@ -45,7 +44,7 @@ test "a junior unties a layer's tie and those below it, which takes back their h
     tab.click("Untie them")
     for is_reloaded in [false, true] {
       if is_reloaded { tab.reload() }
-      expect tab.texts(css(".tie-label")) == ["A1–B1", "A2–B2"]
+      expect tie_labels(tab) == ["A1–B1", "A2–B2"]
       expect tab.is_visible("2 ties, 15 layers untied") and tab.count(css(".fill.untied")) == 15
       expect bed_rows(tab) == samples_reading[..2]
     }
@@ -130,33 +129,6 @@ test "the senior unties downward in their reading, and no junior's answer change
     expect ties_of(sam, id) == [tie(1, 1), tie(2, 2), tie(3, 3), tie(5, 6)]
     anns = answer_of(ann, id)
     expect anns.ties == six_ties and anns.is_handed_in
-  })
-}
-
-test "untying the whole reading is refused while it's open, but not in a draft" {
-  play(() => {
-    sam = senior("sam")
-    for (id, left) in [(opened_sample(sam), 7), (sam.send(Server.sample.load()), 0)] {
-      office = sam.open_tab("/exercises/{id}")
-      untie_from(office, "A1", 6)
-      expect ties_of(sam, id).size == left and office.is_visible(one_has_to_stay) == (left > 0)
-    }
-  })
-}
-
-test "untying downward and untying the last tie are each refused in their own words" {
-  play(() => {
-    sam = senior("sam")
-    id = opened_sample(sam)
-    office = sam.open_tab("/exercises/{id}")
-    untie_from(office, "A1", 6)
-    expect office.is_visible(one_has_to_stay) and ties_of(sam, id).size == 7
-
-    untie_from(office, "A2", 5)
-    pick(office, ["A1"])
-    office.click("Untie it")
-    expect office.is_visible(needs_a_tie) and not office.is_visible(one_has_to_stay)
-    expect ties_of(sam, id) == [tie(1, 1)]
   })
 }
 

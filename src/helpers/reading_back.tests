@@ -36,6 +36,9 @@ pub const a7_b7: Text =
 
 // ## The drawing
 
+// As in "A1–B1", or in the overlay "A1–B1: 2 of 3".
+pub fn tie_labels(tab: BrowserTab) -> List<Text> { tab.texts(css(".tie-label")) }
+
 pub fn style_of(tab: BrowserTab, target: Str) -> Text { tab.attribute(target, "style") else "" }
 
 // Reads a percentage, such as "top", from an element's style.
