@@ -84,7 +84,7 @@ test "nobody but the senior can tell what a junior has written, or that they've 
   })
 }
 
-test "nobody else can tell that a draft exists" with scenarios {
+test "nobody but its senior can tell that a draft exists" with scenarios {
   set_time_limit(5m)
   two_worlds.run(play, worlds => {
     (sam, sue) = (senior("sam"), senior("sue"))
@@ -103,7 +103,7 @@ test "nobody else can tell that a draft exists" with scenarios {
   })
 }
 
-test "nobody else can tell what the senior's reading is" with scenarios {
+test "before the close, nobody but the senior can tell what their reading is" with scenarios {
   set_time_limit(5m)
   two_worlds.run(play, worlds => {
     sam = senior("sam")

@@ -101,7 +101,7 @@ test "the team's picture, the senior's reading and both sections of a comparison
   })
 }
 
-test "who made each tie gives its dip" {
+test "the table of who made each tie gives each tie's dip" {
   play(() => {
     (ann, id) = closed_sample()
     tab = ann.open_tab("/exercises/{id}/overlay")
@@ -112,7 +112,7 @@ test "who made each tie gives its dip" {
   })
 }
 
-test "without a survey, there are only thicknesses and their change" {
+test "without a survey, a table of beds has only thicknesses and their change" {
   play(() => {
     (bo, id) = closed_exercise()
     tab = bo.open_tab("/exercises/{id}/overlay?picture=senior")

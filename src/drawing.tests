@@ -48,7 +48,7 @@ test "with a survey, every section and overlay hangs the wells by elevation" {
   })
 }
 
-test "so does every thumbnail" {
+test "with a survey, every thumbnail hangs the wells by elevation" {
   play(() => {
     (ann, id) = closed_sample()
     tab = ann.open_tab(each("/", "/exercises/{id}/differences"))

@@ -54,7 +54,7 @@ test "a junior flattens on their own tie, and goes on tying, until they untie it
   })
 }
 
-test "a tie with an unseen top isn't offered" {
+test "a tie with an unseen top isn't offered for flattening" {
   play(() => {
     tab = hill_to_vale()
     expect offered(tab) == ["A2–B2", "A4–B3"]
@@ -63,7 +63,7 @@ test "a tie with an unseen top isn't offered" {
   })
 }
 
-test "the overlay offers every counted tie, and keeps the choice until it's turned off" {
+test "the overlay can be flattened on any counted tie, and stays so until that's turned off" {
   play(() => {
     (ann, id) = closed_sample()
     tab = ann.open_tab("/exercises/{id}/overlay")
@@ -79,7 +79,7 @@ test "the overlay offers every counted tie, and keeps the choice until it's turn
   })
 }
 
-test "a comparison offers both sections' ties, and slides both alike" {
+test "a comparison can be flattened on either section's ties, and slides both alike" {
   play(() => {
     (sam, ann) = (senior("sam"), joined("ann"))
     id = opened_sample(sam)
@@ -132,7 +132,7 @@ test "the top that's flattened on is level from well to well, with the wedge res
   })
 }
 
-test "so it is in the overlay and in a comparison" {
+test "the top that's flattened on is level in the overlay and in a comparison" {
   play(() => {
     (ann, id) = closed_sample()
     tab = ann.open_tab("/exercises/{id}/overlay")

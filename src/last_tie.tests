@@ -1,7 +1,7 @@
 // An open exercise keeps a tie in its senior's reading, however they untie.
 import tasks
 import test_tabs { BrowserTab, css }
-import server/scenarios
+import server/scenarios { TestClient }
 import ../share/ties { Tie, tie }
 import ./account { joined }
 import ./answers
@@ -64,27 +64,39 @@ test "untying downward and untying the last tie are each refused in their own wo
   })
 }
 
-test "a senior who does as a refusal says isn't refused again" {
-  (size, side) = (each(1..=3), each("A", "B"))
-  play(() => {
-    sam = senior("sam")
-    id = sam.send(Server.running.create(north_to_south()))
-    reading = List.filled_by(size, i => tie(i + 1, i + 1))
-    make_ties(sam, id, reading)
-    open_it(sam, id)
-    tab = sam.open_tab("/exercises/{id}")
-    untie_from(tab, "{side}1", size - 1)
-    expect ties_of(sam, id) == reading
+// Sam's open exercise has the reading A1–B1, A2–B2 and so on. It returns him, its id and his tab.
+fn senior_with_ties(count: Int) -> (TestClient, Text, BrowserTab) {
+  sam = senior("sam")
+  id = sam.send(Server.running.create(north_to_south()))
+  make_ties(sam, id, List.filled_by(count, i => tie(i + 1, i + 1)))
+  open_it(sam, id)
+  tab = sam.open_tab("/exercises/{id}")
+  (sam, id, tab)
+}
 
-    if tab.has_text(css("body"), "Make another") {
-      pick(tab, ["A4", "B4"])
-      untie_from(tab, "{side}1", if size == 1 { 0 } else { size })  // The same button as before.
-      expect ties_of(sam, id) == [tie(4, 4)]
-    } else {
-      expect tab.has_text(css("body"), "one of these has to stay")
-      untie_from(tab, "{side}2", size - 2)
-      expect ties_of(sam, id) == [tie(1, 1)]
-    }
+test "a senior who is told to make another tie first can do so, and then untie their last" {
+  well = each("A", "B")
+  play(() => {
+    (sam, id, tab) = senior_with_ties(1)
+    untie_from(tab, "{well}1", 0)
+    expect tab.is_visible(needs_a_tie) and ties_of(sam, id) == [tie(1, 1)]
+
+    pick(tab, ["A4", "B4"])
+    untie_from(tab, "{well}1", 0)
+    expect ties_of(sam, id) == [tie(4, 4)]
+  })
+}
+
+test "a senior who is told that one tie has to stay can untie downward from their second" {
+  (count, well) = (each(2, 3), each("A", "B"))
+  play(() => {
+    (sam, id, tab) = senior_with_ties(count)
+    untie_from(tab, "{well}1", count - 1)
+    expect tab.is_visible(one_has_to_stay)
+    expect ties_of(sam, id) == [tie(1, 1), tie(2, 2), tie(3, 3)][..count]
+
+    untie_from(tab, "{well}2", count - 2)
+    expect ties_of(sam, id) == [tie(1, 1)]
   })
 }
 

@@ -199,7 +199,7 @@ test "a refusal doesn't hide the row of the layer that was just pressed" {
   })
 }
 
-test "nor does a waiting refusal, when a press brings it up" {
+test "a waiting refusal doesn't hide the row whose press brought it up" {
   play(() => {
     (_, _, tab) = junior_with([tie(3, 3)])
     tab.resize(1280, 800)

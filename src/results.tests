@@ -112,7 +112,7 @@ fn sees_results(person: TestClient, id: Str) -> Bool {
   true
 }
 
-test "its senior, other seniors, admins and the juniors who answered see the results" {
+test "after the close, seniors, admins and the juniors who answered see the results" {
   play(() => {
     sam = senior("sam")
     first = first_intake(sam)
@@ -142,7 +142,7 @@ test "a junior who saved only reasoning sees that and the wells, and no results"
   })
 }
 
-test "a junior who joins for the copy can't look up the answer in the original" {
+test "a junior who joins for an exercise's copy can't look up the answer in the original" {
   play(() => {
     sam = senior("sam")
     first = first_intake(sam)

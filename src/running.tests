@@ -121,7 +121,8 @@ test "an exercise can be withdrawn only while no junior has work in it" with sce
   })
 }
 
-test "reasoning or a hand-in is work too" with scenarios {
+test "an exercise can't be withdrawn once a junior has saved reasoning or handed in"
+    with scenarios {
   has_handed_in = each(true, false)
   play(() => {
     (sam, ann) = (senior("sam"), joined("ann"))

@@ -38,7 +38,7 @@ test "a layer that ends above its top is pointed out, and isn't saved" {
   })
 }
 
-test "what was typed is still there after a reload" {
+test "what was typed for a new exercise is still there after a reload" {
   play(() => {
     tab = new_form(senior("sam"))
     tab.click("Add a layer to well B")

@@ -287,7 +287,7 @@ test "the same reasoning can be saved twice over, with no complaint" {
   })
 }
 
-test "a double click doesn't press the button that takes the first one's place" {
+test "a double click on “Hand in” or “Take it back” doesn't press the one that replaces it" {
   label = each("Hand in", "Take it back")
   play(() => {
     (ann, id, tab) = junior_with([], is_handed_in: label == "Take it back")

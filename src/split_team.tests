@@ -80,7 +80,7 @@ test "a layer that most left untied isn't split" {
   })
 }
 
-test "nor is one that most tied alike" {
+test "a layer that most tied alike isn't split" {
   play(() => {
     tab = teams_picture(three_answers([tie(1, 1), tie(7, 9)]))
     expect tie_labels(tab) == ["A1–B1: 3 of 3", "A7–B9: 2 of 3"]
@@ -90,7 +90,7 @@ test "nor is one that most tied alike" {
   })
 }
 
-test "nor is any if nobody answered" {
+test "no layer is split if nobody answered" {
   play(() => {
     tab = teams_picture([])
     expect tab.count(css(".fill.untied")) == 19 and split_lines(tab).is_empty()

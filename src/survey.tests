@@ -72,7 +72,7 @@ test "the form refuses part of a survey, or a figure that's out of range" {
   })
 }
 
-test "once it's open, the survey is fixed but the title isn't" {
+test "once an exercise is open, its survey is fixed but its title isn't" {
   play(() => {
     sam = senior("sam")
     id = opened_sample(sam)
@@ -118,7 +118,7 @@ test "a new exercise can have a survey, once it's whole" {
   })
 }
 
-test "the server refuses such surveys too, when it's asked directly" {
+test "a call with part of a survey, or a distance that's out of range, is refused" {
   (distance, refusal) = each(("null", all_or_none), ("0", "Enter a distance from 1 to 50,000 m."))
   play(() => {
     sam = senior("sam")

@@ -54,7 +54,7 @@ test "a junior unties a layer's tie and those below it, which takes back their h
   })
 }
 
-test "cancelling changes nothing, and each layer is offered just what it has below it" {
+test "cancelling an untying changes nothing, and each layer is offered just the ties below it" {
   play(() => {
     (_, ann, id, tab) = handed_in()
     saved = stored_rows()
@@ -72,7 +72,7 @@ test "cancelling changes nothing, and each layer is offered just what it has bel
   })
 }
 
-test "on a phone, both offers can be read and pressed" {
+test "on a phone, both offers to untie can be read and pressed" {
   play(() => {
     (_, ann, id, tab) = handed_in()
     tab.resize(390, 800)
@@ -97,7 +97,7 @@ test "on a phone, both offers can be read and pressed" {
   })
 }
 
-test "flattening lasts just if its tie does" {
+test "flattening outlasts untying downward just if its tie does" {
   (marker, ends) = each(("A2–B2", [45, -955, 70, -1_030]), ("A5–B6", [420, -580, 385, -715]))
   play(() => {
     (_, _, _, tab) = handed_in()
@@ -148,7 +148,7 @@ test "all forty ties of the largest wells are named and untied" {
 
 // ## While the question shows
 
-test "a tie that another tab has made since stays, and one that has gone is passed over" {
+test "untying downward spares a tie that another tab has made, and passes over one that has gone" {
   play(() => {
     (_, ann, id, tab) = handed_in()
     ask_from(tab, "A5", 2)
@@ -163,7 +163,7 @@ test "a tie that another tab has made since stays, and one that has gone is pass
   })
 }
 
-test "after the close, confirming unties nothing, and says why" {
+test "untying downward is refused, with the reason, if it's confirmed after the close" {
   play(() => {
     (sam, ann, id, tab) = handed_in()
     ask_from(tab, "A5", 2)
@@ -176,7 +176,7 @@ test "after the close, confirming unties nothing, and says why" {
   })
 }
 
-test "after an edit of the wells, confirming unties nothing, and says why" {
+test "untying downward is refused, with the reason, if it's confirmed after the wells are edited" {
   play(() => {
     sam = senior("sam")
     id = sam.send(Server.sample.load())
@@ -191,7 +191,7 @@ test "after an edit of the wells, confirming unties nothing, and says why" {
   })
 }
 
-test "a tab that confirms before it hears of the close or an edit is refused" {
+test "untying downward is refused from a tab that hasn't yet heard of the close or an edit" {
   is_draft = each(false, true)
   play(() => {
     sam = senior("sam")
@@ -208,7 +208,7 @@ test "a tab that confirms before it hears of the close or an edit is refused" {
   })
 }
 
-test "a refusal that comes behind the question is still there after it" {
+test "a refusal that comes behind the question about untying downward is still there after it" {
   play(() => {
     (_, _, _, tab) = handed_in()
     in_an_outage(tab, () => {
@@ -240,7 +240,7 @@ test "untying downward is saved in the order that it was pressed" {
   })
 }
 
-test "it's still saved if the person leaves the screen before it has been sent" {
+test "untying downward is saved though the person leaves the screen before it has been sent" {
   play(() => {
     (_, ann, id, tab) = handed_in()
     tab.set_network(:late_request(2s))

@@ -12,7 +12,7 @@ test "a heading and blank rows are skipped, and an unknown rock keeps its name" 
   ]
 }
 
-test "a mistake is reported with its row" {
+test "a mistake in a paste is reported with its row" {
   expect problem("0\t10\tTuff\n12\t20\tTuff")
     .starts_with("Row 2 starts at 12 m, but the one above it ends at 10 m.")
   expect problem("0\t10\tTuff\n10\t10\tTuff") == "Row 2 has to end deeper than it begins."
@@ -23,13 +23,13 @@ test "a mistake is reported with its row" {
   expect problem("") == "Paste from 1 to 40 layers."
 }
 
-test "forty layers fit, and no more" {
+test "forty layers can be pasted, and no more" {
   var text = ""
   for top in 0..40 { text.add("{top}\t{top + 1}\tTuff\n") }
   expect problem(text) == "" and problem("{text}40\t41\tTuff") == "Paste from 1 to 40 layers."
 }
 
-test "any text is either read or refused" (text: Text) { _ = problem(text) }
+test "any pasted text is either read or refused" (text: Text) { _ = problem(text) }
 
 test "a first layer whose depths can't be read isn't taken for a heading" {
   first = each("0 m\t45 m\tAlluvium", "0.25\t44.95\tSinter", "Surface\t?\tAlluvium")
