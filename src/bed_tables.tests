@@ -9,7 +9,7 @@ import ./helpers/arranging {
   closed_exercise, closed_sample, hill_to_vale, make_ties, opened_sample, senior, set_survey,
 }
 import ./helpers/pressing { lose_returns_in_a3, pick }
-import ./helpers/reading_back { a7_b7, bed_rows, samples_reading }
+import ./helpers/reading_back { a7_b7, bed_rows, offered_to_flatten, samples_reading }
 import ./main { play }
 import ./running
 import ./sample
@@ -77,6 +77,31 @@ test "a bed that's tied to “No returns” has no thickness there, but rock bel
     set_survey(sam, id, Survey {})
     tab.reload()
     expect bed_rows(tab)[3] == "A5–B6 | 85 | not known | not known"
+  })
+}
+
+test "a bed that's “No returns” in both wells has no figures, and hides the tops below it" {
+  play(() => {
+    sam = senior("sam")
+    tab = sam.open_tab("/exercises/{sam.send(Server.sample.load())}/edit")
+    for code in ["A5", "B6"] { tab.type("Rock of {code}", "No returns") }
+    tab.click("Save")
+    expect bed_rows(tab)[3] == "A5–B6" + " | not known".repeat(7)
+    expect bed_rows(tab)[4]
+      == "A6–B8 | not known | −275 | not known | not known | at least 25 | 30 | not known"
+    expect offered_to_flatten(tab) == ["A2–B2", "A3–B3", "A7–B9", "A9–B10"]
+  })
+}
+
+test "removing an untied layer gives its depths to the bed below, with no warning" {
+  play(() => {
+    sam = senior("sam")
+    tab = sam.open_tab("/exercises/{sam.send(Server.sample.load())}/edit")
+    tab.click("Remove A4")
+    expect tab.count(css("form .alert")) == 0
+    tab.click("Save")
+    expect bed_rows(tab)[3]
+      == "A4–B6 | 155 | −65 | 220 lower in KF-7 | 14.5° toward KF-7 | 240 | 110 | thins 130"
   })
 }
 

@@ -3,9 +3,9 @@ import test_tabs { css }
 import server/scenarios { becomes_true, wait }
 import ../share/ties { tie }
 import ./account { joined }
-import ./helpers/arranging { close_it, make_ties, opened, senior, ties_of }
-import ./helpers/pressing { pick }
-import ./helpers/reading_back { outline, tie_labels }
+import ./helpers/arranging { close_it, junior_with, make_ties, opened, senior, ties_of }
+import ./helpers/pressing { pick, row_of }
+import ./helpers/reading_back { outline, refusal_in, tie_labels }
 import ./main { play }
 
 with scenarios, test_tabs
@@ -48,6 +48,35 @@ test "a clash is explained and marked, and the junior can keep their ties or rep
     pick(tab, ["A3", "B2"])
     tab.click("Replace A2–B3 with A3–B2")
     expect tie_labels(tab) == ["A1–B1", "A3–B2"]
+  })
+}
+
+test "pointing at a layer proposes its tie, and marks a clash before it's pressed and refused" {
+  play(() => {
+    (_, _, tab) = junior_with([tie(2, 2), tie(3, 3), tie(5, 6)])
+    pick(tab, ["A4"])
+    expect tab.texts(css(".prompt p"))
+      == ["Which layer in KF-7 is the same bed as A4 (rhyolite, 265–420 m)?"]
+
+    for (code, clashing) in [("B4", 0), ("B1", 1)] {
+      tab.hover(row_of(code))
+      expect tab.count(css(".proposed")) == 1
+      expect tab.attribute(css(".proposed"), "data-tie") == "A4–{code}"
+      expect tab.count(css(".proposed.clashing")) == clashing and refusal_in(tab) == ""
+    }
+
+    pick(tab, ["B1"])
+    expect refusal_in(tab)
+      == "A4 can't be tied to B1. It would cross A2–B2 and A3–B3, and ties never cross."
+    expect tab.texts(css(".prompt button")) == ["Replace those 2 with A4–B1", "Keep my ties"]
+  })
+}
+
+test "a junior can tie two layers by clicking them in the picture's boreholes" {
+  play(() => {
+    (ann, id, tab) = junior_with([])
+    for code in ["A7", "B9"] { tab.click(css(".borehole > div", text: code)) }
+    expect ties_of(ann, id) == [tie(7, 9)] and tie_labels(tab) == ["A7–B9"]
   })
 }
 

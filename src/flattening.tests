@@ -10,7 +10,7 @@ import ./helpers/arranging {
 }
 import ./helpers/pressing { lose_returns_in_a3, pick }
 import ./helpers/reading_back {
-  a7_b7, bed_rows, corners_of, ends_of_wells, samples_reading, tops_of,
+  a7_b7, bed_rows, corners_of, ends_of_wells, offered_to_flatten, samples_reading, tops_of,
 }
 import ./main { play }
 import ./running
@@ -20,10 +20,6 @@ with scenarios, test_tabs
 
 const by_elevation = [420, -580, 385, -715]
 
-fn offered(tab: BrowserTab) -> List<Text> {
-  tab.texts(css("main option")).filter(text => text != "Nothing")
-}
-
 test "a junior flattens on their own tie, and goes on tying, until they untie it" {
   play(() => {
     (ann, id) = (joined("ann"), opened_sample(senior("sam")))
@@ -31,7 +27,7 @@ test "a junior flattens on their own tie, and goes on tying, until they untie it
     ann.send(Server.answers.set_handed_in(id, true))
     tab = ann.open_tab("/exercises/{id}")
     (saved, rows) = (stored_rows(), bed_rows(tab))
-    expect offered(tab) == ["A3–B3", "A7–B7"]
+    expect offered_to_flatten(tab) == ["A3–B3", "A7–B7"]
 
     tab.type("Flatten on", "A3–B3")
     expect ends_of_wells(tab) == [170, -830, 210, -890]
@@ -57,9 +53,9 @@ test "a junior flattens on their own tie, and goes on tying, until they untie it
 test "a tie with an unseen top isn't offered for flattening" {
   play(() => {
     tab = hill_to_vale()
-    expect offered(tab) == ["A2–B2", "A4–B3"]
+    expect offered_to_flatten(tab) == ["A2–B2", "A4–B3"]
     lose_returns_in_a3(tab)
-    expect offered(tab) == ["A2–B2"]
+    expect offered_to_flatten(tab) == ["A2–B2"]
   })
 }
 
@@ -70,7 +66,8 @@ test "the overlay can be flattened on any counted tie, and stays so until that's
     tab.type("Flatten on", "A7–B7")
     for picture in ["The senior's reading", "The team's picture", "All answers"] {
       tab.click(picture)
-      expect offered(tab) == ["A2–B2", "A3–B3", "A5–B6", "A6–B8", "A7–B7", "A7–B9", "A9–B10"]
+      expect offered_to_flatten(tab)
+        == ["A2–B2", "A3–B3", "A5–B6", "A6–B8", "A7–B7", "A7–B9", "A9–B10"]
       expect tops_of(tab, tie(7, 9)) == [0, -130]
     }
 
@@ -88,7 +85,8 @@ test "a comparison can be flattened on either section's ties, and slides both al
     tab = ann.open_tab("/exercises/{id}/differences")
     tab.click("ann")
     figures = ["figure:nth-child(1)", "figure:nth-child(2)"]
-    expect offered(tab) == ["A2–B2", "A3–B3", "A5–B6", "A6–B8", "A7–B7", "A7–B9", "A9–B10"]
+    expect offered_to_flatten(tab)
+      == ["A2–B2", "A3–B3", "A5–B6", "A6–B8", "A7–B7", "A7–B9", "A9–B10"]
     tab.type("Flatten on", "A7–B9")
     for figure in figures {
       expect tops_of(tab, tie(7, 9), figure) == [0, 0]
@@ -97,7 +95,7 @@ test "a comparison can be flattened on either section's ties, and slides both al
 
     // Neither Ann nor the team has that tie, so it ends. One of her own lasts.
     tab.click("The team's picture")
-    expect offered(tab) == ["A3–B3", "A7–B7"]
+    expect offered_to_flatten(tab) == ["A3–B3", "A7–B7"]
     for figure in figures { expect ends_of_wells(tab, figure) == by_elevation }
     tab.type("Flatten on", "A7–B7")
     tab.click("The senior's reading")
@@ -189,16 +187,16 @@ test "tables and flattening show nobody another person's tie before they may see
     make_ties(ann, id, [tie(7, 7)])
     make_ties(bo, id, [tie(4, 4)])
     own = ann.open_tab("/exercises/{id}")
-    expect offered(own) == ["A7–B7"] and bed_rows(own) == [a7_b7]
+    expect offered_to_flatten(own) == ["A7–B7"] and bed_rows(own) == [a7_b7]
 
     outsiders = [joined("cy"), senior("sue"), signed_in("admin")]
     tabs = outsiders.map(it => it.open_tab("/exercises/{id}"))
     for tab in tabs {
-      expect offered(tab).is_empty() and not tab.has_text(css("main"), "–B")
+      expect offered_to_flatten(tab).is_empty() and not tab.has_text(css("main"), "–B")
     }
 
     close_it(sam, id)
     tabs[0].reload()
-    expect offered(tabs[0]).is_empty() and not tabs[0].has_text(css("main"), "–B")
+    expect offered_to_flatten(tabs[0]).is_empty() and not tabs[0].has_text(css("main"), "–B")
   })
 }

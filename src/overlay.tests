@@ -1,7 +1,9 @@
 // Reads back what the overlay shows, and compares it with counts that were made by hand.
 import test_tabs { css }
 import server/scenarios
-import ./helpers/arranging { closed_exercise }
+import ../share/ties { tie }
+import ./account { joined }
+import ./helpers/arranging { close_it, closed_exercise, make_ties, opened_sample, senior }
 import ./helpers/reading_back { tie_labels }
 import ./main { play }
 
@@ -43,5 +45,31 @@ test "the overlay can show just the team's picture, the senior's reading or one 
     tab.click("All answers")
     tab.click(css("button[data-layer=B3]"))
     expect tie_labels(tab) == ["A2–B3: 1 of 3", "A3–B3: 1 of 3"]
+  })
+}
+
+test "a picked layer stays picked in another picture, until every tie is shown again" {
+  play(() => {
+    (sam, j1) = (senior("sam"), joined("j1"))
+    id = opened_sample(sam)
+    make_ties(j1, id, [tie(1, 1), tie(7, 7)])
+    make_ties(joined("j2"), id, [tie(1, 1), tie(7, 9)])
+    close_it(sam, id)
+    tab = j1.open_tab("/exercises/{id}/overlay")
+    tab.click(css("button[data-layer=A7]"))
+    expect tie_labels(tab) == ["A7–B7: 1 of 2", "A7–B9: 1 of 2"]
+
+    tab.click("The senior's reading")
+    expect tab.address().ends_with("?picture=senior") and tie_labels(tab) == ["A7–B9: 1 of 2"]
+    tab.click("Showing only A7. Show every tie")
+    expect tie_labels(tab) == [
+      "A1–B1: 2 of 2",
+      "A2–B2: 0 of 2",
+      "A3–B3: 0 of 2",
+      "A5–B6: 0 of 2",
+      "A6–B8: 0 of 2",
+      "A7–B9: 1 of 2",
+      "A9–B10: 0 of 2",
+    ]
   })
 }

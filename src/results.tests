@@ -62,6 +62,25 @@ test "the senior watches answers come in, while a junior is kept out" {
   })
 }
 
+test "another senior sees just the wells until the close, and then has links to the results" {
+  play(() => {
+    sam = senior("sam")
+    id = opened_sample(sam)
+    tab = senior("sue").open_tab("/exercises/{id}")
+    expect tab.is_visible(
+      "Only juniors answer this exercise. You'll see their answers when it closes."
+    )
+    expect tab.count(css(".log li")) == 19 and not tab.has_text(css("main"), "Flatten on")
+    for lacking in ["button.layer", ".beds", "main form", "nav.screens"] {
+      expect tab.count(css(lacking)) == 0
+    }
+
+    close_it(sam, id)
+    links: List<Text> = ["The wells", "Overlay", "Differences"]
+    expect becomes_true(5s, () => tab.texts(css("nav.screens a")) == links)
+  })
+}
+
 test "before the close, each person is told truly who will see their answer" {
   play(() => {
     sam = senior("sam")

@@ -90,6 +90,32 @@ test "a layer that most tied alike isn't split" {
   })
 }
 
+test "a layer of well B can be split alone, and a difference on an agreed layer doesn't say split" {
+  play(() => {
+    (sam, j1) = (senior("sam"), joined("j1"))
+    id = opened_sample(sam)
+    make_ties(j1, id, [tie(3, 3)])
+    make_ties(joined("j2"), id, [tie(4, 3)])
+    joined("j3").send(Server.answers.set_handed_in(id, true))
+    office = sam.open_tab("/exercises/{id}")
+    office.click("Close the exercise")
+    expect office.texts(css("dialog p"))[0].ends_with(" 2 juniors haven't handed in.")
+    office.click("Close it")
+
+    tab = j1.open_tab("/exercises/{id}/overlay")
+    tab.click("The team's picture")
+    expect tab.is_visible("No layers are tied.") and split_lines(tab) == naming("B3")
+    compare_with_team(tab, "j1")
+    for is_reloaded in [false, true] {
+      if is_reloaded { tab.reload() }
+      expect tab.address().ends_with("?against=team")
+      expect tab.texts(css(".differences li")) == [
+        "A3 (mudstone, 170–265 m) Tied to B3 (mudstone, 210–330 m). The team's picture leaves it untied.",
+      ]
+    }
+  })
+}
+
 test "no layer is split if nobody answered" {
   play(() => {
     tab = teams_picture([])

@@ -1,35 +1,15 @@
-// Handing in, and moving an exercise from stage to stage, through the page.
+// Moving an exercise from stage to stage, through the page.
 import test_tabs { css }
 import server/scenarios { becomes_true, wait }
 import ../share/ties { tie }
 import ./account { joined }
 import ./exercises
-import ./helpers/arranging { answer_of, as_seen, close_it, drafted, make_ties, opened, senior }
+import ./helpers/arranging { as_seen, close_it, drafted, make_ties, opened, senior }
 import ./helpers/reading_back { tie_labels }
 import ./main { play }
 import ./results
 
 with scenarios, test_tabs
-
-test "handing in saves the reasoning too, and the senior sees who is done" {
-  play(() => {
-    (sam, ann) = (senior("sam"), joined("ann"))
-    id = opened(sam)
-    for name in ["bo", "cy"] { make_ties(joined(name), id, [tie(1, 1)]) }
-    (office, tab) = (sam.open_tab("/exercises/{id}"), ann.open_tab("/exercises/{id}"))
-    expect office.has_text(css("hgroup"), "0 handed in, 2 not handed in")
-
-    tab.type("Your reasoning", "A fault runs between them.")
-    tab.click("Hand in")
-    expect tab.is_visible("Handed in") and not tab.has_text(css("hgroup"), "handed in")
-    expect answer_of(ann, id).reasoning == "A fault runs between them."
-    expect becomes_true(2s, () => office.has_text(css("hgroup"), "1 handed in, 2 not handed in"))
-
-    tab.click("Take it back")
-    tab.click("Save reasoning")
-    expect not answer_of(ann, id).is_handed_in
-  })
-}
 
 test "a senior opens an exercise, and is warned of unfinished answers before closing it" {
   play(() => {

@@ -39,6 +39,11 @@ pub const a7_b7: Text =
 // As in "A1–B1", or in the overlay "A1–B1: 2 of 3".
 pub fn tie_labels(tab: BrowserTab) -> List<Text> { tab.texts(css(".tie-label")) }
 
+// The ties that "Flatten on" offers.
+pub fn offered_to_flatten(tab: BrowserTab) -> List<Text> {
+  tab.texts(css("main option")).filter(text => text != "Nothing")
+}
+
 pub fn style_of(tab: BrowserTab, target: Str) -> Text { tab.attribute(target, "style") else "" }
 
 // Reads a percentage, such as "top", from an element's style.
