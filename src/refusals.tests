@@ -167,6 +167,18 @@ test "refusals that are still waiting at the close are shown without the board" 
   })
 }
 
+test "a refusal that's heard only after the board has gone is still listed" {
+  play(() => {
+    (_, id, tab) = junior_with([tie(3, 3)])
+    tab.set_network(:lost_reply(1))
+    pick(tab, ["A3", "B5"])
+    close_it(signed_in("admin"), id)
+    wait(10s)
+    expect tab.count(css("button.layer")) == 0
+    expect tab.has_text(css("main [role=alert]"), "A3 can't be tied to B5.")
+  })
+}
+
 // ## The bar and the row that was pressed
 
 // Scrolls until just the top of a layer's row shows above the bar, and points there.

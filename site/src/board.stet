@@ -1,6 +1,5 @@
 // Where someone ties layers. They pick a layer in each well, and the server decides.
 import icons { Icon }
-import page
 import widgets/dialog
 import ../../share/ties
 import ../../share/ties { Tie, Ties }
@@ -10,20 +9,18 @@ import ../../src/answers
 import ../../src/exercises { Summary }
 import ./figure { CrossSection, Figure, Lines, TieLine }
 import ./hanging { Hung }
-import ./logs { LayerText, Logs }
+import ./logs { LayerText, Logs, Outcome }
+import ./refusals { refusal_queue, RefusalPrompt }
 import ./section
 
-// `refused` has the clashing ties whose refusals are still to be dismissed, in the order that they
-// were pressed. The first is the one that shows.
-pub view Board(exercise: Summary, hung: Hung, edit refused: List<Tie>) {
+pub view Board(exercise: Summary, hung: Hung, refusals: refusal_queue) {
   var picked: Place? = none
   var hovered: Place? = none
   var last_pressed: Place? = none
-  var dismissed_count = 0
   live made = exercise.my_answer.ties
   live wells = exercise.setup.wells
   live revision = exercise.standing.wells_revision
-  live showing = @refused.first()
+  live showing = refusals.showing?.wanted
   live blockers = @showing.map(wanted => ties.in_the_way(@made, wanted)) else []
 
   // The tie that was refused, or else the one that a click would ask for.
@@ -36,22 +33,8 @@ pub view Board(exercise: Summary, hung: Hung, edit refused: List<Tie>) {
 
     await Server.answers.tie(exercise.id, @revision, wanted, replacing) catch error {
       if error.code != ties.clash_code { fail error }
-      @refused.push(wanted)
+      refusals.add(wanted)
     }
-  }
-
-  // A refusal's words, and so its height, change with the ties that are in its way.
-  task keep_pressed_row_clear {
-    run while @showing is not none
-    restart on @dismissed_count, @blockers
-
-    await next_draw()
-    if @last_pressed is some(place) { scroll_clear_of_prompt(place) }
-  }
-
-  fn replace_blockers(wanted: Tie) {
-    make(wanted, @blockers)
-    clear()
   }
 
   fn untie(unwanted: Tie) {
@@ -79,9 +62,7 @@ pub view Board(exercise: Summary, hung: Hung, edit refused: List<Tie>) {
   // Drops the picked layer, and dismisses the refusal that's showing.
   fn clear() {
     @picked = none
-    if @refused.is_empty() { return }
-    _ = @refused.remove(0)
-    @dismissed_count += 1
+    refusals.dismiss()
   }
 
   fn pick(place: Place) {
@@ -128,15 +109,21 @@ pub view Board(exercise: Summary, hung: Hung, edit refused: List<Tie>) {
       </Figure>
     </Logs>
 
-    // Each refusal has buttons of its own, so that a double click can't dismiss the next one too.
-    <div class="prompt" class.refused={@showing is not none} key={@dismissed_count}>
-      if @showing is some(wanted) {
-        <Icon name={icons.triangle_alert}/>
-        <p role="alert">{refusal_text(@wells, @made, wanted)}</p>
-        if not @made.has(wanted) {
-          <button on.click={replace_blockers(wanted)}>{replacing_label(@blockers, wanted)}</button>
-        }
-        <button class="ghost" on.click={clear()}>"Keep my ties"</button>
+    <div class="prompt" class.refused={@showing is not none}>
+      if refusals.showing is some(refusal) {
+        // Each refusal has buttons of its own, so that a double click can't dismiss the next too.
+        <RefusalPrompt
+          key={refusal.number}
+          wells={@wells}
+          made={@made}
+          wanted={refusal.wanted}
+          last_pressed={@last_pressed}
+          on.replace={
+            make(refusal.wanted, value)
+            clear()
+          }
+          on.keep={clear()}
+        />
       } else if @picked is some(place) {
         <Icon name={icons.link}/>
         <p role="status">
@@ -163,17 +150,6 @@ pub view Board(exercise: Summary, hung: Hung, edit refused: List<Tie>) {
   </div>
 }
 
-// The prompt floats over the foot of the window, so this lifts a row that it would hide. A row
-// that's out of the window is left there, since the person is looking at something else.
-fn scroll_clear_of_prompt(place: Place) {
-  row = page.rect("#row-{place.code()}") else return
-  prompt = page.rect(".prompt") else return
-  whole = page.rect("html") else return
-  if not row.overlaps(prompt) { return }
-  hidden = row.y + row.height - prompt.y
-  Window.scroll("html", (-whole.x).to_int_clamped(), (hidden - whole.y).ceil().to_int_clamped())
-}
-
 // The tie between two places, if they're in different wells.
 fn joining(a: Place?, b: Place?) -> Tie? {
   (first, second) = (try a, try b)
@@ -184,44 +160,9 @@ fn joining(a: Place?, b: Place?) -> Tie? {
   }
 }
 
-// The server's own words would go out of date as the ties change.
-pub fn refusal_text(wells: Wells, made: Ties, wanted: Tie) -> Text {
-  claim every tie in made {
-    if ties.breaks_rule(tie, wanted) { result.contains(ties.mention(tie, wanted)) }
-  }
-
-  if made.has(wanted) {
-    return "{wanted.code()} was refused, but has been tied since."
-  }
-
-  if ties.in_the_way(made, wanted).is_empty() {
-    return "{wanted.code()} was refused, but nothing is in its way any more."
-  }
-
-  ties.refusal(wells, made, wanted)
-}
-
-fn replacing_label(blockers: [Tie], wanted: Tie) -> Text {
-  match blockers {
-    [] => "Tie {wanted.code()}"
-    [only] => "Replace {only.code()} with {wanted.code()}"
-    else => "Replace those {blockers.size} with {wanted.code()}"
-  }
-}
-
 fn totals(wells: Wells, made: [Tie]) -> Text {
   untied = wells.left.layers.size + wells.right.layers.size - 2 * made.size
   "{made.size.with_noun("tie", "ties")}, {untied.with_noun("layer", "layers")} untied"
-}
-
-pub view Outcome(made: Ties, place: Place) {
-  other = place.side.other()
-
-  if ties.tie_of(made, place.side, place.position) is some(tie) {
-    <span class="tied">"Tied to {other.code(tie.on(other))}"</span>
-  } else {
-    <span class="muted">"Untied"</span>
-  }
 }
 
 view UntieButtons(hung: Hung, made: Ties, on.untie: Tie) {

@@ -1,16 +1,17 @@
 // An exercise's wells, with the user's own ties.
-import ../../share/ties { Tie, Ties }
+import ../../share/ties { Ties }
 import ../../share/wording
 import ../../src/exercises { Summary }
 import ./bed_table { BedTable }
-import ./board { Board, Outcome, refusal_text }
+import ./board { Board }
 import ./exercise_header { ExerciseHeader }
 import ./figure { CrossSection, Figure }
 import ./flattening { flattening, FlattenOn }
 import ./hanging { Hung }
 import ./layout { Shell }
-import ./logs { LayerText, Logs }
+import ./logs { LayerText, Logs, Outcome }
 import ./reasoning_form { ReasoningForm }
+import ./refusals { LeftoverRefusals, refusal_queue }
 
 view ExerciseScreen(id: Text) at "/exercises/{id}" in Shell {
   live exercise = await Server.exercises.one(id)
@@ -39,16 +40,14 @@ fn has_own_section(exercise: Summary) -> Bool {
 
 view OwnTies(exercise: Summary, hung: Hung) {
   // This outlasts the board, so that the close doesn't take away a refusal before it's read.
-  var refused: List<Tie> = []
+  live refusals = refusal_queue()
   live wells = exercise.setup.wells
   live made = exercise.my_answer.ties
 
   if exercise.allowed.has(:answer) {
-    <Board exercise={exercise} hung={hung} refused={edit @refused}/>
+    <Board exercise={exercise} hung={hung} refusals={@refusals}/>
   } else {
-    for i, wanted in @refused key i {
-      <p class="alert warning" role="alert">{refusal_text(@wells, @made, wanted)}</p>
-    }
+    <LeftoverRefusals wells={@wells} made={@made} refusals={@refusals}/>
     <FixedBoard hung={hung} made={@made}/>
   }
   if has_own_section(exercise) {

@@ -1,5 +1,7 @@
 // Both wells' logs, with a figure between them. Every layer gets a row of the same height, however
 // thin it is, and a leader joins that row to its true place in the well.
+import ../../share/ties
+import ../../share/ties { Ties }
 import ../../share/wells { Place, Side, Wells }
 import ./figure { Axis }
 import ./hanging { Hung }
@@ -52,4 +54,15 @@ pub view LayerText(wells: Wells, place: Place, children: view()) {
     <span class="outcome">children()</span>
   </span>
   <span class="description">{@layer.description}</span>
+}
+
+// What has become of a layer in one answer.
+pub view Outcome(made: Ties, place: Place) {
+  other = place.side.other()
+
+  if ties.tie_of(made, place.side, place.position) is some(tie) {
+    <span class="tied">"Tied to {other.code(tie.on(other))}"</span>
+  } else {
+    <span class="muted">"Untied"</span>
+  }
 }
