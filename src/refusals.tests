@@ -41,6 +41,17 @@ test "on a slow line, a refusal stays on show while the next tie is saved" {
   })
 }
 
+test "dismissing a refusal drops a layer that was picked before it came" {
+  how = each("Keep my ties", "Replace A3–B3 with A3–B5", "Untie A3–B3", "escape")
+  play(() => {
+    (_, _, tab) = junior_with([tie(3, 3)])
+    in_an_outage(tab, () => pick(tab, ["A3", "B5", "A7"]))
+    expect tab.texts(css(".layer[aria-pressed=true] .code")) == ["A7"]
+    if how == "escape" { tab.press(how) } else { tab.click(how) }
+    expect refusal_in(tab) == "" and tab.count(css(".layer[aria-pressed=true]")) == 0
+  })
+}
+
 test "a waiting refusal names the tie that has replaced the one in its way" {
   play(() => {
     (_, _, tab) = junior_with([tie(3, 3)])

@@ -34,7 +34,7 @@ pub view RefusalPrompt(
   wanted: Tie,
   last_pressed: Place?,
   on.replace: List<Tie>,
-  on.keep,
+  on.dismiss,
 ) {
   live blockers = ties.in_the_way(made, wanted)
 
@@ -49,9 +49,16 @@ pub view RefusalPrompt(
   <Icon name={icons.triangle_alert}/>
   <p role="alert">{refusal_text(wells, made, wanted)}</p>
   if not made.has(wanted) {
-    <button on.click={on.replace(@blockers)}>{replacing_label(@blockers, wanted)}</button>
+    <button
+      on.click={
+        on.replace(@blockers)
+        on.dismiss()
+      }
+    >
+      {replacing_label(@blockers, wanted)}
+    </button>
   }
-  <button class="ghost" on.click={on.keep()}>"Keep my ties"</button>
+  <button class="ghost" on.click={on.dismiss()}>"Keep my ties"</button>
 }
 
 // Once the board has gone, those that are left are listed together.
