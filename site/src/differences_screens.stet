@@ -2,16 +2,16 @@
 import avatar { Avatar }
 import widgets/tabs
 import ../../share/ties { Ties }
-import ../../share/wells { Place }
 import ../../src/results { JuniorsAnswer, Results }
 import ./bed_table { BedTable }
 import ./comparing
-import ./difference_list { agreement, DifferenceList, Yardstick }
+import ./difference_list { agreement, DifferenceList }
 import ./exercise_header { ExerciseHeader }
 import ./figure { Axis, CrossSection, Figure, Lines, Thumbnail, TieLine }
 import ./flattening { flattening, FlattenOn }
 import ./hanging { Hung }
 import ./layout { Shell }
+import ./picture { Picture, Whose }
 import ./section
 import ./split_note { SplitNote }
 
@@ -49,13 +49,7 @@ view AnswerCard(results: Results, answer: JuniorsAnswer) {
     </h2>
     <Thumbnail wells={@wells} ties={answer.ties} label="{answer.name}'s cross section"/>
     <p class="agreement muted">{agreement(answer.ties, results.reading.ties)}</p>
-    <DifferenceList
-      wells={@wells}
-      own={answer.ties}
-      other={results.reading.ties}
-      yardstick={:senior}
-      split={[]}
-    />
+    <DifferenceList wells={@wells} own={answer.ties} picture={Picture(results, :senior)}/>
   </li>
 }
 
@@ -67,7 +61,7 @@ view Badges(answer: JuniorsAnswer) {
 view OnePerson(
   id: Text,
   person_id: Text,
-  edit against: Yardstick = :senior,
+  edit against: Whose = :senior,
 ) at "/exercises/{id}/differences/{person_id}" in Shell {
   live results = await Server.results.of(id)
 
@@ -81,7 +75,7 @@ view OnePerson(
           id="against"
           class="switcher"
           aria-label="Compare with"
-          items={Yardstick.all}
+          items={Whose.all}
           selected={@against}
           on.select={@against = value}
         >
@@ -90,7 +84,7 @@ view OnePerson(
         <a class="end" href="/exercises/{id}/differences">"Everyone's answers"</a>
       </div>
       <tabs.Panel id="against">
-        <Comparison results={@results} answer={answer} yardstick={@against}/>
+        <Comparison results={@results} answer={answer} picture={Picture(@results, @against)}/>
       </tabs.Panel>
     } else {
       <p class="empty">"That person has no answer to this exercise."</p>
@@ -98,51 +92,38 @@ view OnePerson(
   </main>
 }
 
-view Comparison(results: Results, answer: JuniorsAnswer, yardstick: Yardstick) {
+view Comparison(results: Results, answer: JuniorsAnswer, picture: Picture) {
   live wells = results.exercise.setup.wells
-  live answers = results.answers.map(it => it.ties)
-  live other: Ties = match yardstick {
-    :senior => results.reading.ties
-    :team => comparing.team_picture(@answers)
-  }
-
-  live split: List<Place> = if yardstick is :team { comparing.split_layers(@answers) } else { [] }
-  live flat = flattening(@wells, comparing.distinct(answer.ties + @other))
+  live flat = flattening(@wells, comparing.distinct(answer.ties + picture.ties))
 
   <FlattenOn flat={@flat}/>
-  <SplitNote split={@split}/>
+  <SplitNote picture={picture}/>
   <div class="comparison">
     <MarkedSection
       title="{answer.name}'s answer"
       hung={@flat.hung}
       own={answer.ties}
-      other={@other}
+      other={picture.ties}
       tone="departs"
     />
     <MarkedSection
-      title={yardstick.label}
+      title={picture.whose.label}
       hung={@flat.hung}
-      own={@other}
+      own={picture.ties}
       other={answer.ties}
       tone="agreed"
     />
     <div class="stack">
       <h3>"Differences"</h3>
-      <DifferenceList
-        wells={@wells}
-        own={answer.ties}
-        other={@other}
-        yardstick={yardstick}
-        split={@split}
-      />
+      <DifferenceList wells={@wells} own={answer.ties} picture={picture}/>
       <Reasoning name={answer.name} text={answer.reasoning}/>
-      if yardstick is :senior {
+      if picture.whose is :senior {
         <Reasoning name={results.exercise.senior} text={results.reading.reasoning}/>
       }
     </div>
   </div>
   <BedTable title="Beds in {answer.name}'s answer" wells={@wells} ties={answer.ties}/>
-  <BedTable title="Beds in {yardstick.label.lower_ascii()}" wells={@wells} ties={@other}/>
+  <BedTable title="Beds in {picture.in_a_sentence()}" wells={@wells} ties={picture.ties}/>
 }
 
 // A cross section that marks each tie which the other one lacks.

@@ -12,20 +12,21 @@ import ./flattening { flattening, FlattenOn }
 import ./hanging { Hung }
 import ./layout { Shell }
 import ./logs { LayerText, Logs }
+import ./picture { Picture, Whose }
 import ./section
 import ./split_note { SplitNote }
 import ./tally_table { TallyTable }
 
-table Picture | label: Str {
-  overlay     | "All answers"
-  team        | "The team's picture"
-  senior      | "The senior's reading"
+// The address has these names, as in `?picture=team`.
+table Tab | whose: Whose? {
+  overlay | none
+  team    | :team
+  senior  | :senior
 }
 
-view OverlayScreen(
-  id: Text,
-  edit picture: Picture = :overlay,
-) at "/exercises/{id}/overlay" in Shell {
+fn Tab.label(self) -> Text { @whose?.label else "All answers" }
+
+view OverlayScreen(id: Text, edit picture: Tab = :overlay) at "/exercises/{id}/overlay" in Shell {
   live results = await Server.results.of(id)
   live answers = @results.answers.map(answer => answer.ties)
   live tallies = comparing.tallies(@answers, @results.reading.ties)
@@ -38,11 +39,11 @@ view OverlayScreen(
       id="picture"
       class="switcher"
       aria-label="Picture"
-      items={Picture.all}
+      items={Tab.all}
       selected={@picture}
       on.select={@picture = value}
     >
-      view label(choice) { {choice.label} }
+      view label(choice) { {choice.label()} }
     </tabs.Tabs>
     <FlattenOn flat={@flat}/>
     <tabs.Panel id="picture">
@@ -50,7 +51,7 @@ view OverlayScreen(
         results={@results}
         answers={@answers}
         tallies={@tallies}
-        picture={@picture}
+        tab={@picture}
         hung={@flat.hung}
       />
     </tabs.Panel>
@@ -83,34 +84,24 @@ view Totals(answers: List<Ties>, reading: Ties, tallies: List<Tally>) {
   </dl>
 }
 
-view Overlay(
-  results: Results,
-  answers: List<Ties>,
-  tallies: List<Tally>,
-  picture: Picture,
-  hung: Hung,
-) {
+view Overlay(results: Results, answers: List<Ties>, tallies: List<Tally>, tab: Tab, hung: Hung) {
   var picked: Place? = none
   live wells = results.exercise.setup.wells
   live reading = results.reading.ties
   live mine = results.answers.first_where(answer => answer.is_mine)?.ties else []
 
   // The one cross section to draw, or none for all of them at once.
-  live single: Ties? = match picture {
-    :overlay => none
-    :team => comparing.team_picture(answers)
-    :senior => @reading
-  }
+  live single = tab.whose.map(whose => Picture(results, whose))
 
   live drawn = tallies
-    .filter(tally => @single?.has(tally.tie) else true)
+    .filter(tally => @single?.ties.has(tally.tie) else true)
     .filter(tally => @picked.map(place => tally.tie.on(place.side) == place.position) else true)
 
   fn pick(place: Place) {
     @picked = if @picked == place { none } else { place }
   }
 
-  if picture is :team { <SplitNote split={comparing.split_layers(answers)}/> }
+  if @single is some(picture) { <SplitNote picture={picture}/> }
   <div class="board">
     <Logs hung={hung}>
       view row(place) {
@@ -126,8 +117,8 @@ view Overlay(
           </LayerText>
         </button>
       }
-      <Figure hung={hung} label={picture.label} marked={@picked} on.pick={pick(value)}>
-        if @single is some(ties) { <CrossSection hung={hung} ties={ties}/> }
+      <Figure hung={hung} label={tab.label()} marked={@picked} on.pick={pick(value)}>
+        if @single is some(picture) { <CrossSection hung={hung} ties={picture.ties}/> }
         <CountedTies
           hung={hung}
           tallies={@drawn}
@@ -146,15 +137,15 @@ view Overlay(
         <button class="link" on.click={@picked = none}>
           "Showing only {place.code()}. Show every tie"
         </button>
-      } else if picture is :team {
+      } else if tab is :team {
         "These are the ties that more than half of the juniors made."
       } else {
         "The more juniors made a tie, the heavier it's drawn. Pick a layer to see only its ties."
       }
     </p>
   </div>
-  if @single is some(ties) {
-    <BedTable title="Beds in {picture.label.lower_ascii()}" wells={@wells} ties={ties}/>
+  if @single is some(picture) {
+    <BedTable title="Beds in {picture.in_a_sentence()}" wells={@wells} ties={picture.ties}/>
   }
 }
 
