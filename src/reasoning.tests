@@ -64,3 +64,14 @@ test "the senior can save their reasoning, and has nothing to hand in" {
     expect office.texts(css("main form button")) == ["Save reasoning"]
   })
 }
+
+test "taking a hand-in back saves nothing that's been typed, even if it's too long" {
+  typed = each("Second thoughts.", "x".repeat(2_001))
+  play(() => {
+    (ann, id, tab) = junior_with([], reasoning: "Nothing ties.", is_handed_in: true)
+    tab.type("Your reasoning", typed)
+    tab.click("Take it back")
+    answer = answer_of(ann, id)
+    expect answer.reasoning == "Nothing ties." and not answer.is_handed_in
+  })
+}

@@ -6,32 +6,26 @@ import widgets/toasts
 import ../../src/answers { Reasoning }
 import ../../src/exercises { Summary }
 
+// The `value` of the button that sent the form. Both send it, so that handing in can't leave the
+// reasoning unsaved.
+type Press = save | hand_in
+
+// No button waits for the server, since a form drops presses while it waits. Each gives its call
+// to the tab at once, and the tab sends it in its turn among the ties and unties.
 pub view ReasoningForm(exercise: Summary) {
   var draft = Draft.of(exercise.my_answer.reasoning)
-
-  // Both buttons send the form, so that handing in can't leave the reasoning unsaved.
-  var is_handing_in = false
-  var save_count = 0
+  live saver = reasoning_saver(exercise.id)
   live is_handed_in = exercise.my_answer.is_handed_in
 
-  // A form drops presses while it waits, as it would for an action that was passed `form`. So this
-  // returns at once, and the tab sends the call in its turn among the ties and unties.
-  fn send(reasoning: Edit<Reasoning>) {
-    if @is_handing_in {
-      Server.answers.hand_in(exercise.id, reasoning)
-    } else {
-      @save_count += 1
-      save(@save_count, reasoning)
+  fn send(reasoning: Edit<Reasoning>, press: Press) {
+    match press {
+      :save => @saver.save(reasoning)
+      :hand_in => Server.answers.hand_in(exercise.id, reasoning)
     }
   }
 
-  // Only a queue counts a repeated press. Each has its own, so that it doesn't lose its place.
-  action save(number: Int, reasoning: Edit<Reasoning>) {
-    queue if running for number
-
-    await Server.answers.explain(exercise.id, reasoning)
-    toasts.show("Your reasoning is saved.", kind: :success)
-  }
+  // This doesn't send the form, so it works whatever has been typed, and saves none of that.
+  fn take_back() { Server.answers.set_handed_in(exercise.id, false) }
 
   <form edits={edit @draft} key={exercise.id} on.submit={send(form)}>
     <label>
@@ -51,19 +45,35 @@ pub view ReasoningForm(exercise: Summary) {
       </small>
     </label>
     <footer>
-      <button on.click={@is_handing_in = false}>"Save reasoning"</button>
+      <button name="press" value="save">"Save reasoning"</button>
       if @is_handed_in {
         <span class="success row" role="status"><Icon name={icons.circle_check}/>"Handed in"</span>
-        <button
-          type="button"
-          class="ghost"
-          on.click={Server.answers.set_handed_in(exercise.id, false)}
-        >
-          "Take it back"
-        </button>
+        <button type="button" class="ghost" on.click={take_back()}>"Take it back"</button>
       } else if not exercise.is_mine {
-        <button class="primary" on.click={@is_handing_in = true}>"Hand in"</button>
+        <button class="primary" name="press" value="hand_in">"Hand in"</button>
       }
     </footer>
   </form>
+}
+
+// A hand-in shows in the form by itself, but a save changes nothing that can be seen. So only a
+// save has to await its reply, in order to show a toast.
+//
+// Stet takes a quick second press of an awaited save for a slip, and drops it, unless the action
+// says `queue if running`. But in one shared queue, a save would wait for the one before it, and a
+// later tie or hand-in would overtake it. So each save has an id, which gives it a queue to itself.
+helper reasoning_saver(exercise_id: Text) {
+  var last_save_id = 0
+
+  pub fn save(reasoning: Edit<Reasoning>) {
+    @last_save_id += 1
+    save_and_tell(@last_save_id, reasoning)
+  }
+
+  action save_and_tell(save_id: Int, reasoning: Edit<Reasoning>) {
+    queue if running for save_id
+
+    await Server.answers.explain(exercise_id, reasoning)
+    toasts.show("Your reasoning is saved.", kind: :success)
+  }
 }
