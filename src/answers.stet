@@ -55,6 +55,10 @@ export mutation tie(
 }
 
 // Removes a tie, and any `others` in the same change. It passes over those that have already gone.
+//
+// The ties come as two parameters because this call took only `unwanted` at first. `others` has a
+// default, so that a tab which was opened before an upgrade can still untie. The two are treated
+// alike, except that a refusal's words depend on whether there are any others.
 export mutation untie(
   user: User,
   edit db: State,
@@ -97,6 +101,20 @@ export mutation untie(
   save(edit db, user, id, saved.with_ties(kept))
 }
 
+// The page takes a hand-in back with this, which leaves the reasoning alone.
+export mutation set_handed_in(user: User, edit db: State, id: Text, is_handed_in: Bool) {
+  claim succeeds == access.may(old db, user, id, :answer)
+  claim if (old db).is_valid() and succeeds {
+    db.saved_answer(id, user.id) == Answer { ..(old db).saved_answer(id, user.id), is_handed_in }
+  }
+
+  claim if fails { identical(db, old db) } else { changes_one_answer(old db, db, id, user.id) }
+
+  _ = access.exercise(db, user, id, :answer)
+  save(edit db, user, id, Answer { ..access.own_answer(db, user, id), is_handed_in })
+}
+
+// Saves the reasoning. An answer that was handed in stays so.
 export mutation explain(
   user: User,
   edit db: State,
@@ -110,23 +128,7 @@ export mutation explain(
 
   claim if fails { identical(db, old db) } else { changes_one_answer(old db, db, id, user.id) }
 
-  _ = access.exercise(db, user, id, :answer)
-  saved = access.own_answer(db, user, id)
-  edited = reasoning.over(saved.reasoning)
-  save(edit db, user, id, Answer { ..saved, reasoning: edited })
-  edited
-}
-
-export mutation set_handed_in(user: User, edit db: State, id: Text, is_handed_in: Bool) {
-  claim succeeds == access.may(old db, user, id, :answer)
-  claim if (old db).is_valid() and succeeds {
-    db.saved_answer(id, user.id) == Answer { ..(old db).saved_answer(id, user.id), is_handed_in }
-  }
-
-  claim if fails { identical(db, old db) } else { changes_one_answer(old db, db, id, user.id) }
-
-  _ = access.exercise(db, user, id, :answer)
-  save(edit db, user, id, Answer { ..access.own_answer(db, user, id), is_handed_in })
+  save_reasoning(edit db, user, id, reasoning, is_handing_in: false)
 }
 
 // Saves the reasoning and hands in. It's one call so that a later tie can't come between the two.
@@ -143,10 +145,21 @@ export mutation hand_in(
 
   claim if fails { identical(db, old db) } else { changes_one_answer(old db, db, id, user.id) }
 
+  save_reasoning(edit db, user, id, reasoning, is_handing_in: true)
+}
+
+fn save_reasoning(
+  edit db: State,
+  user: User,
+  id: Str,
+  reasoning: Edit<Reasoning>,
+  is_handing_in: Bool,
+) -> Reasoning {
   _ = access.exercise(db, user, id, :answer)
   saved = access.own_answer(db, user, id)
   edited = reasoning.over(saved.reasoning)
-  save(edit db, user, id, Answer { ..saved, reasoning: edited, is_handed_in: true })
+  is_handed_in = saved.is_handed_in or is_handing_in
+  save(edit db, user, id, Answer { ..saved, reasoning: edited, is_handed_in })
   edited
 }
 
