@@ -38,14 +38,6 @@ pub fn measure(wells: Wells, tie: Tie) -> Bed {
   claim result.left.is_true_to(wells.left, wells.survey.left, tie.left)
   claim result.right.is_true_to(wells.right, wells.survey.right, tie.right)
 
-  // The harm would be a thickness for rock that nobody saw, and that may not be there at all.
-  claim every (met, well, position) in [
-    (result.left, wells.left, tie.left),
-    (result.right, wells.right, tie.right),
-  ] {
-    (met.thickness is :exactly(_) | :at_least(_)) == has_returns(well, position)
-  }
-
   claim match (result.left.top, result.right.top, result.slope) {
     (some(a), some(b), some(:level)) => a == b
     (some(a), some(b), some(:dips(toward, offset, distance))) => offset > 0
@@ -71,15 +63,23 @@ pub fn measure(wells: Wells, tie: Tie) -> Bed {
 }
 
 fn intercept(well: Well, wellhead: Meters?, position: Int) -> Intercept {
-  if well.layers[position].rock is :no_returns {
-    return Intercept { top: none, thickness: :unknown }
+  top = if is_seen(well, position) {
+    wellhead.map(head => head - well.boundary(position))
+  } else {
+    none
   }
 
-  (top, base) = (well.boundary(position), well.boundary(position + 1))
-  is_whole = is_seen(well, position) and is_seen(well, position + 1)
-  Intercept {
-    top: if is_seen(well, position) { wellhead.map(head => head - top) } else { none },
-    thickness: if is_whole { :exactly(base - top) } else { :at_least(base - top) },
+  Intercept { top, thickness: thickness_of(well, position) }
+}
+
+fn thickness_of(well: Well, position: Int) -> Thickness {
+  logged = well.boundary(position + 1) - well.boundary(position)
+  if well.layers[position].rock is :no_returns {
+    :unknown
+  } else if is_seen(well, position) and is_seen(well, position + 1) {
+    :exactly(logged)
+  } else {
+    :at_least(logged)
   }
 }
 
@@ -152,18 +152,23 @@ spec fn Intercept.is_true_to(self, well: Well, wellhead: Meters?, position: Int)
   if not 0 <= position < well.layers.size { return false }
   from = if position == 0 { well.top } else { well.layers[position - 1].base }
   to = well.layers[position].base
-  is_whole = has_seen_top(well, position) and has_seen_base(well, position)
 
   has_true_top = match @top {
     some(top) => has_seen_top(well, position) and wellhead is some(head) and top + from == head
     none => not has_seen_top(well, position) or wellhead is none
   }
 
-  has_true_top and match @thickness {
-    :exactly(meters) => is_whole and from + meters == to
-    :at_least(meters) => not is_whole and from + meters == to
-    :unknown => not has_returns(well, position)
+  // This is the whole rule for a thickness, and just one case is true of any layer. Where there
+  // were no returns the bed may be absent, so not even "at least" can be said.
+  is_rock = has_returns(well, position)
+  is_whole = has_seen_top(well, position) and has_seen_base(well, position)
+  has_true_thickness = match @thickness {
+    :exactly(meters) => is_rock and is_whole and from + meters == to
+    :at_least(meters) => is_rock and not is_whole and from + meters == to
+    :unknown => not is_rock
   }
+
+  has_true_top and has_true_thickness
 }
 
 // The harm would be a figure that looks firm, and only tells where a log began, ended or lost its
