@@ -1,26 +1,74 @@
 # Well Ties
 
-A web app in which junior geothermal geologists tie the rock layers in one well to those in the next, and see where their picture departs from the team's.
+Well Ties is a web app for training junior geothermal geologists. A senior enters the rock layers that were found in two neighboring wells. Each junior decides which layers are the same bed of rock and *ties* them together, and the app draws the cross section that follows. When the senior closes the exercise, the juniors see where their pictures depart from the team's, and from the senior's own answer, which is called the *reading*.
 
-1. A senior types or pastes two wells' layers, may add a survey of their elevations and the distance between them, ties them as they read them, and opens the exercise.
-2. Each junior makes their own ties, and sees the cross section that those imply, with a table that measures each bed. They can flatten the section on a tie, and untie one together with all those below it. A clashing tie is refused, with its conflict named and marked.
-3. The senior closes it. Seniors, admins and the juniors who answered then see the answers overlaid, how many juniors made each tie, and each person's differences from the senior's reading and from the team's picture.
+## Try it
+You need Stet, and Node 22.15 or later. Run this in the project's folder, and wait until it prints "Open http://127.0.0.1:8081".
 
-A paste can't settle its own units. It's refused if a cell of its heading contains "ft", "feet", "foot" or "km", or if a depth has three figures after its point, as 1.200 does. Anything else is taken as meters.
+    ADMIN_EMAIL=admin@example.com ADMIN_PASSWORD=kettle-flat-trial stet run --watch
 
-To run an exercise for another intake, copy it. Newcomers can't see the original's results. But a copy starts with the original's reading, so a junior who answered the original knows the copy's reading.
+1. **Open the sample as its senior.** Go to http://127.0.0.1:8081, and sign in as `admin@example.com` with the password `kettle-flat-trial`. Press "Add the sample", which comes with a reading of seven ties. Then press "Open to juniors" and "Open it".
+2. **Join as a junior.** Go to the same address in a private window, and press "Create an account". Enter the email `ann@example.com`, the name `Ann` and the password `rhyolite-dome-trial`, and press "Join". The terminal prints a code under "Your code to join". Enter that, and press "Join" again.
+3. **Tie some layers.** Open "Kettle Flat: across the rhyolite dome". The layers are called A1, A2… and B1, B2…, from the top of each well. Press A2 and then B2 to tie them. Tie A3 to B3, and A7 to B7, in the same way.
+4. **Try a tie that clashes.** Press A6 and then B8. The app says "A6 can't be tied to B8. It would cross A7–B7, and ties never cross." Press "Keep my ties", and then "Hand in".
+5. **Close the exercise.** In the senior's window, press "Close the exercise" and "Close it".
+6. **Read the differences.** In Ann's window, press "Differences". Her card says "Made 2 of the senior's 7 ties, and 1 other", and lists five layers. Under A7 it says "Tied to B7 (ignimbrite, 560–660 m). The senior ties it to B9 (ignimbrite, 690–960 m)." Press her name to see the two cross sections side by side, or "Overlay" to see how many juniors made each tie.
 
-## Starting it
+Press Ctrl+C to stop the app. It keeps what you entered in the folder data/, so delete that to start afresh.
 
-    ADMIN_EMAIL=you@example.com ADMIN_PASSWORD=… stet run --watch
+## Running your own exercise
+Whoever creates an account is a junior. An admin makes seniors on the People screen, and can do all that a senior can. Admins can also demote or disable each other. To let in only those who are invited, change share/joining.stet.
 
-Open http://127.0.0.1:8081, sign in, and press "Add the sample". Anyone else who creates an account is a junior, and `stet run` prints the code that it would mail them. An admin can do all that a senior can, and makes seniors on the People screen. Admins can demote or disable each other. To let in only those who are invited, change share/joining.stet.
+A senior presses "New exercise", and types each well's layers or pastes them from a spreadsheet. A stretch with no samples is entered as a layer of "No returns". The senior may add a *survey*, which gives both wellheads' elevations and the distance between them. They then tie the layers as they read them, and open the exercise.
 
-It needs Node 22.15 or later. `stet test` runs the tests, and `stet prove` the proofs. NOTES.md has the rules. To read the code, begin with share/ties.stet, src/state.stet and src/access.stet, and for the measurements, site/src/beds.stet.
+Each tie is saved as it's made, and a table measures the bed that it makes. A layer that dies out is left untied. After the close, the results go to seniors, admins and the juniors who answered. To run an exercise for another intake, its senior copies it to a new draft, which has its wells, survey and reading, and no answers.
 
-## What's proved
-The proofs are about what the server saves and sends, and about the functions from which the page gets its figures. That the page sends what was pressed, gives those functions the right ties, and puts their answers into the right words and pictures, is only tested.
+### Reading a cross section
+With a survey, the wells hang by elevation. Without one, both hang from the same zero. "Flatten on" slides them until one tie's tops are level.
 
+Tied layers meet as one bed. An untied layer pinches out halfway, and the beds around it close over it. The top that's flattened on stays straight, so a wedge above it rests on it, and only the upper bed bends. If both wells have untied layers between the same two beds, the space between their wedges is left blank, since the answer doesn't say how they meet.
+
+The *team's picture* has the ties that more than half of the juniors made. It draws a layer that the team is split on as untied, and a line above it names those layers.
+
+## Limits
+**Who sees what, and whose answer counts**
+- **A copy starts with its original's reading.** So whoever may see the results of one can tell the other's reading, even while that one is open. Neither copying nor closing warns the senior.
+- **An empty hand-in counts as an answer.** Anyone who joins can hand in nothing, and then sees every name and answer at the close. Such an answer also weighs against every tie in the team's picture, and the senior can't leave it out.
+- **Names needn't differ, and anyone can change theirs,** even after the close. The results show each person's name as it is now, so two answers can have the same one, with nothing to tell the senior whose is which.
+- Any senior can enable a junior whom an admin has disabled.
+- If a senior leaves, an admin can close their exercises, but nobody can copy them.
+- How long a reply takes might show that someone has saved something.
+
+**Entering the wells**
+- A well has 1 to 40 layers. Depths are from 0 to 15,000 m, elevations from −500 to 6,000 m, and the distance from 1 to 50,000 m, all to a tenth of a meter.
+- **A pasted rock that isn't on the app's list becomes "Other rock",** and its name goes in the description. That includes "Lost circulation", "No return" and a blank. Its contacts then count as seen, so the beds beside it get firm figures that "No returns" wouldn't give them.
+- A paste's columns are always read as from, to, rock and description, whatever its heading says. If the third is a thickness, every layer becomes "Other rock".
+- A paste can't settle its own units. It's refused if a cell of its heading contains "ft", "feet", "foot" or "km", or if a depth has exactly three figures after its point, as 1.200 does. Anything else is taken as meters.
+- **Removing a layer gives its depths to the one below, with no warning.** If you remove A4 from the sample, the tuff keeps its tie, but goes from 85 m thick to 240 m, and its dip from 4.4° to 14.5°.
+- Adding or removing a layer renumbers those below it, but a code such as A7 in the brief or the reasoning stays as it was typed.
+
+**Pictures and measurements**
+- **The cross section can't be seen in a dark high-contrast theme,** and nor can the picked layer's name or the chosen tab's. The ties' labels and the tables can still be read.
+- With many ties on a phone, their labels hide much of the section and one another. One tap on a label unties its tie, with no question.
+- The wells are taken as vertical. A dip is only the dip along the line between them, and a fault's throw shows as dip.
+- The picture's width isn't to scale, so read a dip from the table and not from the drawing.
+- Without a survey, a difference in the wells' ground levels isn't shown.
+
+**Unsaved work and other tabs**
+- A senior isn't warned if they close an exercise while their own reasoning is unsaved. The text is quoted afterward, but can never be saved.
+- If you change saved reasoning and follow a link without saving, the field has the old text when you come back. The new text is only quoted in a notice.
+- Untying a tie and those below it removes each tie that its question named, even one that another tab has untied and made again since.
+
+## What's proved, in short
+A proof covers every input, while a test covers only the ones that it tries. These things are proved:
+- A new tie is refused if it would give a layer a second tie or cross another, and the refusal names every tie in its way.
+- Nobody changes another person's answer, and no answer changes after the close.
+- The calls that read or change an exercise send an answer only to its owner and its senior, until the close. They then also send it to other seniors, admins and the juniors who answered. That doesn't cover a copy's reading, or how long a reply takes.
+- From the answers and the logs that they're given, the page's functions work out correctly how many juniors made each tie, the team's picture, the split layers, the differences, and each bed's tops, offset and thicknesses.
+
+What the screens do is only tested. That covers sending what was pressed, giving those functions the right ties, and putting their answers into words and pictures. The dip's angle, pasting and who can give someone a role are only tested too. The proofs take Stet's store and sign-in on trust.
+
+## What's proved, in detail
 **Ties**
 - Someone who may answer has a tie saved exactly when both layers exist, the wells haven't been edited since they saw them, and it wouldn't give a layer a second tie or cross another. No other tie changes, apart from any that they asked to replace.
 - A refused tie changes nothing, and the refusal of a clash names every tie in its way. That it blames no other is only tested.
@@ -39,7 +87,6 @@ The proofs are about what the server saves and sends, and about the functions fr
 - An answer is sent only to its owner and the exercise's senior. Once the exercise has closed, it's also sent to other seniors, admins and the juniors who made a tie in it or handed in.
 - For anyone else, that answer's ties, reasoning and hand-in, and whether it exists, make no difference to a reply or a refusal. Nor does another senior's draft.
 - That's proved, one call at a time, of listing and reading exercises and their results, and of every change to an existing exercise or an answer. That the other calls give nothing away is only tested, and a new call isn't covered until it's added to src/secrecy.stet.
-- Two things can still give something away. How long a reply takes might show that something was saved. And a copy starts with its original's reading, so whoever may see the results of one can tell the other's reading, even while that one is open.
 
 **Results**
 - An exercise's results have every junior's answer that has a tie or was handed in, and no other. Each is there once, as it was saved, under the name that its author has now. The senior's reading isn't among them.
@@ -58,32 +105,26 @@ A contact is *unseen* if it's the top or the bottom of a log, or borders "No ret
 All of these take each person's role as given. That only an admin can make someone a senior or an admin is only tested. The proofs also take Stet's store and sign-in on trust, and say nothing of a call that panics. Some rely on each answer being saved under its owner's id. Every change is proved to keep that so, and it's checked of the rows that another release saved.
 
 ## What's checked as it runs
-- On every save, that each saved tie joins two layers that exist.
-- Whenever ties or wells are read from a call, that the ties don't clash and each layer ends deeper than it begins. Those two tests are proved to be right.
-- Whenever a survey is read from a call, that it's whole or blank, and within its limits.
+- Every save checks that each saved tie joins two layers that exist.
+- Whenever ties or wells are read from a call, the app checks that the ties don't clash and that each layer ends deeper than it begins. Those two tests are proved to be right.
+- Whenever a survey is read from a call, the app checks that it's whole or blank, and within its limits.
 
 ## What's only tested
-- That visitors see no exercise, and what a copy of an exercise holds.
-- The senior's line of who has handed in, the overlay's totals, and "made 2 of the senior's 3 ties".
-- The cross section, pasting from a spreadsheet, and what the screens show. Page tests read back the figures, lists and shapes.
-- That no two layers overlap between the wells, on generated wells that are hung in each way, and that the top that's flattened on is drawn level all the way across.
-- That tables and flattening show nobody a hidden tie. They make no call of their own, and use only what the screen was already sent.
-- Secrecy through the whole server. src/access.tests plays scenes with and without a junior's tie, reasoning and hand-in, a change to the reading, and a draft, and compares all that outsiders are sent. After the close, it does so for juniors who didn't answer.
-- Answering through the whole server, which src/model.tests compares with a plain model.
-- That the page saves every tie, untie, hand-in, taking back and reasoning in the order that they were pressed, on a slow line too, or else says that it couldn't. That it shows each refused tie in its turn, clear of the row that was just pressed.
-- Stale screens, calls that race, lost replies, crashes and restarts.
+- Tests check that visitors see no exercise, and what a copy of an exercise holds.
+- Page tests read back the figures, lists and shapes that the screens show. Those include the cross section, the senior's line of who has handed in, the overlay's totals, and "Made 2 of the senior's 7 ties". One follows the example above from the sign-in onward.
+- Pasting from a spreadsheet is tested on written and generated sheets.
+- On generated wells that are hung in each way, tests check that no two layers overlap between the wells, and that the top that's flattened on is drawn level all the way across.
+- A test checks that tables and flattening show nobody a hidden tie. They make no call of their own, and use only what the screen was already sent.
+- src/access.tests checks secrecy through the whole server. It plays scenes with and without a junior's tie, reasoning and hand-in, a change to the reading, and a draft, and compares all that outsiders are sent. After the close, it does so for juniors who didn't answer.
+- src/model.tests compares answering, through the whole server, with a plain model.
+- Tests on slow and broken lines check that the page saves every tie, untie, hand-in, taking back and reasoning in the order that they were pressed, or else says that it couldn't. Others check that it shows each refused tie in its turn, clear of the row that was just pressed.
+- Simulations try stale screens, calls that race, lost replies, crashes and restarts.
 
-## The cross section
-With a survey, the wells hang by elevation. Without one, both hang from the same zero, so a difference in their ground levels isn't shown. Flattening slides them until one tie's tops are level. Tied layers meet as one bed. An untied layer pinches out halfway, and the beds around it close over it. The top that's flattened on stays straight, so a wedge above it rests on it, and only the upper bed bends. If both wells have untied layers between the same two beds, the space between their wedges is left blank, since the answer doesn't say how they meet. The team's picture draws a layer that the team is split on as untied, and a line above it names those.
+## Working on the code
+`stet test` runs the tests, and `stet prove` runs the proofs. NOTES.md has the rules, and AGENTS.md says where things go. To read the code, begin with share/ties.stet, src/state.stet and src/access.stet, and for the measurements, site/src/beds.stet.
 
-The picture and the table of beds have these limits:
-- The wells are taken as vertical.
-- A dip is only the dip along the line between the wells.
-- A fault's throw shows as dip.
-- The picture's width isn't to scale, so read a dip from the table and not from the drawing.
-
-## Stet's parts
-It uses the look, extra/data_table, icons, avatar, and the dialog, menus, tabs, toasts, tooltips and relative_time widgets. It leaves these:
+### Stet's parts
+The page uses the look, extra/data_table, icons, avatar, and the dialog, menus, tabs, toasts, tooltips and relative_time widgets. It leaves these:
 - extra/data_table's grid, for entering layers. That edits rows that are valid already, and a log is checked and saved whole, from rows that start blank. Its clipboard reader is used for pasting.
 - extra/sortable, since the layers' depths decide their order.
 - extra/zoomable and extra/panes. The figure has to stay lined up with the logs, in which even the thinnest layer has a full row.
