@@ -135,7 +135,8 @@ pub fn Bed.change_text(self) -> Text {
 
 // ## What's proved
 
-// Which contacts are seen, layer by layer as NOTES.md gives it. These share nothing with `is_seen`.
+// Which contacts are seen, layer by layer as README.md gives it. These share nothing with
+// `is_seen`.
 spec fn has_seen_top(well: Well, position: Int) -> Bool {
   has_returns(well, position) and has_returns(well, position - 1)
 }

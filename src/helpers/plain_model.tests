@@ -1,5 +1,5 @@
-// A plain model of one person's answer, written from NOTES.md. Tests compare the program with it,
-// so it takes only the record `Tie` from the program, and must never call the program's code.
+// A plain model of one person's answer, written from README.md and NOTES.md. Tests compare the
+// program with it, so it takes only the record `Tie` from the program, and never calls its code.
 import ../../share/ties { Tie }
 
 pub data Work { ties: List<Tie> = [], reasoning: Text = "", is_handed_in: Bool = false }
