@@ -1,6 +1,5 @@
 // Untying a layer's tie together with those below it. last_tie.tests has what happens if that would
 // empty a reading.
-import calls
 import test_tabs { BrowserTab, css }
 import server/scenarios { TestClient, stored_rows, wait }
 import ../share/ties { Tie, tie }
